@@ -1,0 +1,75 @@
+// Keeps one robot's commands until the robot has answered a call that carried them.
+import ./fleet { PacketBytes }
+import ./packet { Command, framed, longest_command, pack }
+
+pub type Outbox {
+  pub readonly limit: PacketBytes,
+  pub readonly unconfirmed: List<Command> = [],
+  pub readonly confirmed_count: Size = 0,
+  // The number of the latest call, and how many commands it carried if it's still unanswered.
+  pub readonly call: u8 = 0,
+  pub readonly carried: Size? = none,
+  // A robot skips a command whose number was in the previous call that it heard, which may have
+  // come from an earlier run of this program. So commands wait until it has answered an empty call.
+  pub readonly has_answered: Bool = false,
+}
+  claim if @carried is some(count) { count <= @unconfirmed.size }
+  // No command is too long to send, which would block those behind it.
+  claim every command in @unconfirmed { 4 + command.size <= @limit }
+
+pub data TooLong { max_bytes: Int }
+
+pub fn Outbox.new(limit: PacketBytes) -> Outbox { Outbox { limit } }
+
+// Queues a command, and returns its number. The first is 1.
+pub fn Outbox.add(edit self, text: Str) -> Int {
+  require not text.is_empty()
+  claim fails == (text.size > 255 or 4 + text.size > @limit)
+  claim if succeeds {
+    @unconfirmed.size == old @unconfirmed.size + 1 and @unconfirmed.last() == text
+  }
+
+  claim @unconfirmed[..old @unconfirmed.size] == old @unconfirmed
+  claim if fails { identical(self, old self) }
+
+  max_bytes = longest_command(@limit)
+  if text.size > max_bytes { fail TooLong { max_bytes } }
+  @unconfirmed.push(copy text)
+  @confirmed_count + @unconfirmed.size
+}
+
+// Returns the packet for a new call, which carries the oldest unconfirmed commands.
+pub fn Outbox.next_packet(edit self) -> List<u8> {
+  claim @unconfirmed == old @unconfirmed
+  claim result.size <= @limit and result[0] == @call
+  claim @carried is some(count) and result[3..] == framed(@unconfirmed[..count])
+  claim if @has_answered and not @unconfirmed.is_empty() { @carried != 0 }
+
+  @call +%= 1
+  ready = if @has_answered { @unconfirmed.size } else { 0 }
+  packed = pack(@call, u16.wrap(@confirmed_count + 1), @unconfirmed[..ready], @limit)
+  @carried = packed.command_count
+  packed.bytes
+}
+
+// Takes the robot's answer to a call, and returns the commands that this confirms. Returns none
+// unless it's the first answer to the latest call.
+pub fn Outbox.confirm(edit self, call: u8) -> List<Command>? {
+  claim (result is not none) == (call == old @call and old @carried is not none)
+  claim if result is some(confirmed) {
+    confirmed.size == old @carried
+      and confirmed + @unconfirmed == old @unconfirmed
+      and @carried is none
+  } else {
+    identical(self, old self)
+  }
+
+  count = try @carried
+  if call != @call { return none }
+  confirmed = copy @unconfirmed[..count]
+  @unconfirmed.remove_range(0, count)
+  @confirmed_count += count
+  @carried = none
+  @has_answered = true
+  confirmed
+}

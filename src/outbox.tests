@@ -1,0 +1,75 @@
+// A robot's side of the protocol, written from README.md.
+type Receiver { previous: List<Int> = [], obeyed: List<Text> = [] }
+
+fn Receiver.hear(edit self, bytes: [u8]) {
+  var number = Int(bytes[1]) * 256 + bytes[2], at = 3, numbers = List<Int>()
+  while at < bytes.size {
+    end = at + 1 + bytes[at]
+    if not @previous.has(number) { @obeyed.push(bytes[at + 1..end].utf8_lossy()) }
+    numbers.push(number)
+    number = (number + 1) % 65_536
+    at = end
+  }
+
+  @previous = numbers
+}
+
+fn exchange(edit outbox: Outbox, edit robot: Receiver) -> List<Command> {
+  bytes = outbox.next_packet()
+  robot.hear(bytes)
+  outbox.confirm(bytes[0]) else panic("that was the latest call")
+}
+
+type Padding = Int where 0 <= it <= 8
+type Step = add(Padding) | call_lost | reply_lost | answered | stale_reply
+
+test "whatever is lost, each command is obeyed once and in order" (steps: List<Step>) {
+  // The robot remembers a call from an earlier run, with the same numbers.
+  var outbox = Outbox.new(20), robot = Receiver { previous: [1, 2, 3] }
+  var typed = List<Text>(), confirmed = List<Text>()
+  for step in steps {
+    match step {
+      :add(padding) => {
+        text = "{typed.size}{".".repeat(padding)}"
+        typed.push(text)
+        expect outbox.add(text) == typed.size
+      }
+      :call_lost => _ = outbox.next_packet()
+      :reply_lost => robot.hear(outbox.next_packet())
+      :answered => for command in exchange(edit outbox, edit robot) { confirmed.push(command) }
+      :stale_reply => expect outbox.confirm(outbox.call -% 1) is none
+    }
+
+    expect robot.obeyed == typed.first_items(robot.obeyed.size)
+    expect confirmed == robot.obeyed.first_items(confirmed.size)
+  }
+
+  for _ in 0..=typed.size { _ = exchange(edit outbox, edit robot) }
+  expect robot.obeyed == typed and outbox.unconfirmed.is_empty()
+}
+
+test "no command is skipped when the numbers wrap around" {
+  var outbox = Outbox.new(32), robot = Receiver {}
+  _ = exchange(edit outbox, edit robot)
+  for _ in 0..10_000 {
+    for _ in 0..7 { _ = outbox.add("up") }
+    _ = exchange(edit outbox, edit robot)
+  }
+
+  expect robot.obeyed.size == 70_000
+}
+
+test "a command that could never be sent is refused" {
+  (limit, max_bytes) = each((5, 1), (32, 28), (1000, 255))
+  var outbox = Outbox.new(limit)
+  expect outbox.add("x".repeat(max_bytes + 1)) fails e and e.max_bytes == max_bytes
+  expect outbox.add("x".repeat(max_bytes)) == 1
+}
+
+test "a repeated answer confirms nothing more" {
+  var outbox = Outbox.new(6), robot = Receiver {}
+  for text in ["up", "go"] { _ = outbox.add(text) }
+  expect exchange(edit outbox, edit robot).is_empty()
+  expect exchange(edit outbox, edit robot) == ["up"]
+  expect outbox.confirm(outbox.call) is none and outbox.unconfirmed == ["go"]
+}
