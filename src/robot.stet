@@ -1,0 +1,95 @@
+// What the ship knows about one robot, and how calls, replies and silence change that.
+import ./fleet { Fleet, Meters, Vehicle }
+import ./outbox { Outbox }
+import ./packet { Command }
+import ./plan { Need }
+import ./sound { Fix, Track }
+
+// A robot is lost once this many calls in a row go unanswered.
+const max_attempts = 3
+
+pub type News =
+  | missed(in_a_row: Int)
+  | lost
+  | found(range: Meters)
+  | confirmed(number: Int, command: Command)
+
+pub type Robot {
+  pub readonly vehicle: Vehicle,
+  pub readonly track: Track,
+  pub readonly outbox: Outbox,
+  pub readonly deadline: MonotonicTime,
+  pub readonly called_at: MonotonicTime? = none,
+  pub readonly is_lost: Bool = false,
+}
+
+// Nothing says when the robot last heard the ship, so its first deadline counts from `now`.
+pub fn Robot.new(fleet: Fleet, vehicle: Vehicle, now: MonotonicTime) -> Robot {
+  Robot {
+    vehicle,
+    track: Track { speed: vehicle.top_speed.units + fleet.ship_speed.units },
+    outbox: Outbox.new(fleet.modem.packet_bytes),
+    deadline: now + vehicle.surfaces_after,
+  }
+}
+
+pub fn Robot.need(self) -> Need {
+  Need {
+    address: @vehicle.address,
+    track: @track,
+    deadline: @deadline,
+    surfaces_after: @vehicle.surfaces_after,
+  }
+}
+
+// A robot is due halfway to its deadline, which leaves the other half for retries. One that has
+// never answered is due from the start.
+pub fn Robot.due_at(self) -> MonotonicTime {
+  @deadline - if @track.fix is none { @vehicle.surfaces_after } else { @vehicle.surfaces_after / 2 }
+}
+
+pub fn Robot.add_command(edit self, text: Str) -> Int { @outbox.add(text) }
+
+// Returns the packet for a call that begins now.
+pub fn Robot.call(edit self, now: MonotonicTime) -> List<u8> {
+  // Only an answer shows that the robot has heard the ship.
+  claim @deadline == old @deadline
+
+  @called_at = now
+  @outbox.next_packet()
+}
+
+// Notes that a call's window has closed, and counts a miss if there was no answer in it.
+pub fn Robot.close_window(edit self) -> List<News> {
+  if @outbox.carried is none { return [] }
+  @track.misses += 1
+  if @is_lost { return [] }
+  @is_lost = @track.misses >= max_attempts
+  if @is_lost { [:missed(@track.misses), :lost] } else { [:missed(@track.misses)] }
+}
+
+// A robot whose deadline has passed is lost too, so that chasing it can't make the others late.
+pub fn Robot.check_deadline(edit self, now: MonotonicTime) -> List<News> {
+  if @is_lost or now <= @deadline { return [] }
+  @is_lost = true
+  [:lost]
+}
+
+// Takes a reply, even one that's late for its window. Only an answer to the latest call counts.
+pub fn Robot.hear(edit self, call: u8, range: Meters) -> List<News> {
+  // The new deadline counts from when the call began, since the robot can't have heard it sooner.
+  claim @deadline == old @deadline
+    or (old @called_at is some(began) and @deadline == began + @vehicle.surfaces_after)
+
+  began = @called_at else return []
+  first_number = @outbox.confirmed_count + 1
+  commands = @outbox.confirm(call) else return []
+
+  var news = List<News>()
+  if @is_lost or @track.fix is none { news.push(:found(range)) }
+  for i, command in commands { news.push(:confirmed(first_number + i, command)) }
+  @track = Track { speed: @track.speed, fix: Fix { range, at: began } }
+  @deadline = began + @vehicle.surfaces_after
+  @is_lost = false
+  news
+}

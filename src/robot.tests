@@ -1,0 +1,46 @@
+import ./fleet { Modem }
+
+fn orca(now: MonotonicTime) -> Robot {
+  vehicle = Vehicle { name: "orca", address: 1, top_speed: 2.5, surfaces_after: 60s }
+  modem = Modem { packet_bytes: 32, call_time: 1s, reply_time: 2s, max_range: 4200 }
+  Robot.new(Fleet { ship_speed: 1, modem, robots: [vehicle] }, vehicle, now)
+}
+
+test "an answer moves the deadline on from the start of its call" {
+  start = Clock.monotonic()
+  var robot = orca(start)
+  expect robot.due_at() == start and robot.track.speed == 350
+  expect robot.hear(robot.call(start + 10s)[0], 900) == [:found(900)]
+  expect robot.close_window().is_empty()
+  expect robot.deadline == start + 70s and robot.due_at() == start + 40s
+}
+
+test "a robot is lost at the third miss in a row, and a late answer finds it" {
+  start = Clock.monotonic()
+  var robot = orca(start), news = List<News>()
+  for _ in 0..4 {
+    _ = robot.call(start)
+    news.append(robot.close_window())
+  }
+
+  expect news == [:missed(1), :missed(2), :missed(3), :lost] and robot.track.misses == 4
+  expect robot.hear(3, 900).is_empty() and robot.is_lost
+  expect robot.hear(4, 900) == [:found(900)] and not robot.is_lost and robot.track.misses == 0
+}
+
+test "a robot is lost once its deadline has passed" {
+  start = Clock.monotonic()
+  var robot = orca(start)
+  expect robot.check_deadline(start + 60s).is_empty()
+  expect robot.check_deadline(start + 61s) == [:lost]
+  expect robot.check_deadline(start + 62s).is_empty() and robot.is_lost
+}
+
+test "commands are confirmed under the numbers that they were given" {
+  start = Clock.monotonic()
+  var robot = orca(start)
+  expect robot.add_command("up") == 1 and robot.add_command("go") == 2
+  expect robot.hear(robot.call(start)[0], 900) == [:found(900)]
+  expect robot.hear(robot.call(start)[0], 900) == [:confirmed(1, "up"), :confirmed(2, "go")]
+  expect robot.add_command("stop") == 3
+}
