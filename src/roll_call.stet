@@ -1,0 +1,94 @@
+// The state of the channel and of every robot. It's told the time, and does no input or output.
+import ./fleet { Fleet, Meters, Modem }
+import ./plan { Slot }
+import ./planner
+import ./robot { News, Robot }
+import ./sound
+
+pub data Call { address: u8, packet: List<u8>, window: Duration }
+
+pub type Step = transmit(Call) | wait(until: MonotonicTime)
+
+// `call` is the number of the call that the robot is answering.
+pub data Reply { address: u8, range: Meters, call: u8 }
+
+pub data Event { robot: Text, news: News }
+
+pub data NoSuchRobot {}
+
+pub type RollCall {
+  pub readonly modem: Modem,
+  pub readonly robots: List<Robot>,
+  pub readonly reserved_until: MonotonicTime,
+  awaited: Size? = none,  // The robot that the channel is reserved for.
+  plan: List<Slot> = [],  // What's left of the latest plan.
+}
+  // A window is never cut short, even by its reply.
+  claim every method { @reserved_until >= old @reserved_until }
+
+// An earlier run may have made a call just before it ended, so this one begins by listening.
+pub fn RollCall.new(fleet: Fleet, now: MonotonicTime) -> RollCall {
+  claim result.reserved_until == now + sound.longest_window(fleet.modem)
+
+  RollCall {
+    modem: fleet.modem,
+    robots: fleet.robots.map(vehicle => Robot.new(fleet, vehicle, now)),
+    reserved_until: now + sound.longest_window(fleet.modem),
+  }
+}
+
+fn events_of(robot: Robot, news: [News]) -> List<Event> {
+  news.map(each => Event { robot: robot.vehicle.name, news: each })
+}
+
+// Notes the windows and deadlines that have passed. Call this before `next_step`.
+pub fn RollCall.advance(edit self, now: MonotonicTime) -> List<Event> {
+  closed = if now >= @reserved_until { @awaited.take() } else { none }
+  var events = List<Event>()
+  for index, edit robot in @robots {
+    var news = if closed == index { robot.close_window() } else { List<News>() }
+    news.append(robot.check_deadline(now))
+    events.append(events_of(robot, news))
+  }
+
+  events
+}
+
+// Says what to do now. If that's a call, the channel is reserved for it and its reply.
+pub fn RollCall.next_step(edit self, now: MonotonicTime) -> Step {
+  claim if result is :transmit(call) {
+    now >= old @reserved_until and @reserved_until == now + call.window
+  }
+
+  if now < @reserved_until { return :wait(@reserved_until) }
+  planned = if @plan.is_empty() { none } else { @position_of(@plan.remove(0).need.address) }
+  choice = planner.choose(@robots, @modem, planned, now)
+  if choice.plan is some(slots) { @plan = slots }
+  match choice.action {
+    :rest(until) => :wait(until)
+    :call(index) => {
+      edit robot = @robots[index]
+      window = robot.track.window(@modem, now)
+      @reserved_until = now + window
+      @awaited = index
+      :transmit(Call { address: robot.vehicle.address, packet: robot.call(now), window })
+    }
+  }
+}
+
+fn RollCall.position_of(self, address: u8) -> Size? {
+  @robots.find_where(robot => robot.vehicle.address == address)
+}
+
+// A reply from an address that isn't in the fleet is ignored.
+pub fn RollCall.hear(edit self, reply: Reply) -> List<Event> {
+  edit robot = @robots[@position_of(reply.address) else return []]
+  news = robot.hear(reply.call, reply.range)
+  events_of(robot, news)
+}
+
+// Queues a command for the robot with this name, and returns its number.
+pub fn RollCall.add_command(edit self, name: Str, text: Str) -> Int {
+  index = @robots.find_where(robot => robot.vehicle.name == name) else fail NoSuchRobot {}
+  @robots[index].add_command(text)
+}

@@ -1,0 +1,84 @@
+// A simulated sea for tests. It's written from the spec and README.md, and calls none of the
+// program's code. Every call that goes through it is checked against the rules of the channel.
+import ./fleet { Fleet, Vehicle }
+
+const sound_speed = 1450
+
+// A robot as it really is. It goes out to the edge of the modem's range and back, as fast as it
+// can.
+pub data Swimmer {
+  vehicle: Vehicle,
+  start_range: Int,
+  heard_at: MonotonicTime,
+  is_deaf: Bool = false,
+  is_mute: Bool = false,
+  longest_silence: Duration = 0s,
+  calls: Int = 0,
+  previous_numbers: List<Int> = [],
+  obeyed: List<Text> = [],
+}
+
+// A reply, and when the last of it reaches the ship.
+pub data Echo { at: MonotonicTime, address: u8, range: Int, call: u8 }
+
+pub data Sea {
+  fleet: Fleet,
+  began: MonotonicTime,
+  swimmers: List<Swimmer>,
+  busy_until: MonotonicTime,
+}
+
+pub fn Sea.new(fleet: Fleet, ranges: [Int], now: MonotonicTime) -> Sea {
+  var swimmers = List<Swimmer>()
+  for i, vehicle in fleet.robots {
+    swimmers.push(Swimmer { vehicle, start_range: ranges[i], heard_at: now })
+  }
+
+  Sea { fleet, began: now, swimmers, busy_until: now }
+}
+
+fn Sea.range_of(self, swimmer: Swimmer, now: MonotonicTime) -> Int {
+  speed = swimmer.vehicle.top_speed.units + @fleet.ship_speed.units
+  edge = @fleet.modem.max_range
+  along = (swimmer.start_range + speed * (now - @began).ms() / 100_000) % (2 * edge)
+  if along <= edge { along } else { 2 * edge - along }
+}
+
+fn Swimmer.obey(edit self, packet: [u8]) {
+  var number = Int(packet[1]) * 256 + packet[2], at = 3, numbers = List<Int>()
+  while at < packet.size {
+    end = at + 1 + packet[at]
+    expect end <= packet.size  // Commands are packed whole.
+    if not @previous_numbers.has(number) { @obeyed.push(packet[at + 1..end].utf8_lossy()) }
+    numbers.push(number)
+    number = (number + 1) % 65_536
+    at = end
+  }
+
+  @previous_numbers = numbers
+}
+
+// Carries a call that the ship starts to transmit now, and returns the reply if there is one.
+pub fn Sea.carry(edit self, address: u8, packet: [u8], now: MonotonicTime) -> Echo? {
+  expect now >= @busy_until  // The ship never transmits while a reply could be on its way.
+  expect packet.size <= @fleet.modem.packet_bytes
+
+  index = @swimmers.find_where(swimmer => swimmer.vehicle.address == address)
+    else panic("nobody has that address")
+  range = @range_of(@swimmers[index], now + @fleet.modem.call_time)
+  travel = 1s * range / sound_speed
+  heard_at = now + @fleet.modem.call_time + travel
+  @busy_until = heard_at + @fleet.modem.reply_time + travel
+
+  edit swimmer = @swimmers[index]
+  swimmer.calls += 1
+  if swimmer.is_deaf { return none }
+  swimmer.longest_silence = max(swimmer.longest_silence, heard_at - swimmer.heard_at)
+  swimmer.heard_at = heard_at
+  swimmer.obey(packet)
+  if swimmer.is_mute { none } else { Echo { at: @busy_until, address, range, call: packet[0] } }
+}
+
+pub fn Swimmer.has_surfaced(self, now: MonotonicTime) -> Bool {
+  max(@longest_silence, now - @heard_at) > @vehicle.surfaces_after
+}
