@@ -22,6 +22,7 @@ pub type RollCall {
   pub readonly reserved_until: MonotonicTime,
   awaited: Size? = none,  // The robot that the channel is reserved for.
   plan: List<Slot> = [],  // What's left of the latest plan.
+  searched_at: MonotonicTime,
 }
   // A window is never cut short, even by its reply.
   claim every method { @reserved_until >= old @reserved_until }
@@ -34,6 +35,7 @@ pub fn RollCall.new(fleet: Fleet, now: MonotonicTime) -> RollCall {
     modem: fleet.modem,
     robots: fleet.robots.map(vehicle => Robot.new(fleet, vehicle, now)),
     reserved_until: now + sound.longest_window(fleet.modem),
+    searched_at: now,
   }
 }
 
@@ -60,9 +62,21 @@ pub fn RollCall.next_step(edit self, now: MonotonicTime) -> Step {
     now >= old @reserved_until and @reserved_until == now + call.window
   }
 
+  // The window is the one for that robot. If it's lost, the ship now has a plan for all the others.
+  claim if result is :transmit(call) {
+    any robot in old @robots {
+      call.address == robot.vehicle.address
+        and call.window == robot.track.window(@modem, now)
+        and call.packet.size <= robot.outbox.limit
+        and if robot.is_lost {
+          planner.keeps_contact(@plan, old @robots, @modem, @reserved_until)
+        }
+    }
+  }
+
   if now < @reserved_until { return :wait(@reserved_until) }
   planned = if @plan.is_empty() { none } else { @position_of(@plan.remove(0).need.address) }
-  choice = planner.choose(@robots, @modem, planned, now)
+  choice = planner.choose(@robots, @modem, planned, @searched_at, now)
   if choice.plan is some(slots) { @plan = slots }
   match choice.action {
     :rest(until) => :wait(until)
@@ -71,6 +85,7 @@ pub fn RollCall.next_step(edit self, now: MonotonicTime) -> Step {
       window = robot.track.window(@modem, now)
       @reserved_until = now + window
       @awaited = index
+      if robot.is_lost { @searched_at = now }
       :transmit(Call { address: robot.vehicle.address, packet: robot.call(now), window })
     }
   }

@@ -117,3 +117,77 @@ test "if a plain round of calls would keep everyone down, nobody surfaces" (robo
   _ = voyage.sail(1h)
   expect voyage.surfaced().is_empty()
 }
+
+test "lost robots are searched for in turn, and found when they come back" {
+  var voyage = Voyage.new([(10m, 500), (1m, 500), (1m, 500)])
+  _ = voyage.sail(1m)
+  for i in 1..3 { voyage.sea.swimmers[i].is_deaf = true }
+  _ = voyage.sail(5m)
+  expect voyage.sail(40s) is "1212" | "2121"
+  expect voyage.ship.robots.map(robot => robot.is_lost) == [false, true, true]
+
+  for i in 1..3 { voyage.sea.swimmers[i].is_deaf = false }
+  _ = voyage.sail(30s)
+  expect voyage.ship.robots.all(robot => not robot.is_lost)
+}
+
+test "a lost robot that hasn't surfaced yet is searched for before one that has" {
+  var voyage = Voyage.new([(1m, 500), (10m, 500)])
+  _ = voyage.sail(1m)
+  for edit swimmer in voyage.sea.swimmers { swimmer.is_deaf = true }
+  _ = voyage.sail(6m)
+  expect voyage.sail(40s) == "1111"
+}
+
+test "there's no search if it would leave no time to retry another's call" {
+  // A call to r0 takes about 6 s and a search 10 s, so 20 s has room for a search but not a retry.
+  (timeout, is_searched_for) = each((20s, false), (35s, true))
+  var voyage = Voyage.new([(timeout, 1000), (1m, 500)])
+  voyage.sea.swimmers[1].is_deaf = true
+  _ = voyage.sail(2m)
+  expect voyage.sail(2m).contains("1") == is_searched_for
+  expect voyage.surfaced() == ["r1"]
+}
+
+test "a search never displaces a call that another robot needs" (robots: Robots, dead: List<Bool>) {
+  var voyage = fleet_that_fits(robots)
+  _ = voyage.sail(5m)
+  for i, edit swimmer in voyage.sea.swimmers { swimmer.is_deaf = dead.get(i) == true }
+  _ = voyage.sail(1h)
+  expect voyage.sea.swimmers.all(swimmer => swimmer.is_deaf or not swimmer.has_surfaced(voyage.now))
+}
+
+test "a search doesn't bunch up the long timeouts so that a short one is missed" (
+  short: Timeout,
+  long: Timeout,
+  count: u8,
+) {
+  // The short one is met if it's called after each of the others, which takes 20 s for each.
+  others = 1 + Int(count) % 6
+  relaxed = List.filled(others, (20s * others + 35s + 1s * long, 4000))
+  var voyage = Voyage.new([(25s + 1s * (short % 60), 4000), (1h, 500)] + relaxed)
+  voyage.sea.swimmers[1].is_deaf = true
+  _ = voyage.sail(2h)
+  expect voyage.surfaced() == ["r1"]
+}
+
+test "with a fifth of calls and replies lost, everyone stays down and gets their commands" {
+  var rng = random.new(each(1, 2, 3))
+  var voyage = Voyage.new([(5m, 500), (5m, 4000), (10m, 2000), (5m, 100)])
+  commands = List.filled_by(100, i => "goto {i}")
+  for command in commands {
+    for i in 0..4 { _ = voyage.ship.add_command("r{i}", command) }
+    end = voyage.now + 5m
+    while voyage.now < end {
+      for i, edit swimmer in voyage.sea.swimmers {
+        swimmer.is_deaf = i == 3 or rng.chance(0.1)
+        swimmer.is_mute = rng.chance(0.1)
+      }
+
+      voyage.step(end)
+    }
+  }
+
+  expect voyage.surfaced() == ["r3"] and voyage.sea.swimmers[3].calls > 1000
+  expect voyage.sea.swimmers[..3].all(swimmer => swimmer.obeyed == commands)
+}
