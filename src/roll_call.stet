@@ -20,8 +20,9 @@ pub type RollCall {
   pub readonly modem: Modem,
   pub readonly robots: List<Robot>,
   pub readonly reserved_until: MonotonicTime,
-  awaited: Size? = none,  // The robot that the channel is reserved for.
-  plan: List<Slot> = [],  // What's left of the latest plan.
+  pub readonly is_overloaded: Bool = false,  // Whether the latest call was made without a plan.
+  awaited: Size? = none,                     // The robot that the channel is reserved for.
+  plan: List<Slot> = [],                     // What's left of the latest plan.
   searched_at: MonotonicTime,
 }
   // A window is never cut short, even by its reply.
@@ -77,6 +78,7 @@ pub fn RollCall.next_step(edit self, now: MonotonicTime) -> Step {
   if now < @reserved_until { return :wait(@reserved_until) }
   planned = if @plan.is_empty() { none } else { @position_of(@plan.remove(0).need.address) }
   choice = planner.choose(@robots, @modem, planned, @searched_at, now)
+  @is_overloaded = choice.plan is none and planned is none
   if choice.plan is some(slots) { @plan = slots }
   match choice.action {
     :rest(until) => :wait(until)

@@ -1,0 +1,96 @@
+// The text that the operator reads.
+import unicode
+import ./robot { Robot }
+import ./roll_call { Event, RollCall }
+
+// The table lists this many of a robot's unconfirmed commands, and counts the rest.
+const commands_shown = 3
+
+pub fn event_line(event: Event) -> Text {
+  news = match event.news {
+    :missed(in_a_row) => "no reply ({in_a_row} in a row)"
+    :lost => "LOST, and will be searched for in the spare time"
+    :found(range) => "in contact at {range} m"
+    :confirmed(number, command) => "confirmed #{number} {command}"
+  }
+
+  "{event.robot}: {news}"
+}
+
+fn state_of(robot: Robot) -> Text {
+  if robot.is_lost { return "LOST" }
+  if robot.track.misses > 0 { return "retrying" }
+  if robot.track.fix is none { "unheard" } else { "in contact" }
+}
+
+fn age_of(time: MonotonicTime?, now: MonotonicTime) -> Text {
+  if time is some(then) { "{(now - then).seconds()} s" } else { "-" }
+}
+
+// Until a robot has answered, its deadline is only a guess.
+fn time_left(robot: Robot, now: MonotonicTime) -> Text {
+  if robot.deadline < now { return "overdue" }
+  if robot.track.fix is none { "-" } else { "{(robot.deadline - now).seconds()} s" }
+}
+
+// Returns the robot's oldest unconfirmed commands, each with its number.
+fn numbered_commands(robot: Robot, max_count: Size) -> List<Text> {
+  var lines = List<Text>()
+  for i, command in robot.outbox.unconfirmed.first_items(max_count) {
+    lines.push("#{robot.outbox.confirmed_count + 1 + i} {command}")
+  }
+
+  lines
+}
+
+fn unconfirmed_cell(robot: Robot) -> Text {
+  var shown = numbered_commands(robot, commands_shown)
+  rest = robot.outbox.unconfirmed.size - shown.size
+  if rest > 0 { shown.push("and {rest} more") }
+  if shown.is_empty() { "-" } else { shown.join("; ") }
+}
+
+pub fn status_table(ship: RollCall, now: MonotonicTime) -> Text {
+  var rows: List<List<Text>> = [
+    ["ROBOT", "STATE", "RANGE", "CONTACT AGE", "TIME LEFT", "LAST CALL", "WINDOW", "UNCONFIRMED"],
+  ]
+  for robot in ship.robots {
+    rows.push([
+      robot.vehicle.name,
+      state_of(robot),
+      if robot.track.fix is some(fix) { "{fix.range} m" } else { "-" },
+      age_of(robot.track.fix?.at, now),
+      time_left(robot, now),
+      age_of(robot.called_at, now),
+      "{robot.track.window(ship.modem, now).float_seconds().to_fixed(1)} s",
+      unconfirmed_cell(robot),
+    ])
+  }
+
+  var text = unicode.format_table(rows, [:left, :left, :right, :right, :right, :right, :right])
+  if ship.is_overloaded {
+    text.add("warning: there may not be time to call every robot by its deadline\n")
+  }
+
+  for robot in ship.robots {
+    if robot.track.fix is some(fix) and fix.range > ship.modem.max_range {
+      text.add(
+        "warning: {robot.vehicle.name} is beyond max_range, so its windows may be too short\n"
+      )
+    }
+  }
+
+  text
+}
+
+// Returns a line for every unconfirmed command, since they're forgotten when the program ends.
+pub fn unconfirmed_lines(ship: RollCall) -> Text {
+  var text = ""
+  for robot in ship.robots {
+    for command in numbered_commands(robot, robot.outbox.unconfirmed.size) {
+      text.add("{robot.vehicle.name}: never confirmed {command}\n")
+    }
+  }
+
+  text
+}

@@ -1,0 +1,52 @@
+import json
+import ./fleet { Fleet }
+import ./roll_call { Reply }
+
+const example: [u8] = embed "../fleet.example.json"
+
+// Makes the next call, answers it if there's a range, and returns when its window has closed.
+fn exchange(edit ship: RollCall, range: Int?) -> List<Text> {
+  :transmit(call) = ship.next_step(ship.reserved_until) else panic("a call is wanted")
+  var events = List<Event>()
+  if range is some(meters) {
+    events = ship.hear(Reply { address: call.address, range: meters, call: call.packet[0] })
+  }
+
+  (events + ship.advance(ship.reserved_until)).map(event => event_line(event))
+}
+
+test "the table shows ranges, contact ages and unconfirmed commands" {
+  var ship = RollCall.new(json.decode<Fleet>(example), Clock.monotonic())
+  expect exchange(edit ship, 1520) == ["orca: in contact at 1520 m"]
+  expect exchange(edit ship, none) == ["manta: no reply (1 in a row)"]
+  _ = ship.add_command("orca", "dive 40")
+  for text in ["a", "b", "c", "d", "e"] { _ = ship.add_command("squid", text) }
+
+  expect status_table(ship, ship.reserved_until) == """
+    ROBOT  STATE        RANGE  CONTACT AGE  TIME LEFT  LAST CALL  WINDOW  UNCONFIRMED
+    orca   in contact  1520 m         18 s       41 s       18 s   5.8 s  #1 dive 40
+    manta  retrying         -            -          -        9 s   9.2 s  -
+    squid  unheard          -            -          -          -   9.2 s  #1 a; #2 b; #3 c; and 2 more
+
+    """
+  expect unconfirmed_lines(ship).lines().last() == "squid: never confirmed #5 e"
+}
+
+test "the table marks a robot whose deadline has passed" {
+  start = Clock.monotonic()
+  var ship = RollCall.new(json.decode<Fleet>(example), start)
+  expect ship.advance(start + 61s).map(event => event_line(event))
+    == ["orca: LOST, and will be searched for in the spare time"]
+  expect status_table(ship, start + 61s).lines()[1].words().list()
+    == ["orca", "LOST", "-", "-", "overdue", "-", "9.2", "s", "-"]
+}
+
+test "the table warns of a channel that's too slow for the fleet, and of a range that's too great" {
+  fleet = json.decode<Fleet>(example.replace(": 60", ": 20").replace(": 90", ": 20"))
+  var ship = RollCall.new(fleet, Clock.monotonic())
+  _ = exchange(edit ship, 4001)
+  expect status_table(ship, ship.reserved_until).lines()[4..] == [
+    "warning: there may not be time to call every robot by its deadline",
+    "warning: orca is beyond max_range, so its windows may be too short",
+  ]
+}
