@@ -1,14 +1,64 @@
+// rollcall FLEET --modem HOST:PORT [--status-every DURATION]
 import cli
 import io
 import settings
+import sockets
+import tasks
+import ./caller { Ship }
 import ./fleet { Fleet }
+import ./output { Backlog, Output }
+import ./report
+import ./roll_call { RollCall }
 
 // Keeps contact with underwater robots over one acoustic modem.
 data Options {
-  fleet: cli.File,  // a JSON file that describes the modem and the robots
+  fleet: cli.File,               // a JSON file that describes the modem and the robots
+  modem: settings.Peer,          // where the modem listens
+  status_every: Interval = 30s,  // how often to print the status table
 }
 
-Options is cli.Cli { fleet as "FLEET" }
+Options is cli.Cli {
+  fleet as "FLEET", modem as "--modem HOST:PORT", status_every as "--status-every DURATION"
+}
+
+type Interval = Duration where it > 0s, "must be more than 0"
+
+fn show_status() {
+  now = Clock.monotonic()
+  caller.log_events(Ship.advance(now))
+  output.log("status")
+  Output.add(report.status_table(Ship.snapshot(), now))
+}
+
+fn show_status_every(interval: Duration) {
+  while tasks.sleep(interval) is :woke { show_status() }
+}
+
+// The robots still need their calls if the output can't be written.
+fn write_output() {
+  output.keep_writing() catch e {
+    if not tasks.is_canceled() {
+      Log.line("rollcall: calls go on, but the output is lost: {e}")
+    }
+  }
+}
+
+// Runs until it's canceled, and then prints what's still unconfirmed.
+fn work(options: Options) -> u8 {
+  _ = tasks.all(
+    () => caller.keep_contact(options.modem),
+    () => show_status_every(options.status_every),
+    write_output,
+  )
+
+  show_status()
+  last_words = (Output.take_all() else "") + report.unconfirmed_lines(Ship.snapshot())
+  as_cleanup(() => io.write_stdout(last_words)) catch e {
+    return io.report(3, "rollcall: the final status was lost: {e}")
+  }
+
+  0
+}
 
 fn main() -> u8 {
   options = cli.read<Options>("rollcall") catch e { return cli.report(e) }
@@ -16,6 +66,8 @@ fn main() -> u8 {
     return io.report(2, "rollcall: {e}")
   }
 
-  Console.print(fleet.robots.map(robot => robot.name).join(" "))
-  0
+  with Ship = RollCall.new(fleet, Clock.monotonic()), Output = Backlog {} {
+    (exit_code, _) = sockets.until_signal([:int, :term, :hup], 10s, () => work(options))
+    exit_code
+  }
 }

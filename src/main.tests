@@ -1,11 +1,169 @@
-// These tests run the real main on a simulated machine.
-import server/scenarios { CommandResult, run_command }
+// These tests run the real main on a simulated machine, with a modem that's in the simulated sea.
+import codec
+import json
+import net
+import queue
+import streams
+import server/scenarios { HostProcess, becomes_true, run_command, start_command, wait }
+import ./sea { Echo, Sea, Swimmer }
 
 const example: [u8] = embed "../fleet.example.json"
+const arguments = "fleet.json --modem 127.0.0.1:7000"
 
-test "the example fleet is read" with scenarios {
+// What the modem does with a call. It begins a `slow` one after 4 s, and never says that it has
+// begun a `silent` one, which it does after 4.9 s.
+type Mood = prompt | slow | silent | hangs_up | chatty
+
+data World { sea: Sea? = none, mood: Mood = :prompt }
+
+shared port Ocean = World { launch, carry, swimmers, set_hearing, current_mood, set_mood }
+
+fn World.launch(edit self, now: MonotonicTime) {
+  fleet = json.try_decode<Fleet>(example.utf8_lossy()) else panic("the example is valid")
+  @sea = Sea.new(fleet, [1500, 3600, 300], now)
+}
+
+fn World.carry(edit self, address: u8, packet: [u8], now: MonotonicTime) -> Echo? {
+  edit sea = @sea else panic("the robots are launched first")
+  sea.carry(address, packet, now)
+}
+
+fn World.swimmers(self) -> List<Swimmer> { @sea?.swimmers else [] }
+
+fn World.set_hearing(edit self, index: Size, can_hear: Bool) {
+  if edit @sea is some(sea) { sea.swimmers[index].is_deaf = not can_hear }
+}
+
+fn World.current_mood(self) -> Mood { @mood }
+fn World.set_mood(edit self, mood: Mood) { @mood = mood }
+
+// Makes one call. The ship's next line is read meanwhile, so the sea can tell if it's too soon.
+fn make_call(ship: net.Conn, line: Str) {
+  ["CALL", address, hex] = line.words().list() else panic("that isn't a call")
+  mood = Ocean.current_mood()
+  _ = tasks.sleep(match mood {
+    :slow => 4s
+    :silent => 4.9s
+    else => 0s
+  })
+
+  echo = Ocean.carry(
+    u8(address.to_int() else panic("that isn't an address")),
+    codec.from_hex(hex) else panic("that isn't hex"),
+    Clock.monotonic(),
+  )
+  if mood is :hangs_up { return Net.shutdown(ship) }
+  if mood is :chatty { ship.add("BATTERY \u{1b}[2J low\nREPLY 99 10 01\n") }
+  if mood is not :silent { ship.add("SENDING\n") }
+  if echo is some(reply) {
+    _ = tasks.sleep(reply.at - Clock.monotonic())
+    ship.add("REPLY {reply.address} {reply.range} {codec.hex([reply.call])}\n")
+  }
+}
+
+fn serve_ship(ship: net.Conn) {
+  var lines = streams.LineReader.new(1000)
+  queue.Queue<Text>.new(8).feed_workers(
+    start => while (ship.next_line(edit lines) catch _ { false }) {
+      _ = start(lines.line().utf8_lossy())
+    },
+    line => make_call(ship, line) catch _ {},  // The ship may have hung up.
+  ) catch _ {}
+}
+
+fn fake_modem() {
+  listener = net.listen("127.0.0.1", 7000) catch e { panic("can't listen: {e}") }
+  tasks.workers(() => listener.next_client(), serve_ship)
+}
+
+with Ocean = World {}
+
+fn at_sea(scene: fn(HostProcess)) {
+  scenarios.run(
+    main,
+    autostart: false,
+    files: [("fleet.json", example)],
+    beside: fake_modem,
+    () => {
+      Ocean.launch(Clock.monotonic())
+      scene(start_command(arguments))
+    },
+  )
+}
+
+fn surfaced() -> List<Text> {
+  Ocean.swimmers()
+    .filter(swimmer => swimmer.has_surfaced(Clock.monotonic()))
+    .map(swimmer => swimmer.vehicle.name)
+}
+
+fn prints(ship: HostProcess, text: Str) -> Bool {
+  becomes_true(2m, () => ship.stdout().contains(text))
+}
+
+test "it keeps the fleet down, prints the table, and stops at a signal" with scenarios {
+  at_sea(ship => {
+    wait(5m)
+    expect surfaced().is_empty() and not ship.stdout().contains("no reply")
+    expect ship.stdout().contains("09:00:13 orca: in contact at 1540 m\n")
+    ship.signal(each(:int, :term))
+    expect ship.wait_for_exit(1s) == 0 and ship.stderr() == ""
+    expect ship.stdout().count("CONTACT AGE") >= 10
+    expect ship.stdout().lines().last_items(3).all(row => row.contains("in contact"))
+  })
+}
+
+test "a robot is lost and found again, and the others stay down" with scenarios {
+  at_sea(ship => {
+    wait(1m)
+    Ocean.set_hearing(1, false)
+    expect prints(ship, "manta: LOST")
+    wait(4m)
+    Ocean.set_hearing(1, true)
+    expect becomes_true(1m, () => ship.stdout().count("manta: in contact at") == 2)
+    expect surfaced() == ["manta"]
+  })
+}
+
+test "no call goes out over a reply when the modem is slow, silent or hangs up" with scenarios {
+  (mood, message) = each(
+    (Mood.slow, "orca: in contact"),
+    (:silent, "modem: DOWN, and will be retried: it didn't begin a call within 5s"),
+    (:hangs_up, "modem: DOWN, and will be retried: it closed the connection"),
+    (:chatty, "modem: ignored \"BATTERY "),
+  )
+  Ocean.set_mood(mood)
+  at_sea(ship => {
+    wait(2m)
+    expect ship.stdout().contains(message) and not ship.stdout().contains("\u{1b}")
+    Ocean.set_mood(:prompt)
+    expect prints(ship, "squid: in contact")
+  })
+}
+
+test "after a restart, no call goes out over the reply to the last run's" with scenarios {
+  at_sea(ship => {
+    expect becomes_true(1m, () => Ocean.swimmers()[1].calls == 1)
+    ship.signal(:kill)
+    expect prints(start_command(arguments), "squid: in contact")
+  })
+}
+
+test "calls go on when the output is closed" with scenarios {
+  at_sea(ship => {
+    ship.close_output()
+    wait(3m)
+    expect surfaced().is_empty() and ship.stderr().contains("the output is lost")
+    ship.signal(:term)
+    expect ship.wait_for_exit(1s) == 3
+  })
+}
+
+test "a modem that's down is reported once, and the robots' deadlines are still watched"
+    with scenarios {
   scenarios.run(main, autostart: false, files: [("fleet.json", example)], () => {
-    expect run_command("fleet.json") == CommandResult { stdout: "orca manta squid\n" }
+    ship = start_command(arguments)
+    expect prints(ship, "orca: LOST") and ship.stdout().count("modem: DOWN") == 1
   })
 }
 
@@ -25,7 +183,7 @@ test "a fleet file with a mistake is refused, with the reason" with scenarios {
     autostart: false,
     files: [("fleet.json", example.replace(right, wrong))],
     () => {
-      refused = run_command("fleet.json")
+      refused = run_command(arguments)
       expect refused.exit_code == 2 and refused.stdout == ""
       expect refused.stderr.contains(reason)
     },

@@ -93,6 +93,14 @@ pub fn RollCall.next_step(edit self, now: MonotonicTime) -> Step {
   }
 }
 
+// Notes that the modem began the latest call no later than now. If it was slow to, the reservation
+// is extended, so that the reply still has all of its time.
+pub fn RollCall.note_start(edit self, window: Duration, now: MonotonicTime) {
+  claim @reserved_until >= now + (window - sound.handover)
+
+  @reserved_until = max(@reserved_until, now + (window - sound.handover))
+}
+
 fn RollCall.position_of(self, address: u8) -> Size? {
   @robots.find_where(robot => robot.vehicle.address == address)
 }
@@ -109,3 +117,5 @@ pub fn RollCall.add_command(edit self, name: Str, text: Str) -> Int {
   index = @robots.find_where(robot => robot.vehicle.name == name) else fail NoSuchRobot {}
   @robots[index].add_command(text)
 }
+
+pub fn RollCall.snapshot(self) -> RollCall { self }

@@ -1,0 +1,86 @@
+// The task that works the modem. It makes the calls that the roll call asks for, and passes it the
+// replies.
+import error
+import settings
+import tasks
+import ./modem { Link, Message }
+import ./output
+import ./report
+import ./roll_call { Call, Event, RollCall }
+
+// The modem has this long to say that it has begun a call.
+const start_limit = 5s
+
+const reconnect_delay = 1s
+
+// Wake this to have the caller think again.
+pub const has_work = tasks.Notify.new()
+
+pub shared port Ship = RollCall { advance, next_step, note_start, hear, snapshot }
+
+pub fn log_events(events: [Event]) {
+  for event in events { output.log(report.event_line(event)) }
+}
+
+fn handle(message: Message) {
+  match message {
+    :reply(reply) => log_events(Ship.hear(reply))
+    :sending => output.log("modem: ignored a SENDING that followed no call")
+    :unknown(line) => output.log("modem: ignored \"{line.first_bytes(80)}\"")
+  }
+}
+
+fn send_and_confirm(edit link: Link, call: Call) {
+  tasks.limit_waits(start_limit, () => {
+    link.send(call)
+    loop {
+      message =
+        link.receive(forever) else fail error.other("it didn't begin a call within {start_limit}")
+      if message is :sending { return }
+      handle(message)
+    }
+  })
+}
+
+fn transmit(edit link: Link, call: Call) {
+  // A call that fails may still have gone out, at any time up to now.
+  send_and_confirm(edit link, call) catch e {
+    Ship.note_start(call.window, Clock.monotonic())
+    fail e
+  }
+
+  Ship.note_start(call.window, Clock.monotonic())
+}
+
+fn make_calls(edit link: Link) {
+  while not tasks.is_canceled() {
+    now = Clock.monotonic()
+    log_events(Ship.advance(now))
+    match Ship.next_step(now) {
+      :transmit(call) => transmit(edit link, call)
+      :wait(until) => {
+        heard = tasks.cancel_on_wake(has_work, () => link.receive(until - now))
+        if heard is some(message) { handle(message) }
+      }
+    }
+  }
+}
+
+// Runs until it's canceled, and reconnects whenever the modem fails.
+pub fn keep_contact(address: settings.Peer) {
+  var last_problem = ""
+  loop {
+    {
+      var link = Link.open(address)
+      output.log("modem: connected")
+      last_problem = ""
+      make_calls(edit link)
+    } catch e {
+      problem = "modem: DOWN, and will be retried: {e}"
+      if problem != last_problem and not tasks.is_canceled() { output.log(problem) }
+      last_problem = problem
+    }
+
+    if tasks.sleep(reconnect_delay) is not :woke { return }
+  }
+}
