@@ -6,11 +6,13 @@ import sockets
 import tasks
 import ./caller { Ship }
 import ./fleet { Fleet }
+import ./operator
 import ./output { Backlog, Output }
 import ./report
 import ./roll_call { RollCall }
 
-// Keeps contact with underwater robots over one acoustic modem.
+// Keeps contact with underwater robots over one acoustic modem. On standard input, type a
+// robot's name and a command to send it one, or `status` for the table.
 data Options {
   fleet: cli.File,               // a JSON file that describes the modem and the robots
   modem: settings.Peer,          // where the modem listens
@@ -23,15 +25,8 @@ Options is cli.Cli {
 
 type Interval = Duration where it > 0s, "must be more than 0"
 
-fn show_status() {
-  now = Clock.monotonic()
-  caller.log_events(Ship.advance(now))
-  output.log("status")
-  Output.add(report.status_table(Ship.snapshot(), now))
-}
-
 fn show_status_every(interval: Duration) {
-  while tasks.sleep(interval) is :woke { show_status() }
+  while tasks.sleep(interval) is :woke { operator.show_status() }
 }
 
 // The robots still need their calls if the output can't be written.
@@ -48,10 +43,11 @@ fn work(options: Options) -> u8 {
   _ = tasks.all(
     () => caller.keep_contact(options.modem),
     () => show_status_every(options.status_every),
+    operator.take_requests,
     write_output,
   )
 
-  show_status()
+  operator.show_status()
   last_words = (Output.take_all() else "") + report.unconfirmed_lines(Ship.snapshot())
   as_cleanup(() => io.write_stdout(last_words)) catch e {
     return io.report(3, "rollcall: the final status was lost: {e}")

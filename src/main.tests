@@ -149,6 +149,70 @@ test "after a restart, no call goes out over the reply to the last run's" with s
   })
 }
 
+test "a command is sent without waiting for the robot to be due, and confirmed" with scenarios {
+  at_sea(ship => {
+    expect prints(ship, "squid: in contact")
+    wait(2s)
+    ship.type_text("squid dive 40\nstatus\n")
+    expect becomes_true(15s, () => ship.stdout().contains("squid: confirmed #1 dive 40\n"))
+    expect ship.stdout().contains("squid: queued #1 dive 40\n")
+      and ship.stdout().contains(" s  #1 dive 40\n")
+    expect Ocean.swimmers()[2].obeyed == ["dive 40"]
+  })
+}
+
+test "commands, a search and a modem that hangs up, all at once" with scenarios {
+  at_sea(ship => {
+    commands = List.filled_by(30, i => "goto {i}")
+    _ = tasks.all(
+      () => for command in commands {
+        ship.type_text("orca {command}\nsquid {command}\nstatus\n")
+        wait(7s)
+      },
+      () => {
+        wait(40s)
+        Ocean.set_hearing(1, false)
+      },
+      () => {
+        wait(2m)
+        Ocean.set_mood(:hangs_up)
+        expect prints(ship, "modem: DOWN")
+        Ocean.set_mood(:prompt)
+      },
+    )
+
+    ship.close_input()
+    wait(3m)
+    expect surfaced() == ["manta"]
+    expect Ocean.swimmers().map(swimmer => swimmer.obeyed) == [commands, [], commands]
+    expect ship.stdout().count(": confirmed #") == 60
+  })
+}
+
+test "a line with a mistake is refused, and what was never confirmed is listed at the end"
+    with scenarios {
+  at_sea(ship => {
+    ship.type_text(
+      "whale up\norca {"x".repeat(29)}\norca\n{"x".repeat(70_000)}\norca up\norca dive 4"
+    )
+    ship.close_input()
+    wait(1s)
+    ship.signal(:int)
+    expect ship.wait_for_exit(1s) == 0
+    for line in [
+      `REFUSED "whale up": no robot has that name`,
+      `x": a command can have at most 28 bytes`,
+      `REFUSED "orca": expected a robot's name and a command, or the word status`,
+      `REFUSED line 4: it's too long`,
+      `REFUSED "orca dive 4": the input ended before the line did`,
+    ] {
+      expect ship.stdout().contains(line)
+    }
+
+    expect ship.stdout().ends_with("-\norca: never confirmed #1 up\n")
+  })
+}
+
 test "calls go on when the output is closed" with scenarios {
   at_sea(ship => {
     ship.close_output()

@@ -17,14 +17,13 @@ pub type Outbox {
   // No command is too long to send, which would block those behind it.
   claim every command in @unconfirmed { 4 + command.size <= @limit }
 
-pub data TooLong { max_bytes: Int }
+pub data BadLength { max_bytes: Int }
 
 pub fn Outbox.new(limit: PacketBytes) -> Outbox { Outbox { limit } }
 
 // Queues a command, and returns its number. The first is 1.
 pub fn Outbox.add(edit self, text: Str) -> Int {
-  require not text.is_empty()
-  claim fails == (text.size > 255 or 4 + text.size > @limit)
+  claim fails == (text.is_empty() or text.size > 255 or 4 + text.size > @limit)
   claim if succeeds {
     @unconfirmed.size == old @unconfirmed.size + 1 and @unconfirmed.last() == text
   }
@@ -33,7 +32,7 @@ pub fn Outbox.add(edit self, text: Str) -> Int {
   claim if fails { identical(self, old self) }
 
   max_bytes = longest_command(@limit)
-  if text.size > max_bytes { fail TooLong { max_bytes } }
+  if not (1 <= text.size <= max_bytes) { fail BadLength { max_bytes } }
   @unconfirmed.push(copy text)
   @confirmed_count + @unconfirmed.size
 }

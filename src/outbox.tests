@@ -63,6 +63,7 @@ test "a command that could never be sent is refused" {
   (limit, max_bytes) = each((5, 1), (32, 28), (1000, 255))
   var outbox = Outbox.new(limit)
   expect outbox.add("x".repeat(max_bytes + 1)) fails e and e.max_bytes == max_bytes
+  expect outbox.add("") fails BadLength { .. }
   expect outbox.add("x".repeat(max_bytes)) == 1
 }
 

@@ -1,5 +1,6 @@
 // The state of the channel and of every robot. It's told the time, and does no input or output.
 import ./fleet { Fleet, Meters, Modem }
+import ./outbox { BadLength }
 import ./plan { Slot }
 import ./planner
 import ./robot { News, Robot }
@@ -113,7 +114,7 @@ pub fn RollCall.hear(edit self, reply: Reply) -> List<Event> {
 }
 
 // Queues a command for the robot with this name, and returns its number.
-pub fn RollCall.add_command(edit self, name: Str, text: Str) -> Int {
+pub fn RollCall.add_command(edit self, name: Str, text: Str) -> Int fails NoSuchRobot | BadLength {
   index = @robots.find_where(robot => robot.vehicle.name == name) else fail NoSuchRobot {}
   @robots[index].add_command(text)
 }
