@@ -47,8 +47,10 @@ fn work(options: Options) -> u8 {
     write_output,
   )
 
+  // The backlog is emptied first, since a full one would drop the table.
+  backlog = Output.take_all() else ""
   operator.show_status()
-  last_words = (Output.take_all() else "") + report.unconfirmed_lines(Ship.snapshot())
+  last_words = backlog + (Output.take_all() else "") + report.unconfirmed_lines(Ship.snapshot())
   as_cleanup(() => io.write_stdout(last_words)) catch e {
     return io.report(3, "rollcall: the final status was lost: {e}")
   }

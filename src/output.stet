@@ -42,7 +42,9 @@ pub fn log(line: Str) {
 
 // Writes text as it's added, until it's canceled or a write fails.
 pub fn keep_writing() {
-  while has_text.wait_for_item(() => Output.take_all()) is :ok(text) { io.write_stdout(text) }
+  while has_text.wait_for_item(() => Output.take_all()) is :ok(text) {
+    as_cleanup(() => io.write_stdout(text))  // A signal doesn't lose text that has been taken.
+  }
 }
 
 test "text that piles up is dropped, and the gap is marked" {

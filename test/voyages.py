@@ -1,0 +1,103 @@
+#!/usr/bin/env python3
+"""Runs the built program against the practice modem, with real time, sockets, pipes and signals."""
+import contextlib
+import json
+import os
+import socket
+import subprocess
+import sys
+import threading
+import time
+from concurrent.futures import ThreadPoolExecutor
+
+sys.dont_write_bytecode = True
+from practice_modem import Sea
+
+
+def fleet_of(timeouts, packet_bytes):
+    """Each window is about 1.5 s. The robots are named r0, r1 and so on."""
+    modem = dict(packet_bytes=packet_bytes, call_seconds=0.1, reply_seconds=0.1, max_range=200)
+    robots = [
+        dict(name=f"r{i}", address=i, top_speed=2, surfaces_after_seconds=timeout)
+        for i, timeout in enumerate(timeouts)
+    ]
+    return dict(ship_speed=1, modem=modem, robots=robots)
+
+
+@contextlib.contextmanager
+def voyage(name, fleet, silent=(), stdout=subprocess.PIPE):
+    with open(f"{name}.json", "w") as file:
+        json.dump(fleet, file)
+    sea = Sea(fleet, silent, say=lambda _: None)
+    with socket.create_server(("127.0.0.1", 0)) as listener:
+        listener.settimeout(20)
+        address = f"127.0.0.1:{listener.getsockname()[1]}"
+        command = [os.environ["PROGRAM"], f"{name}.json", "--modem", address]
+        ship = subprocess.Popen(command, stdin=subprocess.PIPE, stdout=stdout, text=True)
+        try:
+            threading.Thread(target=sea.serve, args=[listener.accept()[0]], daemon=True).start()
+            yield ship, sea
+        finally:
+            ship.kill()
+            ship.wait()
+    assert not sea.faults, sea.faults
+
+
+def wait_until(condition):
+    deadline = time.monotonic() + 45
+    while not condition():
+        assert time.monotonic() < deadline, "gave up waiting"
+        time.sleep(0.1)
+
+
+def stop(ship):
+    ship.terminate()
+    output, _ = ship.communicate(timeout=20)
+    assert ship.returncode == 0, ship.returncode
+    return output
+
+
+def commands_and_a_lost_robot():
+    with voyage("small", fleet_of([15, 15, 60], 16), silent=["r2"]) as (ship, sea):
+        ship.stdin.write("r0 dive 40\nr0 goto 12 70\nr2 abort\n")
+        ship.stdin.flush()
+        wait_until(lambda: len(sea.calls) >= 14)
+        assert sea.robots[0].obeyed == ["dive 40", "goto 12 70"], sea.robots[0].obeyed
+        assert not sea.robots[0].has_surfaced() and not sea.robots[1].has_surfaced()
+        assert [name for _, name in sea.calls].count("r2") > 3, sea.calls
+        output = stop(ship)
+        assert "r0: confirmed #2 goto 12 70\n" in output and "r2: LOST" in output, output
+        assert output.endswith("r2: never confirmed #1 abort\n"), output
+
+
+def a_flood_of_commands_with_output_that_nobody_reads():
+    commands = [f"{i:0255}" for i in range(100_000)]
+    with voyage("flood", fleet_of([15, 15], 65535)) as (ship, sea):
+        ship.stdin.write("".join(f"r0 {command}\n" for command in commands))
+        ship.stdin.flush()
+        wait_until(lambda: len(sea.calls) >= 14)
+        obeyed = list(sea.robots[0].obeyed)
+        assert len(obeyed) >= 255 and obeyed == commands[: len(obeyed)]
+        assert not any(robot.has_surfaced() for robot in sea.robots.values())
+        output = stop(ship)
+        assert "lines were dropped" in output and "CONTACT AGE" in output
+        assert output.endswith(f"r0: never confirmed #100000 {commands[-1]}\n")
+
+
+def the_largest_fleet():
+    with voyage("large", fleet_of([12] + [600] * 255, 32)) as (ship, sea):
+        ship.stdin.write("".join(f"r{i} up\n" for i in range(256)))
+        ship.stdin.flush()
+        wait_until(lambda: len(sea.calls) >= 14)
+        assert not sea.robots[0].has_surfaced()
+        assert stop(ship).count("\nr255 ") >= 1
+
+
+with ThreadPoolExecutor() as pool:
+    tests = [
+        commands_and_a_lost_robot,
+        a_flood_of_commands_with_output_that_nobody_reads,
+        the_largest_fleet,
+    ]
+    for result in [pool.submit(test) for test in tests]:
+        result.result()
