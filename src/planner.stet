@@ -99,7 +99,17 @@ fn by_deadline(robots: [Robot]) -> List<Size> {
     if not robot.is_lost { indexes.push(index) }
   }
 
-  indexes.sorted_by(index => robots[index].deadline)
+  indexes.sorted_by(index => (robots[index].deadline, robots[index].track.misses))
+}
+
+// Chooses among the `urgent` robots when there may not be time for them all. One with a short
+// timeout is nearly always the most urgent, so it has to be due, or it would take the whole
+// channel.
+fn last_resort(urgent: [Size], robots: [Robot], now: MonotonicTime) -> Size {
+  claim urgent.has(result)
+
+  if urgent.first_where(index => robots[index].due_at() <= now) is some(index) { return index }
+  urgent.min_by(index => robots[index].called_at else now) else panic("some robot isn't lost")
 }
 
 // The plan calls every robot that isn't lost by its deadline, and begins no sooner than `from`.
@@ -159,5 +169,5 @@ pub fn choose(
     return Choice { action: :call(index), plan: none }
   }
 
-  Choice { action: :call(urgent[0]), plan: none }
+  Choice { action: :call(last_resort(urgent, robots, now)), plan: none }
 }

@@ -191,3 +191,11 @@ test "with a fifth of calls and replies lost, everyone stays down and gets their
   expect voyage.surfaced() == ["r3"] and voyage.sea.swimmers[3].calls > 1000
   expect voyage.sea.swimmers[..3].all(swimmer => swimmer.obeyed == commands)
 }
+
+test "when there isn't time for everyone, a short timeout doesn't take the whole channel" {
+  // With a call to r0 after each, there's only time for 13 of the 14 others. So one robot has to
+  // go.
+  var voyage = Voyage.new([(25s, 4200)] + List.filled(14, (270s, 4200)))
+  _ = voyage.sail(280s)
+  expect voyage.surfaced().size == 1
+}
