@@ -53,6 +53,11 @@ fn transmit(edit link: Link, call: Call) {
 }
 
 fn make_calls(edit link: Link) {
+  // The modem gets only the call that the channel has just been reserved for.
+  claim before Link.send(_, sent) {
+    last Ship.next_step returned :transmit(call) and call == sent
+  }
+
   while not tasks.is_canceled() {
     now = Clock.monotonic()
     log_events(Ship.advance(now))

@@ -6,6 +6,7 @@ import sockets
 import tasks
 import ./caller { Ship }
 import ./fleet { Fleet }
+import ./modem
 import ./operator
 import ./output { Backlog, Output }
 import ./report
@@ -22,6 +23,8 @@ data Options {
 Options is cli.Cli {
   fleet as "FLEET", modem as "--modem HOST:PORT", status_every as "--status-every DURATION"
 }
+
+claim never uses modem.Link.send except [caller.make_calls]
 
 type Interval = Duration where it > 0s, "must be more than 0"
 

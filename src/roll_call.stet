@@ -26,6 +26,7 @@ pub type RollCall {
   plan: List<Slot> = [],                     // What's left of the latest plan.
   searched_at: MonotonicTime,
 }
+  claim every robot in @robots { robot.outbox.limit == @modem.packet_bytes }
   // A window is never cut short, even by its reply.
   claim every method { @reserved_until >= old @reserved_until }
 
@@ -69,7 +70,7 @@ pub fn RollCall.next_step(edit self, now: MonotonicTime) -> Step {
     any robot in old @robots {
       call.address == robot.vehicle.address
         and call.window == robot.track.window(@modem, now)
-        and call.packet.size <= robot.outbox.limit
+        and call.packet.size <= @modem.packet_bytes
         and if robot.is_lost {
           planner.keeps_contact(@plan, old @robots, @modem, @reserved_until)
         }

@@ -77,6 +77,12 @@ pub proof fn no_reply_is_cut_off(
   claim (track.window(modem, start) - modem.call_time - modem.reply_time - 1s).micros() * 1400
     >= 2 * distance * 1_000_000
 
+  // The call's arrival allows for that too, unless the clock is about to run out, in 18,000 years.
+  claim if start <= MonotonicTime.distant_future() - 100_000h {
+    (track.arrival(modem, start) - start - modem.call_time - 500ms).micros() * 1400
+      >= distance * 1_000_000
+  }
+
   reach_covers(track, modem, start, distance, time)
 }
 
