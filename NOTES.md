@@ -5,7 +5,9 @@
   a real modem needs an adapter, and the robots have to read this program's packets.
 - **Is a retry "a call that another needs"?** I took it to be. A search has to leave room for one
   retry as well as for everyone's next call. So if the robots in contact fill the channel, a lost one
-  isn't searched for at all.
+  isn't searched for at all. Its LAST CALL in the table then keeps growing.
+- **Should commands expire, or outlast a restart?** They do neither. A lost robot gets its commands
+  whenever it's found, however old they are. They're kept in memory, and a clean stop lists them.
 
 ## Rules that must always hold
 1. The ship never transmits during a window reserved for a reply.
@@ -15,3 +17,29 @@
 5. A robot gets my commands once each and in order, and each shows as unconfirmed until the robot
    has answered a call that carried it.
 6. Nothing that I type, and no output that I leave unread, holds up a call that a robot needs.
+
+## Other rules
+- A deadline counts from the start of the last call that the robot answered. Before its first answer,
+  it counts from the start of the program.
+- The program begins by listening for the longest window, in case an earlier run has just made a call.
+  Then it calls everyone, the shortest timeout first.
+- A window stays reserved to its end, even after the reply. It has 1 s of margin.
+- Each miss widens a robot's window by a tenth of `max_range`, up to the whole of it.
+- A robot is called halfway to its deadline, and sooner if it has commands or the channel is busy.
+- A missed call is retried as soon as the others' deadlines allow. A robot is lost after three misses
+  in a row, or once its deadline has passed. Any answer to its latest call, even a late one, finds it.
+- Lost robots are searched for in turn, but those whose deadlines haven't passed come first.
+- A call that's made just for commands needs spare time, as a search does. But every call carries them.
+- A robot gets no commands until it has answered once in this run.
+- A command has at most `packet_bytes` minus 4 bytes, and at most 255. A longer one is refused, and so is
+  a line with a control character, or a last line with no newline, which may have been cut short.
+- If there's no plan that meets every deadline, the table says so. The most urgent robot that's due is
+  then called, and searches stop.
+- If the modem fails, the program says so and tries again every second. It ignores, and reports, lines
+  that it can't read. It ignores replies from addresses that aren't in the fleet.
+- The end of the input doesn't stop the program, and nor does closed output. Once a megabyte of output
+  is unread, further lines are dropped and counted. Times are in UTC.
+- SIGINT, SIGTERM or SIGHUP prints the table and every unconfirmed command, and exits with 0, or with 3
+  if they can't be printed. A bad option or fleet file exits with 2.
+- A fleet file's speeds go up to 100 m/s, its range to 10,000 km, its times to a year, and its packets
+  from 5 to 65,535 bytes.

@@ -1,3 +1,73 @@
 # Acoustic Roll Call
-Keeps contact with several underwater robots over one acoustic modem. fleet.example.json shows how
-to describe a fleet.
+`rollcall` keeps contact with several underwater robots over one acoustic modem, so that none of them
+surfaces for lack of a call. It times each call from the robot's last range and top speed, fits your
+commands into the calls, retries losses, and searches for silent robots in the spare time.
+
+## Try it
+Build tmp/main with `stet build`. With no modem at hand, start the practice one in another terminal:
+
+    python3 test/practice_modem.py fleet.example.json 7000 --silent manta
+
+Then run this, and stop it with Ctrl-C:
+
+    tmp/main fleet.example.json --modem 127.0.0.1:7000
+
+Type `orca dive 40` to send orca the command `dive 40`, or `status` for the table. The table is also
+printed every 30 s, which `--status-every 10s` changes.
+
+    ROBOT  STATE        RANGE  CONTACT AGE  TIME LEFT  LAST CALL  WINDOW  UNCONFIRMED
+    orca   in contact  1000 m          4 s       55 s        4 s   5.0 s  -
+    manta  LOST             -            -          -       13 s   9.2 s  #1 abort
+    squid  in contact  3000 m         32 s      147 s       32 s   7.9 s  #1 goto 12 70
+
+CONTACT AGE counts from the last call that the robot answered, and TIME LEFT is until it may surface.
+WINDOW is how long a call to it would reserve the channel now.
+
+## The fleet file
+See fleet.example.json. Every field is required. Speeds are in m/s, with up to two decimal places.
+
+| Field | Meaning |
+|-|-|
+| `ship_speed` | The ship's top speed while it works |
+| `modem.packet_bytes` | The most that one call may carry |
+| `modem.call_seconds` | How long the ship takes to transmit a full packet |
+| `modem.reply_seconds` | From the end of a call at the robot to the end of its reply |
+| `modem.max_range` | In meters. Nothing is heard from farther away |
+| `name`, `address` | What you call a robot, and what the modem calls it (0 to 255) |
+| `top_speed` | The robot's top speed, including any current |
+| `surfaces_after_seconds` | How long it stays down without hearing a call addressed to it |
+
+## The modem and the robots
+The modem, or an adapter in front of it, speaks lines over TCP. Packets are in hex.
+
+| From | Line | Meaning |
+|-|-|-|
+| Ship | `CALL ADDRESS PACKET` | Transmit this now |
+| Modem | `SENDING` | It has begun. This should take under 0.5 s. After 5 s, drop the call instead |
+| Modem | `REPLY ADDRESS RANGE PACKET` | A robot answered, from this many whole meters away |
+
+A call's packet has its number (one byte), the number of its first command (two bytes, high first),
+and then each command as a length byte and UTF-8 text. The commands' numbers count up, and wrap after
+65535. A robot obeys each command whose number wasn't in the previous call that it heard. It answers
+every call addressed to it, with a packet whose first byte is the call's number.
+
+## What's proved
+- **No call in a reserved window.** The modem gets only calls that the channel has been reserved for.
+  None is granted before the last reservation ends, and no reservation is ever shortened. Reading the
+  clock, and extending the window when the modem starts late, are only tested.
+- **Windows are long enough.** Sound at 1,400 m/s has time to go there and back, wherever in range a
+  robot can have got to from its recorded range at its recorded speed. More misses never shorten the
+  window. Recording the range and the speed is only tested.
+- **A search leaves time for the others.** A lost robot is called only if there's then a plan, starting
+  after that window, in which every robot that isn't lost hears its next call by its deadline. That
+  the ship then meets those deadlines and later ones, with room for a retry, is only tested. So are
+  which robots count as lost, and that searches happen at all.
+- **Commands are packed whole,** oldest first, as many as fit, and no packet exceeds `packet_bytes`. A
+  robot's queue gives up just the commands that its latest call carried, and only at an answer with
+  that call's number.
+
+## What's only tested
+The rest is tested against a simulated sea, which checks every call for a collision and for its size.
+That covers generated fleets, lost calls and replies, commands being obeyed once each, a modem that's
+slow or hangs up, and a restart. test/voyages.py runs the built program in real time, with 256 robots,
+and with 100,000 commands and output that nobody reads. It has never been tried with a real modem.
