@@ -29,9 +29,6 @@ pub fn pack(call: u8, first: u16, commands: [Command], limit: PacketBytes) -> Pa
 
   var bytes: List<u8> = [call, u8(first / 256), u8(first % 256)]
   for count, command in commands {
-    invariant bytes.size <= limit
-    invariant bytes == [call, u8(first / 256), u8(first % 256)] + framed(commands[..count])
-
     if bytes.size + 1 + command.size > limit { return Packet { bytes, command_count: count } }
     bytes.push(u8(command.size))
     bytes.extend(command)

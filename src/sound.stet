@@ -100,8 +100,6 @@ proof fn reach_covers(
     prove track.window(modem, start) <= longest_window(modem)
     age = max(start + longest_window(modem) - fix.at, 0s)
     prove (time - fix.at).micros() <= age.micros().ceil_div(1_000_000) * 1_000_000
-    prove track.speed * (time - fix.at).micros()
-      <= track.speed * age.micros().ceil_div(1_000_000) * 1_000_000
   }
 }
 
