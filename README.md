@@ -62,9 +62,9 @@ every call addressed to it, with a packet whose first byte is the call's number.
   after that window, in which every robot that isn't lost hears its next call by its deadline. That
   the ship then meets those deadlines and later ones, with room for a retry, is only tested. So are
   which robots count as lost, and that searches happen at all.
-- **Commands are packed whole,** oldest first, as many as fit, and no packet exceeds `packet_bytes`. A
-  robot's queue gives up just the commands that its latest call carried, and only at an answer with
-  that call's number.
+- **Commands are packed whole,** oldest first, and no packet exceeds `packet_bytes`. A robot's queue
+  gives up just the commands that its latest call carried, and only at an answer with that call's
+  number. Passing packets and answers between that queue and the modem is only tested.
 
 ## What's only tested
 The rest is tested against a simulated sea, which checks every call for a collision and for its size.

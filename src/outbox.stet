@@ -29,6 +29,7 @@ pub fn Outbox.add(edit self, text: Str) -> Int {
   }
 
   claim @unconfirmed[..old @unconfirmed.size] == old @unconfirmed
+  claim @call == old @call and @carried == old @carried
   claim if fails { identical(self, old self) }
 
   max_bytes = longest_command(@limit)

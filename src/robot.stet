@@ -34,6 +34,9 @@ pub fn Robot.new(fleet: Fleet, vehicle: Vehicle, now: MonotonicTime) -> Robot {
 }
 
 pub fn Robot.need(self) -> Need {
+  // The planner's claims read a robot's deadline through this.
+  claim result.deadline == @deadline and result.track == @track
+
   Need {
     address: @vehicle.address,
     track: @track,
