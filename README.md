@@ -67,7 +67,8 @@ every call addressed to it, with a packet whose first byte is the call's number.
   number. Passing packets and answers between that queue and the modem is only tested.
 
 ## What's only tested
-The rest is tested against a simulated sea, which checks every call for a collision and for its size.
+The rest is tested against a simulated sea, which checks every call for its size, for a collision, and
+for starting in a reserved window, whose length it works out for itself.
 That covers generated fleets, lost calls and replies, commands being obeyed once each, a modem that's
 slow or hangs up, and a restart. test/voyages.py runs the built program in real time, with 256 robots,
 and with 100,000 commands and output that nobody reads. It has never been tried with a real modem.

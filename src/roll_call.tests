@@ -6,7 +6,13 @@ import ./sea { Sea }
 // The longest window is 10 s.
 const modem = Modem { packet_bytes: 16, call_time: 1s, reply_time: 2s, max_range: 4200 }
 
-type Voyage { ship: RollCall, sea: Sea, now: MonotonicTime, calls: Text = "" }
+type Voyage {
+  ship: RollCall,
+  sea: Sea,
+  now: MonotonicTime,
+  window_end: MonotonicTime = MonotonicTime.distant_past(),
+  calls: Text = "",
+}
 
 // Each robot is its timeout and its first range. They're named r0, r1 and so on.
 fn Voyage.new(robots: [(Duration, Int)]) -> Voyage {
@@ -33,6 +39,8 @@ fn Voyage.step(edit self, end: MonotonicTime) {
       @now = min(until, end)
     }
     :transmit(call) => {
+      expect @now >= @window_end
+      @window_end = @now + call.window
       @calls.add("{call.address}")
       echo = @sea.carry(call.address, call.packet, @now) else return
       _ = @ship.hear(Reply { address: echo.address, range: echo.range, call: echo.call })

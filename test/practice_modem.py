@@ -13,7 +13,10 @@ class Robot:
     def __init__(self, entry, distance):
         self.name = entry["name"]
         self.timeout = entry["surfaces_after_seconds"]
+        self.top_speed = entry["top_speed"]
         self.distance = distance
+        self.answered_at = None
+        self.unanswered = 0
         self.heard_at = time.monotonic()
         self.longest_silence = 0
         self.previous_numbers = set()
@@ -39,14 +42,14 @@ class Robot:
 
 class Sea:
     def __init__(self, fleet, silent=(), loss=0, say=print):
-        self.modem = fleet["modem"]
+        self.modem, self.ship_speed = fleet["modem"], fleet["ship_speed"]
         spacing = self.modem["max_range"] // (len(fleet["robots"]) + 1)
         self.robots = {
             entry["address"]: Robot(entry, spacing * (i + 1))
             for i, entry in enumerate(fleet["robots"])
         }
         self.silent, self.loss, self.say = silent, loss, say
-        self.busy_until = 0
+        self.busy_until = self.reserved_until = 0
         self.calls = []
         self.faults = []
 
@@ -54,23 +57,36 @@ class Sea:
         self.faults.append(text)
         self.say(f"FAULT: {text}")
 
+    def time_owed(self, robot, now):
+        """Returns the least time that the ship has to keep free from the start of a call."""
+        farthest = edge = self.modem["max_range"]
+        if robot.answered_at is not None:
+            drift = (robot.top_speed + self.ship_speed) * (now - robot.answered_at)
+            farthest = min(robot.distance + drift + robot.unanswered * edge / 10, edge)
+        return self.modem["call_seconds"] + 2 * farthest / 1400 + self.modem["reply_seconds"] + 0.5
+
     def carry(self, address, packet):
         """Returns the reply's line and its delay, or None if the call or the reply is lost."""
         now, robot = time.monotonic(), self.robots[address]
         self.calls.append((now, robot.name))
         if now < self.busy_until:
             self.fault(f"the call to {robot.name} went out over a reply")
+        elif now < self.reserved_until:
+            self.fault(f"the call to {robot.name} went out in a reserved window")
         if len(packet) > self.modem["packet_bytes"]:
             self.fault(f"the call to {robot.name} has {len(packet)} bytes")
         travel = robot.distance / SOUND_SPEED
         heard_at = now + self.modem["call_seconds"] + travel
         self.busy_until = heard_at + self.modem["reply_seconds"] + travel
+        self.reserved_until = now + self.time_owed(robot, now)
+        robot.unanswered += 1
         if robot.name in self.silent or random.random() < self.loss:
             return None
         for command in robot.hear(packet, heard_at):
             self.say(f"{robot.name} obeys: {command}")
         if random.random() < self.loss:
             return None
+        robot.answered_at, robot.unanswered = heard_at, 0
         return f"REPLY {address} {robot.distance} {packet[:1].hex()}\n", self.busy_until - now
 
     def serve(self, ship):
