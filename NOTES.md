@@ -4,8 +4,11 @@
 - **Which modem is it?** The spec names none. The program speaks a small line protocol over TCP, so
   a real modem needs an adapter, and the robots have to read this program's packets.
 - **Is a retry "a call that another needs"?** I took it to be. A search has to leave room for one
-  retry as well as for everyone's next call. So if the robots in contact fill the channel, a lost one
-  isn't searched for at all. Its LAST CALL in the table then keeps growing.
+  retry of a robot in contact, as well as for everyone's next call. So if the robots in contact fill
+  the channel, a lost one isn't searched for at all. Its LAST CALL in the table then keeps growing.
+- **Who gives way when there isn't time for everyone?** Lost robots do, and the one with the least
+  time left is the first to be left out of the plan. It's still called whenever that costs the rest
+  nothing.
 - **Should commands expire, or outlast a restart?** They do neither. A lost robot gets its commands
   whenever it's found, however old they are. They're kept in memory, and a clean stop lists them.
 
@@ -13,6 +16,7 @@
 1. The ship never transmits during a window reserved for a reply.
 2. The window is long enough for the reply, wherever the robot can have got to at its top speed.
 3. Searching for a lost robot never displaces a call that another needs to meet its deadline.
+   That other robot may be lost too, as long as its deadline is still ahead.
 4. Commands are packed whole, and never exceed the packet's byte limit.
 5. A robot gets my commands once each and in order, and each shows as unconfirmed until the robot
    has answered a call that carried it.
@@ -28,13 +32,14 @@
 - A robot is called halfway to its deadline, and sooner if it has commands or the channel is busy.
 - A missed call is retried as soon as the others' deadlines allow. A robot is lost after three misses
   in a row, or once its deadline has passed. Any answer to its latest call, even a late one, finds it.
-- Lost robots are searched for in turn, but those whose deadlines haven't passed come first.
+- Lost robots are searched for in turn, but those whose deadlines haven't passed come first. Each of
+  those has time for one more call set aside until its deadline, however many it has missed.
 - A call that's made just for commands needs spare time, as a search does. But every call carries them.
 - A robot gets no commands until it has answered once in this run.
 - A command has at most `packet_bytes` minus 4 bytes, and at most 255. A longer one is refused, and so is
   a line with a control character, or a last line with no newline, which may have been cut short.
-- If there's no plan that meets every deadline, the table says so. The most urgent robot that's due is
-  then called, and searches stop.
+- If there's no plan even for the robots that aren't lost, the table says so. The most urgent of them
+  that's due is then called, and searches stop.
 - If the modem fails, the program says so and tries again every second. It ignores, and reports, lines
   that it can't read. It ignores replies from addresses that aren't in the fleet.
 - The end of the input doesn't stop the program, and nor does closed output. Once a megabyte of output

@@ -59,9 +59,12 @@ every call addressed to it, with a packet whose first byte is the call's number.
   robot can have got to from its recorded range at its recorded speed. More misses never shorten the
   window. Recording the range and the speed is only tested.
 - **A search leaves time for the others.** A lost robot is called only if there's then a plan, starting
-  after that window, in which every robot that isn't lost hears its next call by its deadline. That
-  the ship then meets those deadlines and later ones, with room for a retry, is only tested. So are
-  which robots count as lost, and that searches happen at all.
+  after that window, in which every robot that isn't lost hears its next call by its deadline. The
+  plan does the same for every other lost robot whose deadline is still ahead, unless the planner
+  found no plan for everyone even without the search. Even then, an overdue robot is never searched
+  for without a plan for them all. It's only tested that the planner finds plans, that the ship then
+  meets those deadlines and later ones, with room for a retry, and that searches happen at all. So is
+  which robots count as lost.
 - **Commands are packed whole,** oldest first, and no packet exceeds `packet_bytes`. A robot's queue
   gives up just the commands that its latest call carried, and only at an answer with that call's
   number. Passing packets and answers between that queue and the modem is only tested.

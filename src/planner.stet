@@ -1,5 +1,5 @@
 // Chooses what to do with a free channel. A call is made when it's wanted, provided that there's
-// then still a plan for calling everyone in time.
+// then still a plan for calling everyone in time. That includes a lost robot, until its deadline.
 import ./fleet { Modem }
 import ./plan { Need, Slot }
 import ./robot { Robot }
@@ -14,13 +14,25 @@ type Purpose = contact | commands | search
 
 data Want { robot: Size, purpose: Purpose, since: MonotonicTime }
 
-// Lost robots take turns, but those that can still be kept from surfacing come first.
-fn wanted_searches(robots: [Robot], searched_at: MonotonicTime, now: MonotonicTime) -> List<Want> {
+// With this cutoff, a plan is only for the robots that aren't lost.
+const no_lost_robots = MonotonicTime.distant_future()
+
+// If every robot is lost and no call leaves a plan, the planner looks again after this long.
+const pause = 100ms
+
+// Lost robots take turns, but those that can still be kept from surfacing come first. If plans
+// leave one of those out, it goes to the head of the line, since no later call is set aside for it.
+fn wanted_searches(
+  robots: [Robot],
+  cutoff: MonotonicTime,
+  searched_at: MonotonicTime,
+  now: MonotonicTime,
+) -> List<Want> {
   var wants = List<Want>()
   for index, robot in robots {
-    if robot.is_lost {
-      wants.push(Want { robot: index, purpose: :search, since: searched_at })
-    }
+    if not robot.is_lost { continue }
+    since = if now <= robot.deadline < cutoff { MonotonicTime.distant_past() } else { searched_at }
+    wants.push(Want { robot: index, purpose: :search, since })
   }
 
   wants.sorted_by(want => {
@@ -45,12 +57,50 @@ fn wanted_calls(robots: [Robot], now: MonotonicTime) -> List<Want> {
   wants.sorted_by(want => (robots[want.robot].track.misses, robots[want.robot].deadline))
 }
 
-fn needs_of(robots: [Robot]) -> List<Need> {
-  claim every robot in robots { robot.is_lost or result.has(robot.need()) }
+fn is_planned_for(robot: Robot, cutoff: MonotonicTime) -> Bool {
+  not robot.is_lost or robot.deadline >= cutoff
+}
+
+fn needs_of(robots: [Robot], cutoff: MonotonicTime) -> List<Need> {
+  robots.filter(robot => is_planned_for(robot, cutoff)).map(robot => robot.need())
+}
+
+// Returns the earliest deadline that a lost robot can have and still be planned for. That's `now`,
+// unless there's no plan for everyone. Then the lost robots with the least time left are left out.
+fn find_cutoff(robots: [Robot], modem: Modem, now: MonotonicTime) -> MonotonicTime {
+  claim if has_time_for_everyone(robots, modem, now) { result == now }
+
+  deadlines = robots
+    .filter_map(robot => if robot.is_lost and robot.deadline >= now {
+      robot.deadline
+    } else {
+      none
+    })
+    .sorted()
+  if deadlines.is_empty() or plan.find(needs_of(robots, now), modem, now) is not none { return now }
+  left_out =
+    deadlines.partition_point(cutoff => plan.find(needs_of(robots, cutoff), modem, now) is none)
+  deadlines.get(left_out) else no_lost_robots
+}
+
+// Returns what's needed after a call that's made now. It isn't expected to find a lost robot.
+fn needs_after(
+  called: Size,
+  robots: [Robot],
+  cutoff: MonotonicTime,
+  now: MonotonicTime,
+) -> List<Need> {
+  claim every i in 0..robots.size {
+    if i != called and is_planned_for(robots[i], cutoff) { result.has(robots[i].need()) }
+  }
 
   var needs = List<Need>()
-  for robot in robots {
-    if not robot.is_lost { needs.push(robot.need()) }
+  for index, robot in robots {
+    if index != called {
+      if is_planned_for(robot, cutoff) { needs.push(robot.need()) }
+    } else if not robot.is_lost {
+      needs.push(robot.need().renewed(now))
+    }
   }
 
   needs
@@ -63,30 +113,33 @@ fn retry_time(needs: [Need], modem: Modem, from: MonotonicTime) -> Duration {
   needs.map(need => need.track.window(modem, from)).max() else 0s
 }
 
-// Returns a plan for the robots that aren't lost, supposing that this call is made now.
-fn plan_after(want: Want, robots: [Robot], modem: Modem, now: MonotonicTime) -> List<Slot>? {
+// Returns a plan for what follows, supposing that this call is made now.
+fn plan_after(
+  want: Want,
+  robots: [Robot],
+  modem: Modem,
+  cutoff: MonotonicTime,
+  now: MonotonicTime,
+) -> List<Slot>? {
   claim if result is some(slots) and robots[want.robot].is_lost {
     keeps_contact(slots, robots, modem, now + robots[want.robot].track.window(modem, now))
+      and calls_the_others(slots, robots, want.robot, cutoff)
   }
 
-  called = robots[want.robot]
-  end = now + called.track.window(modem, now)
-  var needs = needs_of(robots)
-  if not called.is_lost {
-    needs = needs.map(need => if need.address == called.vehicle.address {
-      need.renewed(now)
-    } else {
-      need
-    })
+  end = now + robots[want.robot].track.window(modem, now)
+  needs = needs_after(want.robot, robots, cutoff, now)
+  if want.purpose is not :contact {
+    in_contact = needs_after(want.robot, robots, no_lost_robots, now)
+    with_retry = try plan.find(in_contact, modem, end + retry_time(in_contact, modem, end))
+    if in_contact == needs { return with_retry }
   }
 
-  margin = if want.purpose is :contact { 0s } else { retry_time(needs, modem, end) }
-  plan.find(needs, modem, end + margin)
+  plan.find(needs, modem, end)
 }
 
 // Returns a plan for the robots that aren't lost, supposing that nobody is called before `end`.
 fn plan_after_rest(robots: [Robot], modem: Modem, end: MonotonicTime) -> List<Slot>? {
-  needs = needs_of(robots)
+  needs = needs_of(robots, no_lost_robots)
   plan.find(needs, modem, end + retry_time(needs, modem, end))
 }
 
@@ -100,6 +153,26 @@ fn by_deadline(robots: [Robot]) -> List<Size> {
   }
 
   indexes.sorted_by(index => (robots[index].deadline, robots[index].track.misses))
+}
+
+// Returns a call to the first of the `urgent` robots whose call leaves a plan.
+fn early_call(
+  urgent: [Size],
+  robots: [Robot],
+  modem: Modem,
+  cutoff: MonotonicTime,
+  now: MonotonicTime,
+) -> Choice? {
+  claim if result is some(choice) { choice.action is :call(index) and urgent.has(index) }
+
+  for index in urgent {
+    early = Want { robot: index, purpose: :contact, since: now }
+    if plan_after(early, robots, modem, cutoff, now) is some(slots) {
+      return Choice { action: :call(index), plan: slots }
+    }
+  }
+
+  none
 }
 
 // Chooses among the `urgent` robots when there may not be time for them all. One with a short
@@ -124,6 +197,24 @@ pub spec fn keeps_contact(
   }
 }
 
+// The plan has a call for each robot but `called` whose deadline is `from` or later, lost or not.
+pub spec fn calls_the_others(
+  slots: [Slot],
+  robots: [Robot],
+  called: Size,
+  from: MonotonicTime,
+) -> Bool {
+  every i in 0..robots.size {
+    i == called or robots[i].deadline < from or slots.any(slot => slot.need == robots[i].need())
+  }
+}
+
+// Whether a plan can be found, starting now, for every robot but the lost ones that are overdue.
+pub spec fn has_time_for_everyone(robots: [Robot], modem: Modem, now: MonotonicTime) -> Bool {
+  still_down = robots.filter(robot => not (robot.is_lost and robot.deadline < now))
+  plan.find(still_down.map(robot => robot.need()), modem, now) is not none
+}
+
 // `planned` is the robot that's next in the latest plan, and `searched_at` is when the latest
 // search began.
 pub fn choose(
@@ -139,29 +230,41 @@ pub fn choose(
       and keeps_contact(slots, robots, modem, now + robots[index].track.window(modem, now))
   }
 
+  // That plan is for the other lost robots too, until their deadlines. One is left out only if
+  // there wasn't time for everyone anyway, and never for a robot whose own deadline has passed.
+  claim if result.action is :call(index)
+      and robots[index].is_lost
+      and (robots[index].deadline < now or has_time_for_everyone(robots, modem, now)) {
+    result.plan is some(slots) and calls_the_others(slots, robots, index, now)
+  }
+
+  cutoff = find_cutoff(robots, modem, now)
+
   // Whatever has waited longest goes first. All the searches wait from the latest one, so however
   // many robots are lost, they share one place in the line.
-  var wants = wanted_calls(robots, now) + wanted_searches(robots, searched_at, now)
+  var wants = wanted_calls(robots, now) + wanted_searches(robots, cutoff, searched_at, now)
   wants.sort_by(want => want.since)
   for want in wants {
-    if plan_after(want, robots, modem, now) is some(slots) {
+    if cutoff > now and robots[want.robot].deadline < now { continue }
+    if plan_after(want, robots, modem, cutoff, now) is some(slots) {
       return Choice { action: :call(want.robot), plan: slots }
     }
   }
 
   urgent = by_deadline(robots)
   next_due = urgent.map(index => robots[index].due_at()).min()
-    else panic("if every robot is lost, there's always time to search")
+    else return Choice { action: :rest(now + pause), plan: none }
   if wants.is_empty() and plan_after_rest(robots, modem, next_due) is some(slots) {
     return Choice { action: :rest(next_due), plan: slots }
   }
 
   // Either resting would be risky, or a wanted call needs more room. Calling early helps with both.
-  for index in urgent {
-    early = Want { robot: index, purpose: :contact, since: now }
-    if plan_after(early, robots, modem, now) is some(slots) {
-      return Choice { action: :call(index), plan: slots }
-    }
+  if early_call(urgent, robots, modem, cutoff, now) is some(choice) { return choice }
+
+  // The robots in contact come before the lost ones.
+  if robots.any(robot => robot.is_lost and is_planned_for(robot, cutoff))
+      and early_call(urgent, robots, modem, no_lost_robots, now) is some(choice) {
+    return choice
   }
 
   // `plan.find` can miss a plan that exists, even the rest of one that it has just found.

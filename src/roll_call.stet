@@ -59,6 +59,16 @@ pub fn RollCall.advance(edit self, now: MonotonicTime) -> List<Event> {
   events
 }
 
+// Takes the plan's next call to a robot that isn't lost, and returns that robot's position.
+fn take_planned(edit plan: List<Slot>, robots: [Robot]) -> Size? {
+  while not plan.is_empty() {
+    index = try position_of(robots, plan.remove(0).need.address)
+    if not robots[index].is_lost { return index }
+  }
+
+  none
+}
+
 // Says what to do now. If that's a call, the channel is reserved for it and its reply.
 pub fn RollCall.next_step(edit self, now: MonotonicTime) -> Step {
   claim if result is :transmit(call) {
@@ -67,18 +77,22 @@ pub fn RollCall.next_step(edit self, now: MonotonicTime) -> Step {
 
   // The window is the one for that robot. If it's lost, the ship now has a plan for all the others.
   claim if result is :transmit(call) {
-    any robot in old @robots {
+    any i in 0..old @robots.size {
+      robot = (old @robots)[i]
       call.address == robot.vehicle.address
         and call.window == robot.track.window(@modem, now)
         and call.packet.size <= @modem.packet_bytes
         and if robot.is_lost {
           planner.keeps_contact(@plan, old @robots, @modem, @reserved_until)
+            and if robot.deadline < now or planner.has_time_for_everyone(old @robots, @modem, now) {
+              planner.calls_the_others(@plan, old @robots, i, now)
+            }
         }
     }
   }
 
   if now < @reserved_until { return :wait(@reserved_until) }
-  planned = if @plan.is_empty() { none } else { @position_of(@plan.remove(0).need.address) }
+  planned = take_planned(edit @plan, @robots)
   choice = planner.choose(@robots, @modem, planned, @searched_at, now)
   @is_overloaded = choice.plan is none and planned is none
   if choice.plan is some(slots) { @plan = slots }
@@ -103,13 +117,13 @@ pub fn RollCall.note_start(edit self, window: Duration, now: MonotonicTime) {
   @reserved_until = max(@reserved_until, now + (window - sound.handover))
 }
 
-fn RollCall.position_of(self, address: u8) -> Size? {
-  @robots.find_where(robot => robot.vehicle.address == address)
+fn position_of(robots: [Robot], address: u8) -> Size? {
+  robots.find_where(robot => robot.vehicle.address == address)
 }
 
 // A reply from an address that isn't in the fleet is ignored.
 pub fn RollCall.hear(edit self, reply: Reply) -> List<Event> {
-  edit robot = @robots[@position_of(reply.address) else return []]
+  edit robot = @robots[position_of(@robots, reply.address) else return []]
   news = robot.hear(reply.call, reply.range)
   events_of(robot, news)
 }

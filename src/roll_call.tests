@@ -21,13 +21,12 @@ fn Voyage.new(robots: [(Duration, Int)]) -> Voyage {
     vehicles.push(Vehicle { name: "r{i}", address: u8(i), top_speed: 2, surfaces_after })
   }
 
-  fleet = Fleet { ship_speed: 1, modem, robots: vehicles }
+  Voyage.of(Fleet { ship_speed: 1, modem, robots: vehicles }, robots.map(robot => robot.1))
+}
+
+fn Voyage.of(fleet: Fleet, ranges: [Int]) -> Voyage {
   now = Clock.monotonic()
-  Voyage {
-    ship: RollCall.new(fleet, now),
-    sea: Sea.new(fleet, robots.map(robot => robot.1), now),
-    now,
-  }
+  Voyage { ship: RollCall.new(fleet, now), sea: Sea.new(fleet, ranges, now), now }
 }
 
 // Makes one call and takes its reply, or else waits, though not past `end`.
@@ -163,6 +162,93 @@ test "a search never displaces a call that another robot needs" (robots: Robots,
   for i, edit swimmer in voyage.sea.swimmers { swimmer.is_deaf = dead.get(i) == true }
   _ = voyage.sail(1h)
   expect voyage.sea.swimmers.all(swimmer => swimmer.is_deaf or not swimmer.has_surfaced(voyage.now))
+}
+
+test "a search doesn't take the last call of a lost robot whose deadline is still ahead" {
+  // A window takes up to 3.1 s. The first call is answered, which puts the deadline at 37.1 s.
+  quick = Modem { packet_bytes: 16, call_time: 50ms, reply_time: 50ms, max_range: 1400 }
+  var vehicles: List<Vehicle> = [
+    Vehicle { name: "r0", address: 0, top_speed: 0, surfaces_after: 34s },
+  ]
+  for i in 1..=each(0..4) {
+    vehicles.push(Vehicle { name: "r{i}", address: u8(i), top_speed: 0, surfaces_after: 1h })
+  }
+
+  var voyage = Voyage.of(Fleet { ship_speed: 0, modem: quick, robots: vehicles }, [100; 4])
+  for i in 1..vehicles.size { voyage.sea.swimmers[i].is_deaf = true }
+  _ = voyage.sail(6s)
+  voyage.sea.swimmers[0].is_deaf = true
+  _ = voyage.sail(27s)
+  expect voyage.ship.robots[0].is_lost or vehicles.size == 4  // Three rivals slow its retries.
+  voyage.sea.swimmers[0].is_deaf = false
+  _ = voyage.sail(1m)
+  expect voyage.surfaced().is_empty()
+}
+
+// Makes r0 deaf from just after it answers a call until 14 s before its deadline. If the
+// channel were all its own, a call would begin within 10 s of that, and reach it in 4 s more.
+fn Voyage.deafen_until_last_moment(edit self) {
+  while not @sail(1s).contains("0") {}
+  deadline = @ship.robots[0].deadline
+  @sea.swimmers[0].is_deaf = true
+  _ = @sail(deadline - @now - 14s)
+  @sea.swimmers[0].is_deaf = false
+}
+
+// The others are dead, with deadlines that have passed or are far ahead, or have many commands.
+type Rival = overdue | dead | busy
+type Rivals = List<Rival> where it.size <= 5
+
+test "a robot that can hear again just before its deadline stays down" (
+  extra: Timeout,
+  range: Range,
+  rivals: Rivals,
+) {
+  others = rivals.map(rival => (if rival is :overdue { 1m } else { 10h }, 2000))
+  var voyage = Voyage.new([(3m + 1s * extra, range)] + others)
+  _ = voyage.sail(1m)
+  for i, rival in rivals {
+    voyage.sea.swimmers[i + 1].is_deaf = rival is not :busy
+    for _ in 0..200 { _ = voyage.ship.add_command("r{i + 1}", "goto 12 70") }
+  }
+
+  _ = voyage.sail(2m)
+  voyage.deafen_until_last_moment()
+  _ = voyage.sail(1m)
+  expect not voyage.surfaced().has("r0")
+}
+
+test "commands don't take a lost robot's last chance, even if that call may arrive late" {
+  // One of r0's windows closes 4.494 s before its deadline, and a call may take 4.5 s to arrive.
+  var voyage = Voyage.new([(3m, 1692), (10h, 2000)])
+  _ = voyage.sail(1m)
+  for _ in 0..200 { _ = voyage.ship.add_command("r1", "goto 12 70") }
+  _ = voyage.sail(2m)
+  voyage.deafen_until_last_moment()
+  _ = voyage.sail(1m)
+  expect voyage.surfaced().is_empty()
+}
+
+test "lost robots with close deadlines each get a call in time, while another stays down" {
+  // The first four are due to surface from 200 s to 230 s, and can hear again from 175 s.
+  var voyage = Voyage.new(List.filled(4, (3m, 500)) + [(90s, 500), (1h, 500), (1h, 500)])
+  _ = voyage.sail(80s)
+  for i in [0, 1, 2, 3, 5, 6] { voyage.sea.swimmers[i].is_deaf = true }
+  _ = voyage.sail(95s)
+  for i in 0..4 { voyage.sea.swimmers[i].is_deaf = false }
+  _ = voyage.sail(2m)
+  expect voyage.surfaced().is_empty()
+}
+
+test "while the whole fleet is lost, the calls never pause" (robots: Robots) {
+  var voyage = fleet_that_fits(robots)
+  _ = voyage.sail(5m)
+  for edit swimmer in voyage.sea.swimmers { swimmer.is_deaf = true }
+  end = voyage.now + 10m
+  while voyage.now < end {
+    voyage.step(end)
+    if voyage.ship.robots.all(robot => robot.is_lost) { expect voyage.now <= voyage.window_end }
+  }
 }
 
 test "a search doesn't bunch up the long timeouts so that a short one is missed" (
