@@ -63,8 +63,10 @@ every call addressed to it, with a packet whose first byte is the call's number.
   plan does the same for every other lost robot whose deadline is still ahead, unless the planner
   found no plan for everyone even without the search. Even then, an overdue robot is never searched
   for without a plan for them all. It's only tested that the planner finds plans, that the ship then
-  meets those deadlines and later ones, with room for a retry, and that searches happen at all. So is
-  which robots count as lost.
+  meets those deadlines and later ones, with room for a retry, and that searches happen at all.
+- **A robot is lost only for good reason:** at its third miss in a row, or once its deadline has
+  passed. A miss is counted only when the window of a call to it has closed with no answer taken, and
+  at most once for each call.
 - **Commands are packed whole,** oldest first, and no packet exceeds `packet_bytes`. A robot's queue
   gives up just the commands that its latest call carried, and only at an answer with that call's
   number. Passing packets and answers between that queue and the modem is only tested.

@@ -16,7 +16,15 @@ const reconnect_delay = 1s
 // Wake this to have the caller think again.
 pub const has_work = tasks.Notify.new()
 
-pub shared port Ship = RollCall { advance, next_step, note_start, hear, add_command, snapshot }
+pub shared port Ship = RollCall {
+  check_deadlines,
+  advance,
+  next_step,
+  note_start,
+  hear,
+  add_command,
+  snapshot,
+}
 
 pub fn log_events(events: [Event]) {
   for event in events { output.log(report.event_line(event)) }

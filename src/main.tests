@@ -10,8 +10,8 @@ import ./sea { Echo, Sea, Swimmer }
 const example: [u8] = embed "../fleet.example.json"
 const arguments = "fleet.json --modem 127.0.0.1:7000"
 
-// What the modem does with a call. It begins a `slow` one after 4 s, and never says that it has
-// begun a `silent` one, which it does after 4.9 s.
+// What the modem does with a call. It begins a `slow` or `silent` one after 4.9 s, and never says
+// that it has begun a `silent` one.
 type Mood = prompt | slow | silent | hangs_up | chatty
 
 data World { sea: Sea? = none, mood: Mood = :prompt }
@@ -41,12 +41,7 @@ fn World.set_mood(edit self, mood: Mood) { @mood = mood }
 fn make_call(ship: net.Conn, line: Str) {
   ["CALL", address, hex] = line.words().list() else panic("that isn't a call")
   mood = Ocean.current_mood()
-  _ = tasks.sleep(match mood {
-    :slow => 4s
-    :silent => 4.9s
-    else => 0s
-  })
-
+  if mood is :slow | :silent { _ = tasks.sleep(4.9s) }
   echo = Ocean.carry(
     u8(address.to_int() else panic("that isn't an address")),
     codec.from_hex(hex) else panic("that isn't hex"),
@@ -138,6 +133,22 @@ test "no call goes out over a reply when the modem is slow, silent or hangs up" 
     expect ship.stdout().contains(message) and not ship.stdout().contains("\u{1b}")
     Ocean.set_mood(:prompt)
     expect prints(ship, "squid: in contact")
+  })
+}
+
+test "asking for the table while the modem is slow to begin a call doesn't count a miss"
+    with scenarios {
+  at_sea(ship => {
+    expect prints(ship, "squid: in contact")
+    Ocean.set_mood(:slow)
+    ship.type_text("squid up\n")  // Its window is about 4.1 s.
+    for _ in 0..150 {
+      ship.type_text("status\n")
+      wait(100ms)
+    }
+
+    expect ship.stdout().contains("squid: confirmed #1 up")
+    expect ship.stdout().lines().filter(line => line.contains("no reply")) == []
   })
 }
 

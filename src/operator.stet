@@ -35,7 +35,7 @@ fn parse(line: [u8]) -> Request {
 
 pub fn show_status() {
   now = Clock.monotonic()
-  caller.log_events(Ship.advance(now))
+  caller.log_events(Ship.check_deadlines(now))
   output.log("status")
   Output.add(report.status_table(Ship.snapshot(), now))
 }

@@ -29,10 +29,27 @@ pub type RollCall {
   claim every robot in @robots { robot.outbox.limit == @modem.packet_bytes }
   // A window is never cut short, even by its reply.
   claim every method { @reserved_until >= old @reserved_until }
+  claim every method { @robots.size == old @robots.size }
+  // Only the passing of time counts a miss, or marks a robot as lost.
+  claim every method except [advance, check_deadlines] {
+    every i in 0..@robots.size {
+      was = (old @robots)[i]
+      @robots[i].track.misses <= was.track.misses and (was.is_lost or not @robots[i].is_lost)
+    }
+  }
+
+  claim every method except [advance, next_step] { @awaited == old @awaited }
 
 // An earlier run may have made a call just before it ended, so this one begins by listening.
 pub fn RollCall.new(fleet: Fleet, now: MonotonicTime) -> RollCall {
   claim result.reserved_until == now + sound.longest_window(fleet.modem)
+  claim result.robots.size == fleet.robots.size and result.awaited is none
+  claim every i in 0..fleet.robots.size {
+    robot = result.robots[i]
+    not robot.is_lost
+      and robot.track.misses == 0
+      and robot.deadline == now + fleet.robots[i].surfaces_after
+  }
 
   RollCall {
     modem: fleet.modem,
@@ -46,17 +63,46 @@ fn events_of(robot: Robot, news: [News]) -> List<Event> {
   news.map(each => Event { robot: robot.vehicle.name, news: each })
 }
 
-// Notes the windows and deadlines that have passed. Call this before `next_step`.
-pub fn RollCall.advance(edit self, now: MonotonicTime) -> List<Event> {
-  closed = if now >= @reserved_until { @awaited.take() } else { none }
+// Notes the deadlines that have passed.
+pub fn RollCall.check_deadlines(edit self, now: MonotonicTime) -> List<Event> {
+  claim every i in 0..@robots.size {
+    was = (old @robots)[i]
+    @robots[i].is_lost == (was.is_lost or was.deadline < now)
+      and @robots[i].track.misses == was.track.misses
+  }
+
   var events = List<Event>()
-  for index, edit robot in @robots {
-    var news = if closed == index { robot.close_window() } else { List<News>() }
-    news.append(robot.check_deadline(now))
+  for edit robot in @robots {
+    news = robot.check_deadline(now)
     events.append(events_of(robot, news))
   }
 
   events
+}
+
+// Notes the window and the deadlines that have passed. Call this before `next_step`, and not
+// between that and `note_start`, when the window may yet be extended.
+pub fn RollCall.advance(edit self, now: MonotonicTime) -> List<Event> {
+  // A miss is a call whose window has closed with no answer. A robot is lost at its third miss in a
+  // row, or once its deadline has passed, and for no other reason.
+  claim every i in 0..@robots.size {
+    was = (old @robots)[i]
+    is_missed = old @awaited == i and now >= @reserved_until and was.outbox.carried is not none
+    @robots[i].track.misses == was.track.misses + (if is_missed { 1 } else { 0 })
+      and @robots[i].is_lost
+        == (was.is_lost or was.deadline < now or (is_missed and @robots[i].track.misses >= 3))
+  }
+
+  // No window is counted twice.
+  claim @awaited == if now >= @reserved_until { none } else { old @awaited }
+
+  var events = List<Event>()
+  if now >= @reserved_until and @awaited.take() is some(index) {
+    news = @robots[index].close_window()
+    events = events_of(@robots[index], news)
+  }
+
+  events + @check_deadlines(now)
 }
 
 // Takes the plan's next call to a robot that isn't lost, and returns that robot's position.
@@ -73,6 +119,8 @@ fn take_planned(edit plan: List<Slot>, robots: [Robot]) -> Size? {
 pub fn RollCall.next_step(edit self, now: MonotonicTime) -> Step {
   claim if result is :transmit(call) {
     now >= old @reserved_until and @reserved_until == now + call.window
+  } else {
+    @awaited == old @awaited
   }
 
   // The window is the one for that robot. If it's lost, the ship now has a plan for all the others.
@@ -80,6 +128,7 @@ pub fn RollCall.next_step(edit self, now: MonotonicTime) -> Step {
     any i in 0..old @robots.size {
       robot = (old @robots)[i]
       call.address == robot.vehicle.address
+        and @awaited == i
         and call.window == robot.track.window(@modem, now)
         and call.packet.size <= @modem.packet_bytes
         and if robot.is_lost {
