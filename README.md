@@ -56,8 +56,9 @@ every call addressed to it, with a packet whose first byte is the call's number.
   None is granted before the last reservation ends, and no reservation is ever shortened. Reading the
   clock, and extending the window when the modem starts late, are only tested.
 - **Windows are long enough.** Sound at 1,400 m/s has time to go there and back, wherever in range a
-  robot can have got to from its recorded range at its recorded speed. More misses never shorten the
-  window. Recording the range and the speed is only tested.
+  robot can have got to. That starts from the range in its latest answer, at the time when that call
+  began, and allows for its top speed plus the ship's. More misses never shorten the window. Reading
+  the fleet file, and cutting the modem's bytes into lines, are only tested.
 - **A search leaves time for the others.** A lost robot is called only if there's then a plan, starting
   after that window, in which every robot that isn't lost hears its next call by its deadline. The
   plan does the same for every other lost robot whose deadline is still ahead, unless the planner

@@ -66,6 +66,13 @@ fn make_calls(edit link: Link) {
     last Ship.next_step returned :transmit(call) and call == sent
   }
 
+  // The roll call gets the clock's time, and each reply just as the modem gave it.
+  claim before Ship.advance(now) { last Clock.monotonic returned time and time == now }
+  claim before Ship.next_step(now) { last Ship.advance(time) returned _ and time == now }
+  claim before Ship.hear(reply) {
+    last Link.receive returned some(:reply(heard)) and heard == reply
+  }
+
   while not tasks.is_canceled() {
     now = Clock.monotonic()
     log_events(Ship.advance(now))

@@ -24,8 +24,10 @@ Options is cli.Cli {
   fleet as "FLEET", modem as "--modem HOST:PORT", status_every as "--status-every DURATION"
 }
 
-// Only the task that works the modem makes a call, or closes its window.
+// Only the task that works the modem makes a call, takes its reply, or closes its window.
 claim never uses modem.Link.send except [caller.make_calls]
+claim never uses Ship.next_step except [caller.make_calls]
+claim never uses Ship.hear except [caller.make_calls]
 claim never uses Ship.advance except [caller.make_calls]
 
 type Interval = Duration where it > 0s, "must be more than 0"

@@ -31,6 +31,8 @@ pub fn Link.send(self, call: Call) {
 
 // Returns the modem's next message, or none if the wait is canceled or takes longer than `limit`.
 pub fn Link.receive(edit self, limit: Duration) -> Message? {
+  claim if succeeds and result is some(:reply(_)) { parse(@lines.line().utf8_lossy()) == result }
+
   has_line = tasks.limit_waits(limit, () => @connection.next_line(edit @lines)) catch error.Error {
     cause: :timed_out | :stopped,
     ..,
@@ -43,6 +45,13 @@ pub fn Link.receive(edit self, limit: Duration) -> Message? {
 }
 
 fn parse(line: Str) -> Message? {
+  claim if result is some(:reply(reply)) {
+    line.word_list() is [_, address, range, packet]
+      and parsed_int(address) == reply.address
+      and parsed_int(range) == reply.range
+      and codec.hex_decoded(packet)?.first() == reply.call
+  }
+
   match line.words().list() {
     ["SENDING"] => :sending
     ["REPLY", address, range, packet] => :reply(Reply {

@@ -22,6 +22,7 @@ pub type Robot {
   pub readonly called_at: MonotonicTime? = none,
   pub readonly is_lost: Bool = false,
 }
+  claim if @outbox.carried is not none { @called_at is not none }
 
 // Nothing says when the robot last heard the ship, so its first deadline counts from `now`.
 pub fn Robot.new(fleet: Fleet, vehicle: Vehicle, now: MonotonicTime) -> Robot {

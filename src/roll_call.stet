@@ -4,7 +4,7 @@ import ./outbox { BadLength }
 import ./plan { Slot }
 import ./planner
 import ./robot { News, Robot }
-import ./sound
+import ./sound { Fix }
 
 pub data Call { address: u8, packet: List<u8>, window: Duration }
 
@@ -29,7 +29,31 @@ pub type RollCall {
   claim every robot in @robots { robot.outbox.limit == @modem.packet_bytes }
   // A window is never cut short, even by its reply.
   claim every method { @reserved_until >= old @reserved_until }
-  claim every method { @robots.size == old @robots.size }
+  claim every i in 0..@robots.size {
+    every j in 0..i { @robots[i].vehicle.address != @robots[j].vehicle.address }
+  }
+
+  // What the fleet file said never changes.
+  claim every method { @modem == old @modem and @robots.size == old @robots.size }
+  claim every method {
+    every i in 0..@robots.size {
+      was = (old @robots)[i]
+      @robots[i].vehicle == was.vehicle and @robots[i].track.speed == was.track.speed
+    }
+  }
+
+  // Only an answer changes a robot's range or its deadline.
+  claim every method except [hear] {
+    every i in 0..@robots.size {
+      was = (old @robots)[i]
+      @robots[i].track.fix == was.track.fix and @robots[i].deadline == was.deadline
+    }
+  }
+
+  claim every method except [next_step] {
+    every i in 0..@robots.size { @robots[i].called_at == (old @robots)[i].called_at }
+  }
+
   // Only the passing of time counts a miss, or marks a robot as lost.
   claim every method except [advance, check_deadlines] {
     every i in 0..@robots.size {
@@ -43,12 +67,17 @@ pub type RollCall {
 // An earlier run may have made a call just before it ended, so this one begins by listening.
 pub fn RollCall.new(fleet: Fleet, now: MonotonicTime) -> RollCall {
   claim result.reserved_until == now + sound.longest_window(fleet.modem)
-  claim result.robots.size == fleet.robots.size and result.awaited is none
-  claim every i in 0..fleet.robots.size {
+  claim result.modem == fleet.modem and result.awaited is none
+
+  // Each robot is unheard, and can draw away at its own top speed plus the ship's.
+  claim result.robots.size == fleet.robots.size and every i, vehicle in fleet.robots {
     robot = result.robots[i]
-    not robot.is_lost
+    robot.vehicle == vehicle
+      and robot.track.speed == (vehicle.top_speed + fleet.ship_speed).units
+      and robot.track.fix is none
       and robot.track.misses == 0
-      and robot.deadline == now + fleet.robots[i].surfaces_after
+      and robot.deadline == now + vehicle.surfaces_after
+      and not robot.is_lost
   }
 
   RollCall {
@@ -140,6 +169,15 @@ pub fn RollCall.next_step(edit self, now: MonotonicTime) -> Step {
     }
   }
 
+  // The robot that's called notes when, and no other changes.
+  claim every i, was in old @robots {
+    if result is :transmit(call) and call.address == was.vehicle.address {
+      @robots[i].called_at == now
+    } else {
+      identical(@robots[i], was)
+    }
+  }
+
   if now < @reserved_until { return :wait(@reserved_until) }
   planned = take_planned(edit @plan, @robots)
   choice = planner.choose(@robots, @modem, planned, @searched_at, now)
@@ -170,8 +208,29 @@ fn position_of(robots: [Robot], address: u8) -> Size? {
   robots.find_where(robot => robot.vehicle.address == address)
 }
 
+// Whether this is the robot's first answer to its latest call.
+spec fn answers(reply: Reply, robot: Robot) -> Bool {
+  reply.address == robot.vehicle.address
+    and reply.call == robot.outbox.call
+    and robot.outbox.carried is not none
+}
+
 // A reply from an address that isn't in the fleet is ignored.
 pub fn RollCall.hear(edit self, reply: Reply) -> List<Event> {
+  // An answer records the range that it gave, dated from the start of its call. So is the deadline.
+  claim every i, was in old @robots {
+    robot = @robots[i]
+    if answers(reply, was) {
+      was.called_at is some(began)
+        and robot.track.fix == Fix { range: reply.range, at: began }
+        and robot.deadline == began + was.vehicle.surfaces_after
+        and robot.track.misses == 0
+        and not robot.is_lost
+    } else {
+      identical(robot, was)
+    }
+  }
+
   edit robot = @robots[position_of(@robots, reply.address) else return []]
   news = robot.hear(reply.call, reply.range)
   events_of(robot, news)
