@@ -68,9 +68,11 @@ every call addressed to it, with a packet whose first byte is the call's number.
 - **A robot is lost only for good reason:** at its third miss in a row, or once its deadline has
   passed. A miss is counted only when the window of a call to it has closed with no answer taken, and
   at most once for each call.
-- **Commands are packed whole,** oldest first, and no packet exceeds `packet_bytes`. A robot's queue
-  gives up just the commands that its latest call carried, and only at an answer with that call's
-  number. Passing packets and answers between that queue and the modem is only tested.
+- **Commands are packed whole,** oldest first, and no packet exceeds `packet_bytes`. A command joins
+  the queue of the robot that it names. The `CALL` line that's written to the modem has that robot's
+  address, a packet from that queue, and the right number for its first command. A queue gives up just
+  the commands that its latest call carried, and only at that robot's answer with that call's number.
+  Reading what you type is only tested.
 
 ## What's only tested
 The rest is tested against a simulated sea, which checks every call for its size, for a collision, and

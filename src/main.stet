@@ -1,6 +1,7 @@
 // rollcall FLEET --modem HOST:PORT [--status-every DURATION]
 import cli
 import io
+import net
 import settings
 import sockets
 import tasks
@@ -25,6 +26,7 @@ Options is cli.Cli {
 }
 
 // Only the task that works the modem makes a call, takes its reply, or closes its window.
+claim never uses net.Conn.add except [modem.Link.send]
 claim never uses modem.Link.send except [caller.make_calls]
 claim never uses Ship.next_step except [caller.make_calls]
 claim never uses Ship.hear except [caller.make_calls]

@@ -26,6 +26,12 @@ pub fn Link.open(address: settings.Peer) -> Link {
 }
 
 pub fn Link.send(self, call: Call) {
+  claim before net.Conn.add(_, line) {
+    line == "CALL {call.address} {codec.hex(call.packet)}\n".bytes
+  }
+
+  claim net.Conn.add.calls.size == 1
+
   @connection.add("CALL {call.address} {codec.hex(call.packet)}\n")
 }
 

@@ -17,6 +17,16 @@ pub type Outbox {
   // No command is too long to send, which would block those behind it.
   claim every command in @unconfirmed { 4 + command.size <= @limit }
 
+// Whether this is the packet of the outbox's latest call, as README.md lays it out.
+pub spec fn is_latest_packet(bytes: [u8], outbox: Outbox) -> Bool {
+  3 <= bytes.size <= outbox.limit
+    and bytes[0] == outbox.call
+    and Int(bytes[1]) * 256 + bytes[2] == (outbox.confirmed_count + 1) % 65_536
+    and outbox.carried is some(count)
+    and count <= outbox.unconfirmed.size
+    and bytes[3..] == framed(outbox.unconfirmed[..count])
+}
+
 pub data BadLength { max_bytes: Int }
 
 pub fn Outbox.new(limit: PacketBytes) -> Outbox { Outbox { limit } }
@@ -25,11 +35,13 @@ pub fn Outbox.new(limit: PacketBytes) -> Outbox { Outbox { limit } }
 pub fn Outbox.add(edit self, text: Str) -> Int {
   claim fails == (text.is_empty() or text.size > 255 or 4 + text.size > @limit)
   claim if succeeds {
-    @unconfirmed.size == old @unconfirmed.size + 1 and @unconfirmed.last() == text
+    @unconfirmed.size == old @unconfirmed.size + 1
+      and @unconfirmed.last() == text
+      and result == @confirmed_count + @unconfirmed.size
   }
 
   claim @unconfirmed[..old @unconfirmed.size] == old @unconfirmed
-  claim @call == old @call and @carried == old @carried
+  claim identical(self, Outbox { ..old self, unconfirmed: @unconfirmed })
   claim if fails { identical(self, old self) }
 
   max_bytes = longest_command(@limit)
@@ -40,10 +52,9 @@ pub fn Outbox.add(edit self, text: Str) -> Int {
 
 // Returns the packet for a new call, which carries the oldest unconfirmed commands.
 pub fn Outbox.next_packet(edit self) -> List<u8> {
-  claim @unconfirmed == old @unconfirmed
-  claim result.size <= @limit and result[0] == @call
-  claim @carried is some(count) and result[3..] == framed(@unconfirmed[..count])
-  claim if @has_answered and not @unconfirmed.is_empty() { @carried != 0 }
+  claim @unconfirmed == old @unconfirmed and @confirmed_count == old @confirmed_count
+  claim @call == (old @call) +% 1 and is_latest_packet(result, self)
+  claim (@carried != 0) == (@has_answered and not @unconfirmed.is_empty())
 
   @call +%= 1
   ready = if @has_answered { @unconfirmed.size } else { 0 }
@@ -59,7 +70,9 @@ pub fn Outbox.confirm(edit self, call: u8) -> List<Command>? {
   claim if result is some(confirmed) {
     confirmed.size == old @carried
       and confirmed + @unconfirmed == old @unconfirmed
+      and @confirmed_count == old @confirmed_count + confirmed.size
       and @carried is none
+      and @has_answered
   } else {
     identical(self, old self)
   }

@@ -1,6 +1,6 @@
 // The state of the channel and of every robot. It's told the time, and does no input or output.
 import ./fleet { Fleet, Meters, Modem }
-import ./outbox { BadLength }
+import ./outbox { BadLength, Outbox, is_latest_packet }
 import ./plan { Slot }
 import ./planner
 import ./robot { News, Robot }
@@ -30,7 +30,10 @@ pub type RollCall {
   // A window is never cut short, even by its reply.
   claim every method { @reserved_until >= old @reserved_until }
   claim every i in 0..@robots.size {
-    every j in 0..i { @robots[i].vehicle.address != @robots[j].vehicle.address }
+    every j in 0..i {
+      @robots[i].vehicle.address != @robots[j].vehicle.address
+        and @robots[i].vehicle.name != @robots[j].vehicle.name
+    }
   }
 
   // What the fleet file said never changes.
@@ -50,8 +53,25 @@ pub type RollCall {
     }
   }
 
+  // Only a call changes which call is the latest.
   claim every method except [next_step] {
-    every i in 0..@robots.size { @robots[i].called_at == (old @robots)[i].called_at }
+    every i in 0..@robots.size {
+      was = (old @robots)[i]
+      @robots[i].called_at == was.called_at and @robots[i].outbox.call == was.outbox.call
+    }
+  }
+
+  // Only the operator adds to a queue, and only an answer takes from it.
+  claim every method except [add_command, hear] {
+    every i in 0..@robots.size {
+      was = (old @robots)[i]
+      @robots[i].outbox.unconfirmed == was.outbox.unconfirmed
+        and @robots[i].outbox.confirmed_count == was.outbox.confirmed_count
+    }
+  }
+
+  claim every method except [next_step, hear] {
+    every i in 0..@robots.size { @robots[i].outbox.carried == (old @robots)[i].outbox.carried }
   }
 
   // Only the passing of time counts a miss, or marks a robot as lost.
@@ -78,6 +98,7 @@ pub fn RollCall.new(fleet: Fleet, now: MonotonicTime) -> RollCall {
       and robot.track.misses == 0
       and robot.deadline == now + vehicle.surfaces_after
       and not robot.is_lost
+      and identical(robot.outbox, Outbox.new(fleet.modem.packet_bytes))
   }
 
   RollCall {
@@ -169,10 +190,15 @@ pub fn RollCall.next_step(edit self, now: MonotonicTime) -> Step {
     }
   }
 
-  // The robot that's called notes when, and no other changes.
+  // The packet is a new one from that robot's own queue. It notes when, and no other robot changes.
   claim every i, was in old @robots {
     if result is :transmit(call) and call.address == was.vehicle.address {
-      @robots[i].called_at == now
+      robot = @robots[i]
+      robot.called_at == now
+        and is_latest_packet(call.packet, robot.outbox)
+        and robot.outbox.call == was.outbox.call +% 1
+        and (robot.outbox.carried != 0)
+          == (was.outbox.has_answered and not was.outbox.unconfirmed.is_empty())
     } else {
       identical(@robots[i], was)
     }
@@ -231,6 +257,17 @@ pub fn RollCall.hear(edit self, reply: Reply) -> List<Event> {
     }
   }
 
+  // It confirms just the commands that its call carried.
+  claim every i, was in old @robots {
+    if answers(reply, was) {
+      outbox = @robots[i].outbox
+      was.outbox.carried is some(count)
+        and outbox.unconfirmed == was.outbox.unconfirmed[count..]
+        and outbox.confirmed_count == was.outbox.confirmed_count + count
+        and outbox.carried is none
+    }
+  }
+
   edit robot = @robots[position_of(@robots, reply.address) else return []]
   news = robot.hear(reply.call, reply.range)
   events_of(robot, news)
@@ -238,6 +275,24 @@ pub fn RollCall.hear(edit self, reply: Reply) -> List<Event> {
 
 // Queues a command for the robot with this name, and returns its number.
 pub fn RollCall.add_command(edit self, name: Str, text: Str) -> Int fails NoSuchRobot | BadLength {
+  claim fails
+    == (not (old @robots).any(robot => robot.vehicle.name == name)
+      or text.is_empty()
+      or text.size > 255
+      or 4 + text.size > @modem.packet_bytes)
+  claim every i, was in old @robots {
+    if succeeds and was.vehicle.name == name {
+      outbox = @robots[i].outbox
+      outbox.unconfirmed.size == was.outbox.unconfirmed.size + 1
+        and outbox.unconfirmed[..was.outbox.unconfirmed.size] == was.outbox.unconfirmed
+        and outbox.unconfirmed.last() == text
+        and outbox.confirmed_count == was.outbox.confirmed_count
+        and result == outbox.confirmed_count + outbox.unconfirmed.size
+    } else {
+      identical(@robots[i], was)
+    }
+  }
+
   index = @robots.find_where(robot => robot.vehicle.name == name) else fail NoSuchRobot {}
   @robots[index].add_command(text)
 }
