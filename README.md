@@ -73,6 +73,9 @@ every call addressed to it, with a packet whose first byte is the call's number.
   address, a packet from that queue, and the right number for its first command. A queue gives up just
   the commands that its latest call carried, and only at that robot's answer with that call's number.
   Reading what you type is only tested.
+- **Commands are obeyed once each and in order,** whichever calls and replies are lost, and none is
+  confirmed before it's obeyed. This supposes that a robot follows the rule above, and that an answer
+  with the latest call's number is to that call. That commands get through at all is only tested.
 
 ## What's only tested
 The rest is tested against a simulated sea, which checks every call for its size, for a collision, and

@@ -16,6 +16,46 @@ pub type Outbox {
   claim if @carried is some(count) { count <= @unconfirmed.size }
   // No command is too long to send, which would block those behind it.
   claim every command in @unconfirmed { 4 + command.size <= @limit }
+  // What the latest call carried fits in a packet, so the next call can carry it all again.
+  claim if @carried is some(count) {
+    3 + framed(@unconfirmed[..count]).size <= @limit and (@has_answered or count == 0)
+  }
+
+  claim every method except [confirm] {
+    every robot: Listener {
+      if is_in_step(robot, old self) { is_in_step(robot, self) }
+    }
+  }
+
+// A robot that has obeyed the first `end` commands in its queue, once each and in order. The last
+// call that it heard carried those from position `start` on. Positions begin at 0, and never wrap.
+pub spec data Listener { start: Int, end: Int }
+
+// README.md's rule for a robot: it obeys a command unless the last call had the same 16-bit number.
+spec fn obeys(robot: Listener, position: Int) -> Bool {
+  every heard in robot.start..robot.end { (heard + 1) % 65_536 != (position + 1) % 65_536 }
+}
+
+// The robot has obeyed every confirmed command, and none beyond those in the latest call.
+pub spec fn is_in_step(robot: Listener, outbox: Outbox) -> Bool {
+  0 <= robot.start <= outbox.confirmed_count <= robot.end <= after_latest_call(outbox).end
+    and robot.end - robot.start < 32_768
+}
+
+spec fn after_latest_call(outbox: Outbox) -> Listener {
+  Listener { start: outbox.confirmed_count, end: outbox.confirmed_count + (outbox.carried else 0) }
+}
+
+// A robot that hears the latest call obeys just those of its commands that it hasn't obeyed yet,
+// and stays in step. The methods below keep it in step whatever calls and replies are lost.
+pub proof fn commands_are_obeyed_once_each(robot: Listener, outbox: Outbox) {
+  require is_in_step(robot, outbox)
+  claim every position in outbox.confirmed_count..after_latest_call(outbox).end {
+    obeys(robot, position) == (position >= robot.end)
+  }
+
+  claim is_in_step(after_latest_call(outbox), outbox)
+}
 
 // Whether this is the packet of the outbox's latest call, as README.md lays it out.
 pub spec fn is_latest_packet(bytes: [u8], outbox: Outbox) -> Bool {
@@ -76,6 +116,9 @@ pub fn Outbox.confirm(edit self, call: u8) -> List<Command>? {
   } else {
     identical(self, old self)
   }
+
+  // A robot that answers the latest call has heard it.
+  claim if result is not none { is_in_step(after_latest_call(old self), self) }
 
   count = try @carried
   if call != @call { return none }

@@ -13,6 +13,8 @@ pub fn longest_command(limit: PacketBytes) -> Int { min(limit - header_bytes - 1
 
 // Each command's length, followed by all of its bytes.
 pub spec fn framed(commands: [Command]) -> [u8] {
+  claim result.size == commands.sum(command => 1 + command.size)
+
   last = commands.last() else return []
   framed(commands[..commands.size - 1]) + [u8(last.size)] + last.bytes
 }
