@@ -53,8 +53,10 @@ every call addressed to it, with a packet whose first byte is the call's number.
 
 ## What's proved
 - **No call in a reserved window.** The modem gets only calls that the channel has been reserved for.
-  None is granted before the last reservation ends, and no reservation is ever shortened. Reading the
-  clock, and extending the window when the modem starts late, are only tested.
+  None is granted before the last reservation ends by the clock, and no reservation is ever shortened.
+  If the modem begins a call late, the window is counted again from then. If it fails without saying
+  that it has begun, the window is counted from 5 s later. That's all within one run: a restart is
+  only tested, and NOTES.md has a case that it misses.
 - **Windows are long enough.** Sound at 1,400 m/s has time to go there and back, wherever in range a
   robot can have got to. That starts from the range in its latest answer, at the time when that call
   began, and allows for its top speed plus the ship's. More misses never shorten the window. Reading

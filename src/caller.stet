@@ -51,9 +51,23 @@ fn send_and_confirm(edit link: Link, call: Call) {
 }
 
 fn transmit(edit link: Link, call: Call) {
-  // A call that fails may still have gone out, at any time up to now.
+  // The window is counted again from a time that's read once the modem has said that it has begun.
+  // If it hasn't said so, it may hold the call for all of its time yet.
+  claim Ship.note_start called
+  claim before Ship.note_start(window, start) {
+    window == call.window
+      and last Clock.monotonic returned now
+      and if last Link.receive returned some(:sending) {
+        start == now
+      } else {
+        start == now + start_limit
+      }
+  }
+
+  claim after Link.receive(_, _) returned _ { Clock.monotonic called }
+
   send_and_confirm(edit link, call) catch e {
-    Ship.note_start(call.window, Clock.monotonic())
+    Ship.note_start(call.window, Clock.monotonic() + start_limit)
     fail e
   }
 
@@ -65,6 +79,9 @@ fn make_calls(edit link: Link) {
   claim before Link.send(_, sent) {
     last Ship.next_step returned :transmit(call) and call == sent
   }
+
+  // Each call's start is noted before the next is chosen.
+  claim before Ship.next_step(_) { Ship.note_start.calls.size == Link.send.calls.size }
 
   // The roll call gets the clock's time, and each reply just as the modem gave it.
   claim before Ship.advance(now) { last Clock.monotonic returned time and time == now }

@@ -11,8 +11,8 @@ const example: [u8] = embed "../fleet.example.json"
 const arguments = "fleet.json --modem 127.0.0.1:7000"
 
 // What the modem does with a call. It begins a `slow` or `silent` one after 4.9 s, and never says
-// that it has begun a `silent` one.
-type Mood = prompt | slow | silent | hangs_up | chatty
+// that it has begun a `silent` one. If it's `cut_off`, it hangs up first, and begins after 4.9 s.
+type Mood = prompt | slow | silent | hangs_up | cut_off | chatty
 
 data World { sea: Sea? = none, mood: Mood = :prompt }
 
@@ -41,13 +41,15 @@ fn World.set_mood(edit self, mood: Mood) { @mood = mood }
 fn make_call(ship: net.Conn, line: Str) {
   ["CALL", address, hex] = line.words().list() else panic("that isn't a call")
   mood = Ocean.current_mood()
-  if mood is :slow | :silent { _ = tasks.sleep(4.9s) }
+  if mood is :cut_off { Net.shutdown(ship) }
+  if mood is :slow | :silent | :cut_off { _ = tasks.sleep(4.9s) }
   echo = Ocean.carry(
     u8(address.to_int() else panic("that isn't an address")),
     codec.from_hex(hex) else panic("that isn't hex"),
     Clock.monotonic(),
   )
   if mood is :hangs_up { return Net.shutdown(ship) }
+  if mood is :cut_off { return }
   if mood is :chatty { ship.add("BATTERY \u{1b}[2J low\nREPLY 99 10 01\n") }
   if mood is not :silent { ship.add("SENDING\n") }
   if echo is some(reply) {
@@ -125,12 +127,22 @@ test "no call goes out over a reply when the modem is slow, silent or hangs up" 
     (Mood.slow, "orca: in contact"),
     (:silent, "modem: DOWN, and will be retried: it didn't begin a call within 5s"),
     (:hangs_up, "modem: DOWN, and will be retried: it closed the connection"),
+    (:cut_off, "modem: DOWN, and will be retried: it closed the connection"),
     (:chatty, "modem: ignored \"BATTERY "),
   )
   Ocean.set_mood(mood)
   at_sea(ship => {
     wait(2m)
     expect ship.stdout().contains(message) and not ship.stdout().contains("\u{1b}")
+    Ocean.set_mood(:prompt)
+    expect prints(ship, "squid: in contact")
+  })
+}
+
+test "no call goes out over one that the modem begins after it has hung up" with scenarios {
+  Ocean.set_mood(:cut_off)
+  at_sea(ship => {
+    expect prints(ship, "modem: DOWN")
     Ocean.set_mood(:prompt)
     expect prints(ship, "squid: in contact")
   })

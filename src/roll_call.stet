@@ -222,12 +222,19 @@ pub fn RollCall.next_step(edit self, now: MonotonicTime) -> Step {
   }
 }
 
-// Notes that the modem began the latest call no later than now. If it was slow to, the reservation
-// is extended, so that the reply still has all of its time.
-pub fn RollCall.note_start(edit self, window: Duration, now: MonotonicTime) {
-  claim @reserved_until >= now + (window - sound.handover)
+// Notes that the modem begins the latest call no later than `start`. If that's slow, the
+// reservation is extended, so that the reply still has all of its time, even from a robot that has
+// moved on.
+pub fn RollCall.note_start(edit self, window: Duration, start: MonotonicTime) {
+  claim @reserved_until >= start - sound.handover + window
+  claim if @awaited is some(index) {
+    as_if_at = start - sound.handover
+    @reserved_until >= as_if_at + @robots[index].track.window(@modem, as_if_at)
+  }
 
-  @reserved_until = max(@reserved_until, now + (window - sound.handover))
+  as_if_at = start - sound.handover
+  needed = if @awaited is some(index) { @robots[index].track.window(@modem, as_if_at) } else { 0s }
+  @reserved_until = max(@reserved_until, as_if_at + max(window, needed))
 }
 
 fn position_of(robots: [Robot], address: u8) -> Size? {

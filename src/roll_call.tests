@@ -66,6 +66,22 @@ test "after listening for one window, it calls everyone, and then each halfway t
   expect voyage.sail(200s) == "110"
 }
 
+test "a call that begins late gets the window that it would have had if it were made then" {
+  vehicle = Vehicle { name: "r0", address: 0, top_speed: 100, surfaces_after: 1h }
+  var ship = RollCall.new(Fleet { ship_speed: 40, modem, robots: [vehicle] }, Clock.monotonic())
+  _ = ship.next_step(ship.reserved_until)
+  _ = ship.hear(Reply { address: 0, range: 0, call: 1 })
+  _ = ship.add_command("r0", "stop")
+  now = ship.reserved_until
+  :transmit(call) = ship.next_step(now) else panic("a command is waiting")
+  ship.note_start(call.window, now + 500ms)
+  expect ship.reserved_until == now + call.window
+
+  // In 1 s the robot can go 140 m, which takes sound 0.1 s each way.
+  ship.note_start(call.window, now + 1.5s)
+  expect ship.reserved_until == now + 1s + call.window + 200ms
+}
+
 test "a lost call is retried at once" {
   var voyage = Voyage.new([(4m, 500)])
   _ = voyage.sail(130s)
