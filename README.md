@@ -78,6 +78,8 @@ every call addressed to it, with a packet whose first byte is the call's number.
 - **Commands are obeyed once each and in order,** whichever calls and replies are lost, and none is
   confirmed before it's obeyed. This supposes that a robot follows the rule above, and that an answer
   with the latest call's number is to that call. That commands get through at all is only tested.
+- **The task that makes the calls never reads your input or writes the output,** so it can't be stuck
+  on either. That the other tasks leave it enough time is only tested.
 
 ## What's only tested
 The rest is tested against a simulated sea, which checks every call for its size, for a collision, and

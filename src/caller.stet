@@ -105,6 +105,11 @@ fn make_calls(edit link: Link) {
 
 // Runs until it's canceled, and reconnects whenever the modem fails.
 pub fn keep_contact(address: settings.Peer) {
+  // The calls never wait for the operator's input, or for anyone to read the output.
+  claim never uses Stdin
+  claim never uses Stdout
+  claim never uses Log
+
   var last_problem = ""
   loop {
     {

@@ -32,6 +32,9 @@ claim never uses Ship.next_step except [caller.make_calls]
 claim never uses Ship.hear except [caller.make_calls]
 claim never uses Ship.advance except [caller.make_calls]
 
+// A print blocks every task while nobody is reading.
+claim never uses Stdout except [io.write_stdout, cli.read, cli.report]
+
 type Interval = Duration where it > 0s, "must be more than 0"
 
 fn show_status_every(interval: Duration) {
