@@ -21,6 +21,7 @@ pub type Outbox {
     3 + framed(@unconfirmed[..count]).size <= @limit and (@has_answered or count == 0)
   }
 
+  claim every method except [confirm] { @has_answered == old @has_answered }
   claim every method except [confirm] {
     every robot: Listener {
       if is_in_step(robot, old self) { is_in_step(robot, self) }
@@ -69,7 +70,12 @@ pub spec fn is_latest_packet(bytes: [u8], outbox: Outbox) -> Bool {
 
 pub data BadLength { max_bytes: Int }
 
-pub fn Outbox.new(limit: PacketBytes) -> Outbox { Outbox { limit } }
+pub fn Outbox.new(limit: PacketBytes) -> Outbox {
+  claim result.unconfirmed.is_empty() and result.confirmed_count == 0
+  claim result.carried is none and not result.has_answered
+
+  Outbox { limit }
+}
 
 // Queues a command, and returns its number. The first is 1.
 pub fn Outbox.add(edit self, text: Str) -> Int {
