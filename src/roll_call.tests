@@ -256,6 +256,27 @@ test "lost robots with close deadlines each get a call in time, while another st
   expect voyage.surfaced().is_empty()
 }
 
+test "a robot in contact keeps its retry while more lost ones are due than can be called" (
+  extra: Timeout,
+  range: Range,
+  count: u8,
+) {
+  lost = List.filled(1 + Int(count) % 12, (30m, 100))
+  var voyage = Voyage.new([(35s + 1s * (extra % 60), range)] + lost)
+  _ = voyage.sail(5m)
+  for edit swimmer in voyage.sea.swimmers[1..] { swimmer.is_deaf = true }
+  while not voyage.ship.robots[1..].all(robot => robot.is_lost) { _ = voyage.sail(1s) }
+
+  // From here on, every other call to r0 is lost.
+  end = voyage.now + 20m
+  while voyage.now < end {
+    voyage.sea.swimmers[0].is_deaf = voyage.sea.swimmers[0].calls % 2 == 0
+    voyage.step(end)
+  }
+
+  expect not voyage.surfaced().has("r0")
+}
+
 test "while the whole fleet is lost, the calls never pause" (robots: Robots) {
   var voyage = fleet_that_fits(robots)
   _ = voyage.sail(5m)
