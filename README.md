@@ -83,7 +83,10 @@ every call addressed to it, with a packet whose first byte is the call's number.
 
 ## What's only tested
 The rest is tested against a simulated sea, which checks every call for its size, for a collision, and
-for starting in a reserved window, whose length it works out for itself.
-That covers generated fleets, lost calls and replies, commands being obeyed once each, a modem that's
+for starting in a reserved window, whose length it works out for itself. That covers generated fleets,
+lost calls and replies, robots that hear again just before their deadlines, the table, a modem that's
 slow or hangs up, and a restart. test/voyages.py runs the built program in real time, with 256 robots,
 and with 100,000 commands and output that nobody reads. It has never been tried with a real modem.
+
+The proofs don't rule out a crash. Indexes and arithmetic are checked as the program runs, and the
+fleet file's limits as it's read.

@@ -27,14 +27,16 @@ pub type RollCall {
   searched_at: MonotonicTime,
 }
   claim every robot in @robots { robot.outbox.limit == @modem.packet_bytes }
-  // A window is never cut short, even by its reply.
-  claim every method { @reserved_until >= old @reserved_until }
+  claim if @awaited is some(index) { index < @robots.size }
   claim every i in 0..@robots.size {
     every j in 0..i {
       @robots[i].vehicle.address != @robots[j].vehicle.address
         and @robots[i].vehicle.name != @robots[j].vehicle.name
     }
   }
+
+  // A window is never cut short, even by its reply.
+  claim every method { @reserved_until >= old @reserved_until }
 
   // What the fleet file said never changes.
   claim every method { @modem == old @modem and @robots.size == old @robots.size }
