@@ -80,7 +80,8 @@ fn make_calls(edit link: Link) {
     last Ship.next_step returned :transmit(call) and call == sent
   }
 
-  // Each call's start is noted before the next is chosen.
+  // Each call's start is noted before its window is closed, and before the next is chosen.
+  claim before Ship.advance(_) { Ship.note_start.calls.size == Link.send.calls.size }
   claim before Ship.next_step(_) { Ship.note_start.calls.size == Link.send.calls.size }
 
   // The roll call gets the clock's time, and each reply just as the modem gave it.
