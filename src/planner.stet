@@ -215,6 +215,24 @@ pub spec fn has_time_for_everyone(robots: [Robot], modem: Modem, now: MonotonicT
   plan.find(still_down.map(robot => robot.need()), modem, now) is not none
 }
 
+// The plan calls every robot that isn't lost and didn't miss its last call, by its deadline.
+pub spec fn keeps_the_answering(
+  slots: [Slot],
+  robots: [Robot],
+  modem: Modem,
+  from: MonotonicTime,
+) -> Bool {
+  plan.is_workable(slots, modem, from) and every robot in robots {
+    robot.is_lost or robot.track.misses > 0 or slots.any(slot => slot.need == robot.need())
+  }
+}
+
+// Whether a plan can be found, starting now, for just those robots.
+pub spec fn has_time_for_the_answering(robots: [Robot], modem: Modem, now: MonotonicTime) -> Bool {
+  answering = robots.filter(robot => not (robot.is_lost or robot.track.misses > 0))
+  plan.find(answering.map(robot => robot.need()), modem, now) is not none
+}
+
 // `planned` is the robot that's next in the latest plan, and `searched_at` is when the latest
 // search began.
 pub fn choose(
@@ -236,6 +254,14 @@ pub fn choose(
       and robots[index].is_lost
       and (robots[index].deadline < now or has_time_for_everyone(robots, modem, now)) {
     result.plan is some(slots) and calls_the_others(slots, robots, index, now)
+  }
+
+  // From its first miss, a silent robot gives way to those that answer, if there's time for them.
+  claim if result.action is :call(index)
+      and robots[index].track.misses > 0
+      and has_time_for_the_answering(robots, modem, now) {
+    result.plan is some(slots)
+      and keeps_the_answering(slots, robots, modem, now + robots[index].track.window(modem, now))
   }
 
   cutoff = find_cutoff(robots, modem, now)

@@ -192,6 +192,16 @@ pub fn RollCall.next_step(edit self, now: MonotonicTime) -> Step {
     }
   }
 
+  // If the robot missed its last call, the ship now has a plan for those that didn't miss theirs.
+  claim every robot in old @robots {
+    if result is :transmit(call)
+        and call.address == robot.vehicle.address
+        and robot.track.misses > 0
+        and planner.has_time_for_the_answering(old @robots, @modem, now) {
+      planner.keeps_the_answering(@plan, old @robots, @modem, @reserved_until)
+    }
+  }
+
   // The packet is a new one from that robot's own queue. It notes when, and no other robot changes.
   claim every i, was in old @robots {
     if result is :transmit(call) and call.address == was.vehicle.address {
