@@ -20,7 +20,8 @@
 1. The ship never transmits during a window reserved for a reply.
 2. The window is long enough for the reply, wherever the robot can have got to at its top speed.
 3. Searching for a lost robot never displaces a call that another needs to meet its deadline.
-   That other robot may be lost too, as long as its deadline is still ahead.
+   That other robot may be lost too, as long as its deadline is still ahead. Nor does a retry
+   displace a call to a robot that answers, if there's time for all of those.
 4. Commands are packed whole, and never exceed the packet's byte limit.
 5. A robot gets my commands once each and in order, and each shows as unconfirmed until the robot
    has answered a call that carried it.
@@ -44,8 +45,9 @@
 - A robot gets no commands until it has answered once in this run.
 - A command has at most `packet_bytes` minus 4 bytes, and at most 255. A longer one is refused, and so is
   a line with a control character, or a last line with no newline, which may have been cut short.
-- If there's no plan even for the robots that aren't lost, the table says so. The most urgent of them
-  that's due is then called, and searches stop.
+- If there's no plan even for the robots that aren't lost, the table says so, and searches stop. Those
+  that didn't miss their last calls then come before retries. If there's no plan even for those, the
+  most urgent robot that's due is called, whether it missed or not.
 - If the modem fails, the program says so and tries again every second. It ignores, and reports, lines
   that it can't read. It ignores replies from addresses that aren't in the fleet.
 - The end of the input doesn't stop the program, and nor does closed output. Once a megabyte of output

@@ -67,6 +67,8 @@ every call addressed to it, with a packet whose first byte is the call's number.
   found no plan for everyone even without the search. Even then, an overdue robot is never searched
   for without a plan for them all. It's only tested that the planner finds plans, that the ship then
   meets those deadlines and later ones, with room for a retry, and that searches happen at all.
+- **A retry leaves time for the robots that answer.** A robot that missed its last call is called only
+  if there's then a plan for all those that didn't, unless the planner found none for them anyway.
 - **A robot is lost only for good reason:** at its third miss in a row, or once its deadline has
   passed. A miss is counted only when the window of a call to it has closed with no answer taken, and
   at most once for each call.

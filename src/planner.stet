@@ -8,7 +8,8 @@ import ./robot { Robot }
 pub type Action = call(robot: Size) | rest(until: MonotonicTime)
 
 // `plan` has the calls that can follow the action. It's none if no plan was found for any action.
-pub data Choice { action: Action, plan: List<Slot>? }
+// The ship `is_overloaded` if a robot that isn't lost may have to go without its call.
+pub data Choice { action: Action, plan: List<Slot>?, is_overloaded: Bool = false }
 
 type Purpose = contact | commands | search
 
@@ -175,14 +176,88 @@ fn early_call(
   none
 }
 
-// Chooses among the `urgent` robots when there may not be time for them all. One with a short
-// timeout is nearly always the most urgent, so it has to be due, or it would take the whole
-// channel.
-fn last_resort(urgent: [Size], robots: [Robot], now: MonotonicTime) -> Size {
-  claim urgent.has(result)
+fn is_answering(robot: Robot) -> Bool { not robot.is_lost and robot.track.misses == 0 }
 
-  if urgent.first_where(index => robots[index].due_at() <= now) is some(index) { return index }
-  urgent.min_by(index => robots[index].called_at else now) else panic("some robot isn't lost")
+fn answering_needs(robots: [Robot]) -> List<Need> {
+  claim every robot in robots { not is_answering(robot) or result.has(robot.need()) }
+
+  robots.filter(robot => is_answering(robot)).map(robot => robot.need())
+}
+
+// Returns a call to the first of the `urgent` robots that leaves a plan for those that answer.
+fn call_sparing_the_answering(
+  urgent: [Size],
+  robots: [Robot],
+  modem: Modem,
+  now: MonotonicTime,
+) -> Choice? {
+  claim if result is some(choice) {
+    choice.action is :call(index)
+      and urgent.has(index)
+      and if robots[index].track.misses > 0 {
+        choice.plan is some(slots)
+          and keeps_the_answering(
+            slots,
+            robots,
+            modem,
+            now + robots[index].track.window(modem, now),
+          )
+      }
+  }
+
+  answering = answering_needs(robots)
+  for index in urgent {
+    called = robots[index].need()
+    needs = answering.map(need => if need == called { need.renewed(now) } else { need })
+    if plan.find(needs, modem, now + called.track.window(modem, now)) is some(slots) {
+      return Choice { action: :call(index), plan: slots, is_overloaded: true }
+    }
+  }
+
+  none
+}
+
+// Chooses among the `urgent` robots when no plan is found.
+fn last_resort(urgent: [Size], planned: Size?, robots: [Robot], now: MonotonicTime) -> Choice {
+  claim result.action is :call(index) and urgent.has(index)
+
+  // `plan.find` can miss a plan that exists, even the rest of one that it has just found.
+  if planned is some(index) and urgent.has(index) {
+    return Choice { action: :call(index), plan: none }
+  }
+
+  // One with a short timeout is nearly always the most urgent, so it has to be due, or it would
+  // take the whole channel.
+  index = urgent.first_where(index => robots[index].due_at() <= now)
+    else urgent.min_by(index => robots[index].called_at else now)
+    else panic("there's a robot to choose")
+  Choice { action: :call(index), plan: none, is_overloaded: true }
+}
+
+// Chooses among the `urgent` robots when no call leaves a plan for them all. Those that answer come
+// before those that are being retried, unless there's no plan for them either.
+fn choose_without_time_for_all(
+  urgent: [Size],
+  planned: Size?,
+  robots: [Robot],
+  modem: Modem,
+  now: MonotonicTime,
+) -> Choice {
+  claim result.action is :call(index)
+    and urgent.has(index)
+    and if robots[index].track.misses > 0 and has_time_for_the_answering(robots, modem, now) {
+      result.plan is some(slots)
+        and keeps_the_answering(slots, robots, modem, now + robots[index].track.window(modem, now))
+    }
+
+  retried = urgent.filter(index => not is_answering(robots[index]))
+  if retried.is_empty() or plan.find(answering_needs(robots), modem, now) is none {
+    return last_resort(urgent, planned, robots, now)
+  }
+
+  answering = urgent.filter(index => is_answering(robots[index]))
+  call_sparing_the_answering(retried + answering, robots, modem, now)
+    else last_resort(answering, planned, robots, now)
 }
 
 // The plan calls every robot that isn't lost by its deadline, and begins no sooner than `from`.
@@ -293,10 +368,5 @@ pub fn choose(
     return choice
   }
 
-  // `plan.find` can miss a plan that exists, even the rest of one that it has just found.
-  if planned is some(index) and not robots[index].is_lost {
-    return Choice { action: :call(index), plan: none }
-  }
-
-  Choice { action: :call(last_resort(urgent, robots, now)), plan: none }
+  choose_without_time_for_all(urgent, planned, robots, modem, now)
 }

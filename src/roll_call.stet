@@ -21,7 +21,7 @@ pub type RollCall {
   pub readonly modem: Modem,
   pub readonly robots: List<Robot>,
   pub readonly reserved_until: MonotonicTime,
-  pub readonly is_overloaded: Bool = false,  // Whether the latest call was made without a plan.
+  pub readonly is_overloaded: Bool = false,  // Whether the latest call had no plan for everyone.
   awaited: Size? = none,                     // The robot that the channel is reserved for.
   plan: List<Slot> = [],                     // What's left of the latest plan.
   searched_at: MonotonicTime,
@@ -219,7 +219,7 @@ pub fn RollCall.next_step(edit self, now: MonotonicTime) -> Step {
   if now < @reserved_until { return :wait(@reserved_until) }
   planned = take_planned(edit @plan, @robots)
   choice = planner.choose(@robots, @modem, planned, @searched_at, now)
-  @is_overloaded = choice.plan is none and planned is none
+  @is_overloaded = choice.is_overloaded
   if choice.plan is some(slots) { @plan = slots }
   match choice.action {
     :rest(until) => :wait(until)
