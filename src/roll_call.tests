@@ -162,6 +162,16 @@ test "a lost robot that hasn't surfaced yet is searched for before one that has"
   expect voyage.sail(40s) == "1111"
 }
 
+test "an overdue robot is found while another is lost with hours to go" {
+  // The program starts while both are on deck, and only r0 is then launched.
+  var voyage = Voyage.new([(1m, 500), (10h, 500)])
+  for edit swimmer in voyage.sea.swimmers { swimmer.is_deaf = true }
+  _ = voyage.sail(5m)
+  voyage.sea.swimmers[0].is_deaf = false
+  _ = voyage.sail(1m)
+  expect voyage.ship.robots.map(robot => robot.is_lost) == [false, true]
+}
+
 test "there's no search if it would leave no time to retry another's call" {
   // A call to r0 takes about 6 s and a search 10 s, so 20 s has room for a search but not a retry.
   (timeout, is_searched_for) = each((20s, false), (35s, true))
