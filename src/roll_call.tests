@@ -225,23 +225,49 @@ fn Voyage.deafen_until_last_moment(edit self) {
 type Rival = overdue | dead | busy
 type Rivals = List<Rival> where it.size <= 5
 
-test "a robot that can hear again just before its deadline stays down" (
-  extra: Timeout,
-  range: Range,
-  rivals: Rivals,
-) {
+fn among_rivals(timeout: Duration, range: Range, rivals: Rivals) -> Voyage {
   others = rivals.map(rival => (if rival is :overdue { 1m } else { 10h }, 2000))
-  var voyage = Voyage.new([(3m + 1s * extra, range)] + others)
+  var voyage = Voyage.new([(timeout, range)] + others)
   _ = voyage.sail(1m)
   for i, rival in rivals {
     voyage.sea.swimmers[i + 1].is_deaf = rival is not :busy
     for _ in 0..200 { _ = voyage.ship.add_command("r{i + 1}", "goto 12 70") }
   }
 
+  voyage
+}
+
+test "a robot that can hear again just before its deadline stays down" (
+  extra: Timeout,
+  range: Range,
+  rivals: Rivals,
+) {
+  var voyage = among_rivals(3m + 1s * extra, range, rivals)
   _ = voyage.sail(2m)
   voyage.deafen_until_last_moment()
   _ = voyage.sail(1m)
   expect not voyage.surfaced().has("r0")
+}
+
+test "a robot that hears every call stays down, however long its replies are lost" (
+  extra: Timeout,
+  range: Range,
+  rivals: Rivals,
+) {
+  var voyage = among_rivals(3m + 1s * extra, range, rivals)
+  voyage.sea.swimmers[0].is_mute = true
+  _ = voyage.sail(1h)
+  expect not voyage.surfaced().has("r0")
+}
+
+test "every lost robot goes on being searched for" (range: Range, rivals: Rivals, is_deaf: Bool) {
+  var voyage = among_rivals(3m, range, rivals)
+  voyage.sea.swimmers[0].is_deaf = is_deaf
+  _ = voyage.sail(10m)
+  calls = voyage.sail(10m)
+  for i, robot in voyage.ship.robots {
+    if robot.is_lost { expect calls.contains("{i}") }
+  }
 }
 
 test "commands don't take a lost robot's last chance, even if that call may arrive late" {
