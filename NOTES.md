@@ -39,8 +39,9 @@
 - A robot is called halfway to its deadline, and sooner if it has commands or the channel is busy.
 - A missed call is retried as soon as the others' deadlines allow. A robot is lost after three misses
   in a row, or once its deadline has passed. Any answer to its latest call, even a late one, finds it.
-- Lost robots are searched for in turn, but those whose deadlines haven't passed come first. Each of
-  those has time for one more call set aside until its deadline, however many it has missed.
+- Lost robots are searched for in turn. An overdue one lets the others go first, until half its timeout
+  has passed since its last call. Each of the others has time for one more call set aside until its
+  deadline, however many it has missed.
 - A call that's made just for commands needs spare time, as a search does. But every call carries them.
 - A robot gets no commands until it has answered once in this run.
 - A command has at most `packet_bytes` minus 4 bytes, and at most 255. A longer one is refused, and so is

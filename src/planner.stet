@@ -21,8 +21,16 @@ const no_lost_robots = MonotonicTime.distant_future()
 // If every robot is lost and no call leaves a plan, the planner looks again after this long.
 const pause = 100ms
 
-// Lost robots take turns, but those that can still be kept from surfacing come first. If plans
-// leave one of those out, it goes to the head of the line, since no later call is set aside for it.
+// An overdue robot may still be down, since it may have heard its last call and only the reply was
+// lost. So it lets the others go first only until halfway to the deadline that this would give it.
+fn can_wait(robot: Robot, now: MonotonicTime) -> Bool {
+  robot.deadline < now
+    and robot.called_at is some(called_at)
+    and now < called_at + robot.vehicle.surfaces_after / 2
+}
+
+// Lost robots take turns, apart from those that can wait. If plans leave out one whose deadline is
+// still ahead, it goes to the head of the line, since no later call is set aside for it.
 fn wanted_searches(
   robots: [Robot],
   cutoff: MonotonicTime,
@@ -38,7 +46,7 @@ fn wanted_searches(
 
   wants.sorted_by(want => {
     robot = robots[want.robot]
-    (robot.deadline < now, robot.called_at else MonotonicTime.distant_past())
+    (can_wait(robot, now), robot.called_at else MonotonicTime.distant_past())
   })
 }
 

@@ -154,12 +154,12 @@ test "lost robots are searched for in turn, and found when they come back" {
   expect voyage.ship.robots.all(robot => not robot.is_lost)
 }
 
-test "a lost robot that hasn't surfaced yet is searched for before one that has" {
+test "an overdue robot lets a lost one with time left go first, for half its timeout" {
   var voyage = Voyage.new([(1m, 500), (10m, 500)])
   _ = voyage.sail(1m)
   for edit swimmer in voyage.sea.swimmers { swimmer.is_deaf = true }
   _ = voyage.sail(6m)
-  expect voyage.sail(40s) == "1111"
+  expect voyage.sail(90s) == "011011011"
 }
 
 test "an overdue robot is found while another is lost with hours to go" {
