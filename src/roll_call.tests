@@ -12,6 +12,7 @@ type Voyage {
   now: MonotonicTime,
   window_end: MonotonicTime = MonotonicTime.distant_past(),
   calls: Text = "",
+  false_range: Meters? = none,  // The modem gives this for the next reply.
 }
 
 // Each robot is its timeout and its first range. They're named r0, r1 and so on.
@@ -42,7 +43,8 @@ fn Voyage.step(edit self, end: MonotonicTime) {
       @window_end = @now + call.window
       @calls.add("{call.address}")
       echo = @sea.carry(call.address, call.packet, @now) else return
-      _ = @ship.hear(Reply { address: echo.address, range: echo.range, call: echo.call })
+      range = @false_range.take() else echo.range
+      _ = @ship.hear(Reply { address: echo.address, range, call: echo.call })
     }
   }
 }
@@ -139,6 +141,13 @@ test "if a plain round of calls would keep everyone down, nobody surfaces" (robo
   var voyage = fleet_that_fits(robots)
   _ = voyage.sail(1h)
   expect voyage.surfaced().is_empty()
+}
+
+test "one impossible range from the modem makes nobody surface" {
+  var voyage = Voyage.new(List.filled(3, (1m, 500)))
+  voyage.false_range = 65_535
+  _ = voyage.sail(10m)
+  expect voyage.surfaced() == []
 }
 
 test "lost robots are searched for in turn, and found when they come back" {
