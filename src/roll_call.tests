@@ -150,6 +150,24 @@ test "one impossible range from the modem makes nobody surface" {
   expect voyage.surfaced() == []
 }
 
+type Overstated = Meters where it > 4200
+
+test "however the modem overstates ranges, nobody surfaces" (
+  robots: Robots,
+  ranges: List<Overstated>,
+) {
+  // An answer takes under 9 s, so it's from within 7,200 m. A window for that is under 15 s.
+  var voyage =
+    Voyage.new(robots.map(((extra, range)) => (15s * robots.size + 8s + 1s * extra, range)))
+  for range in ranges {
+    voyage.false_range = range
+    _ = voyage.sail(30s)
+  }
+
+  _ = voyage.sail(20m)
+  expect voyage.surfaced() == []
+}
+
 test "lost robots are searched for in turn, and found when they come back" {
   var voyage = Voyage.new([(10m, 500), (1m, 500), (1m, 500)])
   _ = voyage.sail(1m)
