@@ -35,6 +35,9 @@
 - A window stays reserved to its end, even after the reply. It has 1 s of margin.
 - If the modem fails before it says that it has begun a call, the ship allows for it to begin in the
   next 5 s, and keeps the channel free for the reply.
+- A range beyond `max_range` is believed, with a warning in the table, if sound at 1,600 m/s had time to
+  go there and back before the answer came. If not, it's reported and ignored. The answer still counts,
+  and the robot's next window covers all of `max_range`.
 - Each miss widens a robot's window by a tenth of `max_range`, up to the whole of it.
 - A robot is called halfway to its deadline, and sooner if it has commands or the channel is busy.
 - A missed call is retried as soon as the others' deadlines allow. A robot is lost after three misses

@@ -32,7 +32,7 @@ pub fn log_events(events: [Event]) {
 
 fn handle(message: Message) {
   match message {
-    :reply(reply) => log_events(Ship.hear(reply))
+    :reply(reply) => log_events(Ship.hear(reply, Clock.monotonic()))
     :sending => output.log("modem: ignored a SENDING that followed no call")
     :unknown(line) => output.log("modem: ignored \"{line.first_bytes(80)}\"")
   }
@@ -87,7 +87,7 @@ fn make_calls(edit link: Link) {
   // The roll call gets the clock's time, and each reply just as the modem gave it.
   claim before Ship.advance(now) { last Clock.monotonic returned time and time == now }
   claim before Ship.next_step(now) { last Ship.advance(time) returned _ and time == now }
-  claim before Ship.hear(reply) {
+  claim before Ship.hear(reply, _) {
     last Link.receive returned some(:reply(heard)) and heard == reply
   }
 

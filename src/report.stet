@@ -10,7 +10,10 @@ pub fn event_line(event: Event) -> Text {
   news = match event.news {
     :missed(in_a_row) => "no reply ({in_a_row} in a row)"
     :lost => "LOST, and will be searched for in the spare time"
-    :found(range) => "in contact at {range} m"
+    :found(some(range)) => "in contact at {range} m"
+    :found(none) => "in contact"
+    :impossible_range(range) =>
+      "ignored a range of {range} m, which is too far for so quick an answer"
     :confirmed(number, command) => "confirmed #{number} {command}"
   }
 
@@ -58,7 +61,7 @@ pub fn status_table(ship: RollCall, now: MonotonicTime) -> Text {
     rows.push([
       robot.vehicle.name,
       state_of(robot),
-      if robot.track.fix is some(fix) { "{fix.range} m" } else { "-" },
+      if robot.track.fix?.range is some(range) { "{range} m" } else { "-" },
       age_of(robot.track.fix?.at, now),
       time_left(robot, now),
       age_of(robot.called_at, now),
@@ -73,7 +76,7 @@ pub fn status_table(ship: RollCall, now: MonotonicTime) -> Text {
   }
 
   for robot in ship.robots {
-    if robot.track.fix is some(fix) and fix.range > ship.modem.max_range {
+    if robot.track.fix?.range is some(range) and range > ship.modem.max_range {
       text.add(
         "warning: {robot.vehicle.name} is beyond max_range, so its windows may be too short\n"
       )

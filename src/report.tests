@@ -9,7 +9,10 @@ fn exchange(edit ship: RollCall, range: Int?) -> List<Text> {
   :transmit(call) = ship.next_step(ship.reserved_until) else panic("a call is wanted")
   var events = List<Event>()
   if range is some(meters) {
-    events = ship.hear(Reply { address: call.address, range: meters, call: call.packet[0] })
+    events = ship.hear(
+      Reply { address: call.address, range: meters, call: call.packet[0] },
+      ship.reserved_until,
+    )
   }
 
   (events + ship.advance(ship.reserved_until)).map(event => event_line(event))
@@ -49,4 +52,14 @@ test "the table warns of a channel that's too slow for the fleet, and of a range
     "warning: there may not be time to call every robot by its deadline",
     "warning: orca is beyond max_range, so its windows may be too short",
   ]
+}
+
+test "an impossible range is reported, and the robot counts as anywhere in range" {
+  var ship = RollCall.new(json.decode<Fleet>(example), Clock.monotonic())
+  expect exchange(edit ship, 65_535) == [
+    "orca: ignored a range of 65535 m, which is too far for so quick an answer",
+    "orca: in contact",
+  ]
+  expect status_table(ship, ship.reserved_until).lines()[1].words().list().join(" ")
+    == "orca in contact - 9 s 50 s 9 s 9.2 s -"
 }

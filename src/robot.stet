@@ -1,5 +1,5 @@
 // What the ship knows about one robot, and how calls, replies and silence change that.
-import ./fleet { Fleet, Meters, Vehicle }
+import ./fleet { Fleet, Meters, Modem, Vehicle }
 import ./outbox { Outbox }
 import ./packet { Command }
 import ./plan { Need }
@@ -11,7 +11,8 @@ const max_attempts = 3
 pub type News =
   | missed(in_a_row: Int)
   | lost
-  | found(range: Meters)
+  | found(range: Meters?)
+  | impossible_range(range: Meters)
   | confirmed(number: Int, command: Command)
 
 pub type Robot {
@@ -80,7 +81,13 @@ pub fn Robot.check_deadline(edit self, now: MonotonicTime) -> List<News> {
 }
 
 // Takes a reply, even one that's late for its window. Only an answer to the latest call counts.
-pub fn Robot.hear(edit self, call: u8, range: Meters) -> List<News> {
+pub fn Robot.hear(
+  edit self,
+  call: u8,
+  reported: Meters,
+  modem: Modem,
+  now: MonotonicTime,
+) -> List<News> {
   // The new deadline counts from when the call began, since the robot can't have heard it sooner.
   claim @deadline == old @deadline
     or (old @called_at is some(began) and @deadline == began + @vehicle.surfaces_after)
@@ -89,7 +96,10 @@ pub fn Robot.hear(edit self, call: u8, range: Meters) -> List<News> {
   first_number = @outbox.confirmed_count + 1
   commands = @outbox.confirm(call) else return []
 
+  // A window for an impossible range could keep the channel from every robot for hours.
+  range = if sound.is_possible(reported, modem, now - began) { reported } else { none }
   var news = List<News>()
+  if range is none { news.push(:impossible_range(reported)) }
   if @is_lost or @track.fix is none { news.push(:found(range)) }
   for i, command in commands { news.push(:confirmed(first_number + i, command)) }
   @track = Track { speed: @track.speed, fix: Fix { range, at: began } }

@@ -1,8 +1,7 @@
-import ./fleet { Modem }
+const modem = Modem { packet_bytes: 32, call_time: 1s, reply_time: 2s, max_range: 4200 }
 
 fn orca(now: MonotonicTime) -> Robot {
   vehicle = Vehicle { name: "orca", address: 1, top_speed: 2.5, surfaces_after: 60s }
-  modem = Modem { packet_bytes: 32, call_time: 1s, reply_time: 2s, max_range: 4200 }
   Robot.new(Fleet { ship_speed: 1, modem, robots: [vehicle] }, vehicle, now)
 }
 
@@ -10,7 +9,7 @@ test "an answer moves the deadline on from the start of its call" {
   start = Clock.monotonic()
   var robot = orca(start)
   expect robot.due_at() == start and robot.track.speed == 350
-  expect robot.hear(robot.call(start + 10s)[0], 900) == [:found(900)]
+  expect robot.hear(robot.call(start + 10s)[0], 900, modem, start + 15s) == [:found(900)]
   expect robot.close_window().is_empty()
   expect robot.deadline == start + 70s and robot.due_at() == start + 40s
 }
@@ -24,8 +23,10 @@ test "a robot is lost at the third miss in a row, and a late answer finds it" {
   }
 
   expect news == [:missed(1), :missed(2), :missed(3), :lost] and robot.track.misses == 4
-  expect robot.hear(3, 900).is_empty() and robot.is_lost
-  expect robot.hear(4, 900) == [:found(900)] and not robot.is_lost and robot.track.misses == 0
+  expect robot.hear(3, 900, modem, start + 15s).is_empty() and robot.is_lost
+  expect robot.hear(4, 900, modem, start + 15s) == [:found(900)]
+    and not robot.is_lost
+    and robot.track.misses == 0
 }
 
 test "a robot is lost once its deadline has passed" {
@@ -40,7 +41,21 @@ test "commands are confirmed under the numbers that they were given" {
   start = Clock.monotonic()
   var robot = orca(start)
   expect robot.add_command("up") == 1 and robot.add_command("go") == 2
-  expect robot.hear(robot.call(start)[0], 900) == [:found(900)]
-  expect robot.hear(robot.call(start)[0], 900) == [:confirmed(1, "up"), :confirmed(2, "go")]
+  expect robot.hear(robot.call(start)[0], 900, modem, start + 15s) == [:found(900)]
+  expect robot.hear(robot.call(start)[0], 900, modem, start + 15s)
+    == [:confirmed(1, "up"), :confirmed(2, "go")]
   expect robot.add_command("stop") == 3
+}
+
+test "a range beyond max_range is believed only if sound had time to go there and back" {
+  (reported, delay, believed) = each<(Meters, Duration, Meters?)>(
+    (4200, 0s, 4200),
+    (4201, 0s, none),
+    (8000, 10s, 8000),
+    (8001, 10s, none),
+  )
+  start = Clock.monotonic()
+  var robot = orca(start)
+  _ = robot.hear(robot.call(start)[0], reported, modem, start + delay)
+  expect robot.track.fix == Fix { range: believed, at: start }
 }

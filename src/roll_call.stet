@@ -4,7 +4,7 @@ import ./outbox { BadLength, Outbox, is_latest_packet }
 import ./plan { Slot }
 import ./planner
 import ./robot { News, Robot }
-import ./sound { Fix }
+import ./sound
 
 pub data Call { address: u8, packet: List<u8>, window: Duration }
 
@@ -261,18 +261,28 @@ spec fn answers(reply: Reply, robot: Robot) -> Bool {
 }
 
 // A reply from an address that isn't in the fleet is ignored.
-pub fn RollCall.hear(edit self, reply: Reply) -> List<Event> {
+pub fn RollCall.hear(edit self, reply: Reply, now: MonotonicTime) -> List<Event> {
   // An answer records the range that it gave, dated from the start of its call. So is the deadline.
   claim every i, was in old @robots {
     robot = @robots[i]
     if answers(reply, was) {
       was.called_at is some(began)
-        and robot.track.fix == Fix { range: reply.range, at: began }
+        and robot.track.fix is some(fix)
+        and fix.at == began
+        and (fix.range == reply.range or (fix.range is none and reply.range > @modem.max_range))
         and robot.deadline == began + was.vehicle.surfaces_after
         and robot.track.misses == 0
         and not robot.is_lost
     } else {
       identical(robot, was)
+    }
+  }
+
+  // A range beyond `max_range` is kept if, and only if, sound at 1,600 m/s had time for the trip.
+  claim every i, was in old @robots {
+    if answers(reply, was) and reply.range > @modem.max_range and was.called_at is some(began) {
+      (@robots[i].track.fix?.range is not none)
+        == (Duration.from_ms(reply.range * 5 / 4) <= now - began)
     }
   }
 
@@ -288,7 +298,7 @@ pub fn RollCall.hear(edit self, reply: Reply) -> List<Event> {
   }
 
   edit robot = @robots[position_of(@robots, reply.address) else return []]
-  news = robot.hear(reply.call, reply.range)
+  news = robot.hear(reply.call, reply.range, @modem, now)
   events_of(robot, news)
 }
 

@@ -44,7 +44,7 @@ fn Voyage.step(edit self, end: MonotonicTime) {
       @calls.add("{call.address}")
       echo = @sea.carry(call.address, call.packet, @now) else return
       range = @false_range.take() else echo.range
-      _ = @ship.hear(Reply { address: echo.address, range, call: echo.call })
+      _ = @ship.hear(Reply { address: echo.address, range, call: echo.call }, echo.at)
     }
   }
 }
@@ -72,7 +72,7 @@ test "a call that begins late gets the window that it would have had if it were 
   vehicle = Vehicle { name: "r0", address: 0, top_speed: 100, surfaces_after: 1h }
   var ship = RollCall.new(Fleet { ship_speed: 40, modem, robots: [vehicle] }, Clock.monotonic())
   _ = ship.next_step(ship.reserved_until)
-  _ = ship.hear(Reply { address: 0, range: 0, call: 1 })
+  _ = ship.hear(Reply { address: 0, range: 0, call: 1 }, ship.reserved_until)
   _ = ship.add_command("r0", "stop")
   now = ship.reserved_until
   :transmit(call) = ship.next_step(now) else panic("a command is waiting")

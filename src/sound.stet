@@ -4,6 +4,9 @@ import ./fleet { Meters, Modem }
 // In meters per second. Sound is faster than this in any sea or lake, so no wait is too short.
 const slowest_sound = 1400
 
+// And it's slower than this, so no true range is doubted.
+const fastest_sound = 1600
+
 // The time that's allowed between deciding on a call and the modem starting to transmit it.
 pub const handover = 500ms
 
@@ -16,8 +19,9 @@ const widening_steps = 10
 // In centimeters per second. It's the robot's top speed plus the ship's.
 pub type PartingSpeed = Int where 0 <= it <= 20_000
 
-// A range that the modem measured, and when the call that it came from began.
-pub data Fix { range: Meters, at: MonotonicTime }
+// A range that the modem measured, and when the call that it came from began. The range is none if
+// the modem gave an impossible one.
+pub data Fix { range: Meters?, at: MonotonicTime }
 
 // What's known about where a robot is. `misses` counts the calls in a row that it hasn't answered.
 pub data Track { speed: PartingSpeed, fix: Fix? = none, misses: Size = 0 }
@@ -33,15 +37,22 @@ fn window_at(modem: Modem, distance: Meters) -> Duration {
 // Returns the window for a robot at the edge of the modem's range.
 pub fn longest_window(modem: Modem) -> Duration { window_at(modem, modem.max_range) }
 
+// Whether an answer that came `delay` after its call began can be from this far away. Beyond
+// `max_range`, sound has to have had time to go there and back.
+pub fn is_possible(range: Meters, modem: Modem, delay: Duration) -> Bool {
+  range <= modem.max_range or Duration.from_ms(2 * range * 1000 / fastest_sound) <= delay
+}
+
 // Returns the farthest that the robot can be, and still be heard, during a call at `start`.
 pub fn Track.reach(self, modem: Modem, start: MonotonicTime) -> Meters {
   fix = @fix else return modem.max_range
+  range = fix.range else return modem.max_range
   age = max(start + longest_window(modem) - fix.at, 0s)
   drift = (@speed * age.micros().ceil_div(1_000_000)).ceil_div(100)
 
   // Silence may mean that the fix was wrong, or that a current has carried the robot off.
   doubt = (modem.max_range * min(@misses, widening_steps)).ceil_div(widening_steps)
-  min(fix.range + drift + doubt, max(modem.max_range, fix.range))
+  min(range + drift + doubt, max(modem.max_range, range))
 }
 
 // Returns the latest time at which the robot will have heard all of a call that begins at `start`.
@@ -59,9 +70,8 @@ pub fn Track.window(self, modem: Modem, start: MonotonicTime) -> Duration {
 // Whether a robot that kept to its top speed could be this far away at `time`, and be heard.
 spec fn could_be_at(track: Track, modem: Modem, distance: Meters, time: MonotonicTime) -> Bool {
   distance <= modem.max_range
-    and if track.fix is some(fix) {
-      fix.at <= time
-        and (distance - fix.range) * 100_000_000 <= track.speed * (time - fix.at).micros()
+    and if track.fix is some(fix) and fix.range is some(range) {
+      fix.at <= time and (distance - range) * 100_000_000 <= track.speed * (time - fix.at).micros()
     }
 }
 
