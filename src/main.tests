@@ -14,9 +14,9 @@ const arguments = "fleet.json --modem 127.0.0.1:7000"
 // that it has begun a `silent` one. If it's `cut_off`, it hangs up first, and begins after 4.9 s.
 type Mood = prompt | slow | silent | hangs_up | cut_off | chatty
 
-data World { sea: Sea? = none, mood: Mood = :prompt }
+data World { sea: Sea? = none, mood: Mood = :prompt, calls_taken: Int = 0 }
 
-shared port Ocean = World { launch, carry, swimmers, set_hearing, current_mood, set_mood }
+shared port Ocean = World { launch, carry, swimmers, set_hearing, take_call, call_count, set_mood }
 
 fn World.launch(edit self, now: MonotonicTime) {
   fleet = json.try_decode<Fleet>(example.utf8_lossy()) else panic("the example is valid")
@@ -34,13 +34,18 @@ fn World.set_hearing(edit self, index: Size, can_hear: Bool) {
   if edit @sea is some(sea) { sea.swimmers[index].is_deaf = not can_hear }
 }
 
-fn World.current_mood(self) -> Mood { @mood }
+fn World.take_call(edit self) -> Mood {
+  @calls_taken += 1
+  @mood
+}
+
+fn World.call_count(self) -> Int { @calls_taken }
 fn World.set_mood(edit self, mood: Mood) { @mood = mood }
 
 // Makes one call. The ship's next line is read meanwhile, so the sea can tell if it's too soon.
 fn make_call(ship: net.Conn, line: Str) {
   ["CALL", address, hex] = line.words().list() else panic("that isn't a call")
-  mood = Ocean.current_mood()
+  mood = Ocean.take_call()
   if mood is :cut_off { Net.shutdown(ship) }
   if mood is :slow | :silent | :cut_off { _ = tasks.sleep(4.9s) }
   echo = Ocean.carry(
@@ -168,6 +173,16 @@ test "after a restart, no call goes out over the reply to the last run's" with s
   at_sea(ship => {
     expect becomes_true(1m, () => Ocean.swimmers()[1].calls == 1)
     ship.signal(:kill)
+    expect prints(start_command(arguments), "squid: in contact")
+  })
+}
+
+test "after a restart, no call goes out over one that the modem was still holding" with scenarios {
+  Ocean.set_mood(:slow)
+  at_sea(ship => {
+    expect becomes_true(1m, () => Ocean.call_count() == 1)
+    ship.signal(:kill)
+    Ocean.set_mood(:prompt)
     expect prints(start_command(arguments), "squid: in contact")
   })
 }
