@@ -14,9 +14,19 @@ const arguments = "fleet.json --modem 127.0.0.1:7000"
 // that it has begun a `silent` one. If it's `cut_off`, it hangs up first, and begins after 4.9 s.
 type Mood = prompt | slow | silent | hangs_up | cut_off | chatty
 
-data World { sea: Sea? = none, mood: Mood = :prompt, calls_taken: Int = 0 }
+data World { sea: Sea? = none, mood: Mood = :prompt, calls_taken: Int = 0, is_in_use: Bool = false }
 
-shared port Ocean = World { launch, carry, swimmers, set_hearing, take_call, call_count, set_mood }
+shared port Ocean = World {
+  launch,
+  carry,
+  swimmers,
+  set_hearing,
+  take_call,
+  call_count,
+  set_mood,
+  admit,
+  release,
+}
 
 fn World.launch(edit self, now: MonotonicTime) {
   fleet = json.try_decode<Fleet>(example.utf8_lossy()) else panic("the example is valid")
@@ -42,6 +52,10 @@ fn World.take_call(edit self) -> Mood {
 fn World.call_count(self) -> Int { @calls_taken }
 fn World.set_mood(edit self, mood: Mood) { @mood = mood }
 
+// The modem serves one connection at a time, and hangs up on any other.
+fn World.admit(edit self) -> Bool { not replace(edit @is_in_use, true) }
+fn World.release(edit self) { @is_in_use = false }
+
 // Makes one call. The ship's next line is read meanwhile, so the sea can tell if it's too soon.
 fn make_call(ship: net.Conn, line: Str) {
   ["CALL", address, hex] = line.words().list() else panic("that isn't a call")
@@ -64,10 +78,12 @@ fn make_call(ship: net.Conn, line: Str) {
 }
 
 fn serve_ship(ship: net.Conn) {
+  if not Ocean.admit() { return }
   var lines = streams.LineReader.new(1000)
   queue.Queue<Text>.new(8).feed_workers(
-    start => while (ship.next_line(edit lines) catch _ { false }) {
-      _ = start(lines.line().utf8_lossy())
+    start => {
+      while (ship.next_line(edit lines) catch _ { false }) { _ = start(lines.line().utf8_lossy()) }
+      Ocean.release()
     },
     line => make_call(ship, line) catch _ {},  // The ship may have hung up.
   ) catch _ {}
@@ -184,6 +200,27 @@ test "after a restart, no call goes out over one that the modem was still holdin
     ship.signal(:kill)
     Ocean.set_mood(:prompt)
     expect prints(start_command(arguments), "squid: in contact")
+  })
+}
+
+type Tenths = Int where 0 <= it <= 150
+
+// The sea fails the test if either run's call goes out in the other's window.
+test "no call goes out in a reserved window, however one run gives way to the next" (
+  stops_after: Tenths,
+  is_started_early: Bool,
+  is_slow: Bool,
+  is_killed: Bool,
+) with scenarios {
+  if is_slow { Ocean.set_mood(:slow) }
+  at_sea(ship => {
+    expect becomes_true(1m, () => Ocean.call_count() == 1)
+    early = if is_started_early { start_command(arguments) } else { none }
+    expect becomes_true(1m, () => Ocean.call_count() == 3)
+    wait(100ms * stops_after)
+    ship.signal(if is_killed { :kill } else { :term })
+    Ocean.set_mood(:prompt)
+    expect prints(early else start_command(arguments), "squid: in contact")
   })
 }
 
