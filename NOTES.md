@@ -9,10 +9,6 @@
 - **Who gives way when there isn't time for everyone?** Lost robots do, and the one with the least
   time left is the first to be left out of the plan. It's still called whenever that costs the rest
   nothing.
-- **Does the modem drop a call that it's still holding when the program ends?** A new run listens for
-  the longest window, which covers a call that began on time. If the program is restarted at once, and
-  the modem then begins the old run's call up to 5 s late, the first new call could break rule 1.
-  Listening for 4.5 s more would close that, but would cost every robot that time at every start.
 - **Should commands expire, or outlast a restart?** They do neither. A lost robot gets its commands
   whenever it's found, however old they are. They're kept in memory, and a clean stop lists them.
 
@@ -30,8 +26,9 @@
 ## Other rules
 - A deadline counts from the start of the last call that the robot answered. Before its first answer,
   it counts from the start of the program.
-- The program begins by listening for the longest window, in case an earlier run has just made a call.
-  Then it calls everyone, the shortest timeout first.
+- The program begins by listening for the longest window and 4.5 s more, in case the modem is holding
+  an earlier run's call. That counts from when it connects, and begins again if it has to reconnect
+  before its first call. Then it calls everyone, the shortest timeout first.
 - A window stays reserved to its end, even after the reply. It has 1 s of margin.
 - If the modem fails before it says that it has begun a call, the ship allows for it to begin in the
   next 5 s, and keeps the channel free for the reply.

@@ -55,8 +55,9 @@ every call addressed to it, with a packet whose first byte is the call's number.
 - **No call in a reserved window.** The modem gets only calls that the channel has been reserved for.
   None is granted before the last reservation ends by the clock, and no reservation is ever shortened.
   If the modem begins a call late, the window is counted again from then. If it fails without saying
-  that it has begun, the window is counted from 5 s later. That's all within one run: a restart is
-  only tested, and NOTES.md has a case that it misses.
+  that it has begun, the window is counted from 5 s later. Before its first call, a run keeps the
+  channel free in the same way for a call from an earlier run. That this is enough for a restart is only
+  tested, and nothing stops two runs from calling at once if the modem serves them both.
 - **Windows are long enough.** Sound at 1,400 m/s has time to go there and back, wherever in range a
   robot can have got to. That starts from the range in its latest answer, at the time when that call
   began, and allows for its top speed plus the ship's. More misses never shorten the window. A range

@@ -21,6 +21,7 @@ pub shared port Ship = RollCall {
   advance,
   next_step,
   note_start,
+  note_connection,
   hear,
   add_command,
   snapshot,
@@ -91,6 +92,13 @@ fn make_calls(edit link: Link) {
     last Link.receive returned some(:reply(heard)) and heard == reply
   }
 
+  // Before any call, it allows for one that the modem may still be holding from an earlier run.
+  claim before Ship.next_step(_) { Ship.note_connection called }
+  claim before Ship.note_connection(start) {
+    last Clock.monotonic returned now and start == now + start_limit
+  }
+
+  Ship.note_connection(Clock.monotonic() + start_limit)
   while not tasks.is_canceled() {
     now = Clock.monotonic()
     log_events(Ship.advance(now))

@@ -123,7 +123,7 @@ test "it keeps the fleet down, prints the table, and stops at a signal" with sce
   at_sea(ship => {
     wait(5m)
     expect surfaced().is_empty() and not ship.stdout().contains("no reply")
-    expect ship.stdout().contains("09:00:13 orca: in contact at 1540 m\n")
+    expect ship.stdout().contains("09:00:18 orca: in contact at 1558 m\n")
     ship.signal(each(:int, :term))
     expect ship.wait_for_exit(1s) == 0 and ship.stderr() == ""
     expect ship.stdout().count("CONTACT AGE") >= 10

@@ -87,6 +87,7 @@ pub type RollCall {
   claim every method except [advance, next_step] { @awaited == old @awaited }
 
 // An earlier run may have made a call just before it ended, so this one begins by listening.
+// `note_connection` extends that.
 pub fn RollCall.new(fleet: Fleet, now: MonotonicTime) -> RollCall {
   claim result.reserved_until == now + sound.longest_window(fleet.modem)
   claim result.modem == fleet.modem and result.awaited is none
@@ -247,6 +248,20 @@ pub fn RollCall.note_start(edit self, window: Duration, start: MonotonicTime) {
   as_if_at = start - sound.handover
   needed = if @awaited is some(index) { @robots[index].track.window(@modem, as_if_at) } else { 0s }
   @reserved_until = max(@reserved_until, as_if_at + max(window, needed))
+}
+
+// Notes that the modem has just been reached. If this run hasn't made a call yet, an earlier one
+// may have had the modem until now, and left it a call that begins as late as `start`.
+pub fn RollCall.note_connection(edit self, start: MonotonicTime) {
+  claim if @robots.all(robot => robot.called_at is none) {
+    @reserved_until >= start - sound.handover + sound.longest_window(@modem)
+  } else {
+    @reserved_until == old @reserved_until
+  }
+
+  if @robots.all(robot => robot.called_at is none) {
+    @reserved_until = max(@reserved_until, start - sound.handover + sound.longest_window(@modem))
+  }
 }
 
 fn position_of(robots: [Robot], address: u8) -> Size? {
