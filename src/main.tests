@@ -12,7 +12,8 @@ const arguments = "fleet.json --modem 127.0.0.1:7000"
 
 // What the modem does with a call. It begins a `slow` or `silent` one after 4.9 s, and never says
 // that it has begun a `silent` one. If it's `cut_off`, it hangs up first, and begins after 4.9 s.
-type Mood = prompt | slow | silent | hangs_up | cut_off | chatty
+// If it's `noisy`, it sends that line before each of its own.
+type Mood = prompt | slow | silent | hangs_up | cut_off | chatty | noisy(List<u8>)
 
 data World { sea: Sea? = none, mood: Mood = :prompt, calls_taken: Int = 0, is_in_use: Bool = false }
 
@@ -70,10 +71,11 @@ fn make_call(ship: net.Conn, line: Str) {
   if mood is :hangs_up { return Net.shutdown(ship) }
   if mood is :cut_off { return }
   if mood is :chatty { ship.add("BATTERY \u{1b}[2J low\nREPLY 99 10 01\n") }
-  if mood is not :silent { ship.add("SENDING\n") }
+  noise = if mood is :noisy(junk) { concat([junk, "\n"]) } else { [] }
+  if mood is not :silent { ship.add(concat([noise, "SENDING\n"])) }
   if echo is some(reply) {
     _ = tasks.sleep(reply.at - Clock.monotonic())
-    ship.add("REPLY {reply.address} {reply.range} {codec.hex([reply.call])}\n")
+    ship.add(concat([noise, "REPLY {reply.address} {reply.range} {codec.hex([reply.call])}\n"]))
   }
 }
 
@@ -157,6 +159,15 @@ test "no call goes out over a reply when the modem is slow, silent or hangs up" 
     expect ship.stdout().contains(message) and not ship.stdout().contains("\u{1b}")
     Ocean.set_mood(:prompt)
     expect prints(ship, "squid: in contact")
+  })
+}
+
+test "a line from the modem that's too long is ignored, and the reply after it is heard"
+    with scenarios {
+  Ocean.set_mood(:noisy(List.filled(300_000, 'x')))
+  at_sea(ship => {
+    expect prints(ship, "squid: in contact")
+    expect ship.stdout().contains("modem: ignored") and not ship.stdout().contains("DOWN")
   })
 }
 
