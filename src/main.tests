@@ -171,6 +171,20 @@ test "a line from the modem that's too long is ignored, and the reply after it i
   })
 }
 
+type Padding = Int where 0 <= it <= 600_000
+
+test "no line of noise costs the connection or a reply" (junk: List<u8>, padding: Padding)
+    with scenarios {
+  // The line's end would be a message if it were read alone.
+  noise = concat(["?", junk.replace("\n", ""), " ".repeat(padding), "REPLY 1 7 01"])
+  Ocean.set_mood(:noisy(noise))
+  at_sea(ship => {
+    expect prints(ship, "squid: in contact")
+    expect ship.stdout().count("modem: ignored") == 6 and not ship.stdout().contains("DOWN")
+    expect ship.stdout().contains("orca: in contact at 1558 m\n")
+  })
+}
+
 test "no call goes out over one that the modem begins after it has hung up" with scenarios {
   Ocean.set_mood(:cut_off)
   at_sea(ship => {
