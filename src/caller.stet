@@ -36,6 +36,7 @@ fn handle(message: Message) {
     :reply(reply) => log_events(Ship.hear(reply, Clock.monotonic()))
     :sending => output.log("modem: ignored a SENDING that followed no call")
     :unknown(line) => output.log("modem: ignored \"{line.first_bytes(80)}\"")
+    :too_long => output.log("modem: ignored a line that's too long")
   }
 }
 

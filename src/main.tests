@@ -180,7 +180,8 @@ test "no line of noise costs the connection or a reply" (junk: List<u8>, padding
   Ocean.set_mood(:noisy(noise))
   at_sea(ship => {
     expect prints(ship, "squid: in contact")
-    expect ship.stdout().count("modem: ignored") == 6 and not ship.stdout().contains("DOWN")
+    news = ship.stdout().lines().filter_map(line => (try line.cut(' ').1).strip_prefix("modem: "))
+    expect news.map(line => line.cut(' ').0).join(" ") == "connected" + " ignored".repeat(6)
     expect ship.stdout().contains("orca: in contact at 1558 m\n")
   })
 }

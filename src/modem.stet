@@ -13,7 +13,7 @@ const connect_limit = 5s
 // This has room for the largest packet, in hex.
 const max_line_bytes = 1 << 18
 
-pub type Message = sending | reply(Reply) | unknown(Text)
+pub type Message = sending | reply(Reply) | unknown(Text) | too_long
 
 pub type Link { connection: net.Conn, lines: streams.LineReader }
 
@@ -39,11 +39,12 @@ pub fn Link.send(self, call: Call) {
 pub fn Link.receive(edit self, limit: Duration) -> Message? {
   claim if succeeds and result is some(:reply(_)) { parse(@lines.line().utf8_lossy()) == result }
 
-  has_line = tasks.limit_waits(limit, () => @connection.next_line(edit @lines)) catch error.Error {
-    cause: :timed_out | :stopped,
-    ..,
-  } {
-    return none
+  has_line = tasks.limit_waits(limit, () => @connection.next_line(edit @lines)) catch e {
+    match e.cause {
+      :timed_out | :stopped => return none
+      :long_line(_) => return :too_long
+      else => fail e
+    }
   }
 
   if not has_line { fail error.other("it closed the connection") }
