@@ -5,10 +5,18 @@
   a real modem needs an adapter, and the robots have to read this program's packets.
 - **Is a retry "a call that another needs"?** I took it to be. A search has to leave room for one
   retry of a robot in contact, as well as for everyone's next call. So if the robots in contact fill
-  the channel, a lost one isn't searched for at all. Its LAST CALL in the table then keeps growing.
+  the channel, a lost one isn't searched for at all. It doesn't even get the call that's set aside for
+  it, so it surfaces although it may hear again by then. Its LAST CALL in the table keeps growing. The
+  alternative is to make that one call anyway, and risk the other robot if its own next call is lost.
 - **Who gives way when there isn't time for everyone?** Lost robots do, and the one with the least
   time left is the first to be left out of the plan. It's still called whenever that costs the rest
-  nothing.
+  nothing. So a search for one lost robot can take the last call of another, when both don't fit.
+- **Can the modem give too short a range, such as 0 for "unknown"?** The ship believes it. That robot's
+  next window is then too short, and the call after it can go out over the reply. An adapter should give
+  `max_range` when it doesn't know. The alternative is to have the protocol say "unknown".
+- **Should commands go to a robot that has never answered?** They wait for its first answer in this run,
+  since it might take them for an earlier run's and skip them. So after a restart, a robot that hears
+  but can't reply gets no `abort`.
 - **Should commands expire, or outlast a restart?** They do neither. A lost robot gets its commands
   whenever it's found, however old they are. They're kept in memory, and a clean stop lists them.
 
@@ -43,7 +51,6 @@
   has passed since its last call. Each of the others has time for one more call set aside until its
   deadline, however many it has missed.
 - A call that's made just for commands needs spare time, as a search does. But every call carries them.
-- A robot gets no commands until it has answered once in this run.
 - A command has at most `packet_bytes` minus 4 bytes, and at most 255. A longer one is refused, and so is
   a line with a control character, or a last line with no newline, which may have been cut short.
 - If there's no plan even for the robots that aren't lost, the table says so, and searches stop. Those

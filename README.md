@@ -61,8 +61,8 @@ every call addressed to it, with a packet whose first byte is the call's number.
 - **Windows are long enough.** Sound at 1,400 m/s has time to go there and back, wherever in range a
   robot can have got to. That starts from the range in its latest answer, at the time when that call
   began, and allows for its top speed plus the ship's. More misses never shorten the window. A range
-  is ignored only if it's beyond `max_range`. Reading the fleet file, cutting the modem's bytes into
-  lines, and that windows aren't too long, are only tested.
+  is ignored only if it's beyond `max_range`, and the proof supposes that any other is true. Reading
+  the fleet file, cutting the modem's bytes into lines, and that windows aren't too long, are only tested.
 - **A search leaves time for the others.** A lost robot is called only if there's then a plan, starting
   after that window, in which every robot that isn't lost hears its next call by its deadline. The
   plan does the same for every other lost robot whose deadline is still ahead, unless the planner
@@ -70,7 +70,8 @@ every call addressed to it, with a packet whose first byte is the call's number.
   for without a plan for them all. It's only tested that the planner finds plans, that the ship then
   meets those deadlines and later ones, with room for a retry, and that searches happen at all.
 - **A retry leaves time for the robots that answer.** A robot that missed its last call is called only
-  if there's then a plan for all those that didn't, unless the planner found none for them anyway.
+  if there's then a plan for all those that didn't miss theirs and aren't lost, unless the planner
+  found none for them anyway.
 - **A robot is lost only for good reason:** at its third miss in a row, or once its deadline has
   passed. A miss is counted only when the window of a call to it has closed with no answer taken, and
   at most once for each call.
@@ -88,9 +89,10 @@ every call addressed to it, with a packet whose first byte is the call's number.
 ## What's only tested
 The rest is tested against a simulated sea, which checks every call for its size, for a collision, and
 for starting in a reserved window, whose length it works out for itself. That covers generated fleets,
-lost calls and replies, robots that hear again just before their deadlines, the table, a modem that's
-slow or hangs up, and a restart. test/voyages.py runs the built program in real time, with 256 robots,
-and with 100,000 commands and output that nobody reads. It has never been tried with a real modem.
+lost calls and replies, robots that hear again just before their deadlines or can't reply, the table,
+restarts, and a modem that's slow, hangs up, sends noise or overstates ranges. test/voyages.py runs the
+built program in real time, with 256 robots, and with 100,000 commands and output that nobody reads. It
+has never been tried with a real modem.
 
 The proofs don't rule out a crash. Indexes and arithmetic are checked as the program runs, and the
 fleet file's limits as it's read.
