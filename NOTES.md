@@ -48,8 +48,8 @@
 - A missed call is retried as soon as the others' deadlines allow. A robot is lost after three misses
   in a row, or once its deadline has passed. Any answer to its latest call, even a late one, finds it.
 - Lost robots are searched for in turn. An overdue one lets the others go first, until half its timeout
-  has passed since its last call. Each of the others has time for one more call set aside until its
-  deadline, however many it has missed.
+  has passed since its last call. One that isn't overdue yet has time for one more call set aside,
+  however many it has missed.
 - A call that's made just for commands needs spare time, as a search does. But every call carries them.
 - A command has at most `packet_bytes` minus 4 bytes, and at most 255. A longer one is refused, and so is
   a line with a control character, or a last line with no newline, which may have been cut short.

@@ -62,7 +62,8 @@ every call addressed to it, with a packet whose first byte is the call's number.
   robot can have got to. That starts from the range in its latest answer, at the time when that call
   began, and allows for its top speed plus the ship's. More misses never shorten the window. A range
   is ignored only if it's beyond `max_range`, and the proof supposes that any other is true. Reading
-  the fleet file, cutting the modem's bytes into lines, and that windows aren't too long, are only tested.
+  the fleet file and cutting the modem's bytes into lines are only tested. So is that a window isn't
+  too long.
 - **A search leaves time for the others.** A lost robot is called only if there's then a plan, starting
   after that window, in which every robot that isn't lost hears its next call by its deadline. The
   plan does the same for every other lost robot whose deadline is still ahead, unless the planner

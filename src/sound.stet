@@ -107,6 +107,7 @@ proof fn reach_covers(
   claim distance <= track.reach(modem, start)
 
   if track.fix is some(fix) and track.reach(modem, start) <= modem.max_range {
+    // So the age that `reach` allows for lasts until this window has closed.
     prove track.window(modem, start) <= longest_window(modem)
     age = max(start + longest_window(modem) - fix.at, 0s)
     prove (time - fix.at).micros() <= age.micros().ceil_div(1_000_000) * 1_000_000
