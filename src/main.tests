@@ -179,10 +179,11 @@ test "no line of noise costs the connection or a reply" (junk: List<u8>, padding
   noise = concat(["?", junk.replace("\n", ""), " ".repeat(padding), "REPLY 1 7 01"])
   Ocean.set_mood(:noisy(noise))
   at_sea(ship => {
-    expect prints(ship, "squid: in contact")
+    wait(40s)  // Each robot has been called once by then.
     news = ship.stdout().lines().filter_map(line => (try line.cut(' ').1).strip_prefix("modem: "))
     expect news.map(line => line.cut(' ').0).join(" ") == "connected" + " ignored".repeat(6)
     expect ship.stdout().contains("orca: in contact at 1558 m\n")
+    expect ship.stdout().contains("squid: in contact at 366 m\n")
   })
 }
 
