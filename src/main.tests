@@ -29,10 +29,7 @@ shared port Ocean = World {
   release,
 }
 
-fn World.launch(edit self, now: MonotonicTime) {
-  fleet = json.try_decode<Fleet>(example.utf8_lossy()) else panic("the example is valid")
-  @sea = Sea.new(fleet, [1500, 3600, 300], now)
-}
+fn World.launch(edit self, take sea: Sea) { @sea = sea }
 
 fn World.carry(edit self, address: u8, packet: [u8], now: MonotonicTime) -> Echo? {
   edit sea = @sea else panic("the robots are launched first")
@@ -98,18 +95,35 @@ fn fake_modem() {
 
 with Ocean = World {}
 
-fn at_sea(scene: fn(HostProcess)) {
+fn sail(fleet_file: [u8], ranges: [Int], are_still: Bool, scene: fn(HostProcess)) {
+  fleet = json.try_decode<Fleet>(fleet_file.utf8_lossy()) else panic("the fleet file is valid")
   scenarios.run(
     main,
     autostart: false,
-    files: [("fleet.json", example)],
+    files: [("fleet.json", fleet_file)],
     beside: fake_modem,
     () => {
-      Ocean.launch(Clock.monotonic())
+      var sea = Sea.new(fleet, ranges, Clock.monotonic())
+      for edit swimmer in sea.swimmers { swimmer.is_still = are_still }
+      Ocean.launch(sea)
       scene(start_command(arguments))
     },
   )
 }
+
+fn at_sea(scene: fn(HostProcess)) { sail(example, [1500, 3600, 300], are_still: false, scene) }
+
+// The example's ship and modem. orca has to be called so often that a search leaves it no retry.
+const busy_fleet = `
+  {
+    "ship_speed": 1.5,
+    "modem": {"packet_bytes": 32, "call_seconds": 1, "reply_seconds": 1.5, "max_range": 4000},
+    "robots": [
+      {"name": "orca", "address": 1, "top_speed": 2.5, "surfaces_after_seconds": 20},
+      {"name": "manta", "address": 2, "top_speed": 1.5, "surfaces_after_seconds": 120}
+    ]
+  }
+  `
 
 fn surfaced() -> List<Text> {
   Ocean.swimmers()
@@ -142,6 +156,26 @@ test "a robot is lost and found again, and the others stay down" with scenarios 
     Ocean.set_hearing(1, true)
     expect becomes_true(1m, () => ship.stdout().count("manta: in contact at") == 2)
     expect surfaced() == ["manta"]
+  })
+}
+
+test "a lost robot in a busy fleet gets a last call, shortly before its deadline" with scenarios {
+  comes_back = each(true, false)
+  sail(busy_fleet, [1000, 2000], are_still: true, ship => {
+    Ocean.set_hearing(1, false)
+    wait(70s)
+    expect ship.stdout().contains("manta: LOST")
+    Ocean.set_hearing(1, comes_back)
+    wait(40s)
+    expect Ocean.swimmers()[1].calls == 3
+    wait(10s)
+    expect Ocean.swimmers()[1].calls == 4
+    wait(10m)
+    if comes_back {
+      expect surfaced() == []
+    } else {
+      expect surfaced() == ["manta"] and Ocean.swimmers()[1].calls == 4
+    }
   })
 }
 

@@ -7,12 +7,13 @@ const sound_speed = 1450
 // A range that a reply gave, and when the robot was there.
 pub data Sighting { range: Int, at: MonotonicTime }
 
-// A robot as it really is. It goes out to the edge of the modem's range and back, as fast as it
-// can.
+// A robot as it really is. Unless it's still, it goes out to the edge of the modem's range and
+// back, as fast as it can.
 pub data Swimmer {
   vehicle: Vehicle,
   start_range: Int,
   heard_at: MonotonicTime,
+  is_still: Bool = false,
   is_deaf: Bool = false,
   is_mute: Bool = false,
   longest_silence: Duration = 0s,
@@ -44,6 +45,7 @@ pub fn Sea.new(fleet: Fleet, ranges: [Int], now: MonotonicTime) -> Sea {
 }
 
 fn Sea.range_of(self, swimmer: Swimmer, now: MonotonicTime) -> Int {
+  if swimmer.is_still { return swimmer.start_range }
   speed = swimmer.vehicle.top_speed.units + @fleet.ship_speed.units
   edge = @fleet.modem.max_range
   along = (swimmer.start_range + speed * (now - @began).ms() / 100_000) % (2 * edge)
