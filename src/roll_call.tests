@@ -276,6 +276,40 @@ test "a robot that can hear again just before its deadline stays down" (
   expect not voyage.surfaced().has("r0")
 }
 
+type Crew = List<Range> where 1 <= it.size <= 3
+type Tenths = Int where 0 <= it <= 100
+type Stagger = Int where 0 <= it <= 3
+type Strays = List<(Stagger, Range)> where 1 <= it.size <= 4
+
+test "however busy the fleet, lost robots that hear again near their deadlines stay down" (
+  crew: Crew,
+  spare: Tenths,
+  strays: Strays,
+  were_heard: Bool,
+) {
+  // A round of calls to the crew has time for one search, and often for no retry.
+  round = 10s * (crew.size + 1)
+  var voyage = Voyage.new(
+    crew.map(range => (round + 5s + 100ms * spare, range))
+      + strays.map(((stagger, range)) => (15m + 20s * stagger, range))
+  )
+  if were_heard { _ = voyage.sail(5m) }
+  for edit swimmer in voyage.sea.swimmers[crew.size..] { swimmer.is_deaf = true }
+
+  // Each hears again when there's just time for one round for each of them, and one more.
+  end = voyage.now + 17m
+  while voyage.now < end {
+    for i, edit swimmer in voyage.sea.swimmers {
+      time_left = swimmer.heard_at + swimmer.vehicle.surfaces_after - voyage.now
+      if i >= crew.size and time_left < round * (strays.size + 1) { swimmer.is_deaf = false }
+    }
+
+    voyage.step(end)
+  }
+
+  expect voyage.surfaced() == []
+}
+
 test "a robot that hears every call stays down, however long its replies are lost" (
   extra: Timeout,
   range: Range,
