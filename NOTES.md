@@ -3,14 +3,14 @@
 ## Open questions
 - **Which modem is it?** The spec names none. The program speaks a small line protocol over TCP, so
   a real modem needs an adapter, and the robots have to read this program's packets.
-- **Is a retry "a call that another needs"?** I took it to be. A search has to leave room for one
-  retry of a robot in contact, as well as for everyone's next call. So if the robots in contact fill
-  the channel, a lost one isn't searched for at all. It doesn't even get the call that's set aside for
-  it, so it surfaces although it may hear again by then. Its LAST CALL in the table keeps growing. The
-  alternative is to make that one call anyway, and risk the other robot if its own next call is lost.
+- **Should a last call go out early, if the planner sees no later gap for it?** It does, since windows
+  grow and the gap may never come again. In a very tight fleet, or with dozens of robots lost, that can
+  be minutes before the deadline, and a later gap sometimes does turn up. The alternative is to wait
+  for one, and risk making no last call at all.
 - **Who gives way when there isn't time for everyone?** Lost robots do, and the one with the least
   time left is the first to be left out of the plan. It's still called whenever that costs the rest
   nothing. So a search for one lost robot can take the last call of another, when both don't fit.
+  None gives way to one that has had its last call, or whose window is too long for any gap.
 - **Can the modem give too short a range, such as 0 for "unknown"?** The ship believes it. That robot's
   next window is then too short, and the call after it can go out over the reply. An adapter should give
   `max_range` when it doesn't know. The alternative is to have the protocol say "unknown".
@@ -25,7 +25,8 @@
 2. The window is long enough for the reply, wherever the robot can have got to at its top speed.
 3. Searching for a lost robot never displaces a call that another needs to meet its deadline.
    That other robot may be lost too, as long as its deadline is still ahead. Nor does a retry
-   displace a call to a robot that answers, if there's time for all of those.
+   displace a call to a robot that answers, if there's time for all of those. A last call is a search
+   too, so it never displaces one either.
 4. Commands are packed whole, and never exceed the packet's byte limit.
 5. A robot gets my commands once each and in order, and each shows as unconfirmed until the robot
    has answered a call that carried it.
@@ -50,6 +51,10 @@
 - Lost robots are searched for in turn. An overdue one lets the others go first, until half its timeout
   has passed since its last call. One that isn't overdue yet has time for one more call set aside,
   however many it has missed.
+- A search has to leave room for one retry of a robot in contact, as well as for everyone's next call.
+  The one exception is a lost robot's last call, which it gets at most once for each deadline. That's
+  the call that's set aside for it. It's made once no other call can go first and still leave time
+  for it, with 0.5 s to spare in the plan. The ship doesn't idle to make it later.
 - A call that's made just for commands needs spare time, as a search does. But every call carries them.
 - A command has at most `packet_bytes` minus 4 bytes, and at most 255. A longer one is refused, and so is
   a line with a control character, or a last line with no newline, which may have been cut short.

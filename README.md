@@ -3,6 +3,10 @@
 surfaces for lack of a call. It times each call from the robot's last range and top speed, fits your
 commands into the calls, retries losses, and searches for silent robots in the spare time.
 
+A lost robot also gets a last call before its deadline, as late as the other calls allow, provided that
+the others' next calls can still meet their deadlines. Unlike other searches, it needn't leave room to
+retry one of those. A busy fleet may have time for no other search.
+
 ## Try it
 Build tmp/main with `stet build`. With no modem at hand, start the practice one in another terminal:
 
@@ -68,8 +72,14 @@ every call addressed to it, with a packet whose first byte is the call's number.
   after that window, in which every robot that isn't lost hears its next call by its deadline. The
   plan does the same for every other lost robot whose deadline is still ahead, unless the planner
   found no plan for everyone even without the search. Even then, an overdue robot is never searched
-  for without a plan for them all. It's only tested that the planner finds plans, that the ship then
-  meets those deadlines and later ones, with room for a retry, and that searches happen at all.
+  for without a plan for them all. This goes for a last call too. It's only tested that the planner
+  finds plans, that the ship then meets those deadlines and later ones, and that other searches happen.
+- **Only a last call goes without room for a retry.** After any other search, there's time to waste a
+  call on any robot that isn't lost, and still call them all by their deadlines. A robot gets at most
+  one search without that room until it next answers, and only if the call can reach it by its deadline.
+- **A last call isn't given up** while the planner finds a plan for everyone. If it could be made now,
+  with a plan for the others after it, then either it's made or the ship's plan still has it in time.
+  That it's made late is only tested, and so is what happens when there's no plan for everyone.
 - **A retry leaves time for the robots that answer.** A robot that missed its last call is called only
   if there's then a plan for all those that didn't miss theirs and aren't lost, unless the planner
   found none for them anyway.

@@ -78,3 +78,33 @@ pub fn find(needs: [Need], modem: Modem, from: MonotonicTime) -> List<Slot>? {
 
   if can_call_in_order(called, modem, start) { slots } else { none }
 }
+
+// Returns calls that meet every need, to these addresses in order and then to any others, or none
+// if that order doesn't work.
+pub fn follow(order: [u8], needs: [Need], modem: Modem, from: MonotonicTime) -> List<Slot>? {
+  claim if result is some(slots) { is_workable(slots, modem, from) }
+  claim if result is some(slots) {
+    every need in needs { slots.any(slot => slot.need == need) }
+  }
+
+  others = needs.map(need => need.address).filter(address => not order.has(address))
+  var next_needs = copy needs, slots = List<Slot>(), start = from
+  for address in order + others {
+    invariant from <= start and is_workable(slots, modem, from)
+    invariant if slots.last() is some(last) { last.end(modem) <= start }
+
+    edit need = next_needs.first_where(need => need.address == address) else continue
+    slot = Slot { need, start }
+    if slot.is_late(modem) { return none }
+    slots.push(slot)
+    need = need.renewed(start)
+    start = slot.end(modem)
+  }
+
+  if not needs.all(need => slots.any(slot => slot.need == need)) { return none }
+  if can_call_in_order(next_needs.sorted_by(need => need.deadline), modem, start) {
+    slots
+  } else {
+    none
+  }
+}

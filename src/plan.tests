@@ -39,3 +39,16 @@ test "there's no plan if one call each would fit, but that robot would surface m
 test "there's no plan if one robot needs the whole channel, however long the other can wait" {
   expect order([(10s, 20s), (8000h, 8000h)]) is none
 }
+
+test "an earlier plan's order is followed only if it still meets every need" {
+  now = Clock.monotonic()
+  needs = List.filled_by(3, i => Need {
+    address: u8(i),
+    track: Track { speed: 0 },
+    deadline: now + 15s + 10s * i,
+    surfaces_after: 5m,
+  })
+
+  expect follow([1, 7, 0, 1], needs, modem, now)?.map(slot => slot.need.address) == [1, 0, 1, 2]
+  expect follow([1, 2, 0], needs, modem, now) is none
+}

@@ -1,5 +1,7 @@
 // Chooses what to do with a free channel. A call is made when it's wanted, provided that there's
 // then still a plan for calling everyone in time. That includes a lost robot, until its deadline.
+part last_call
+
 import ./fleet { Modem }
 import ./plan { Need, Slot }
 import ./robot { Robot }
@@ -9,14 +11,23 @@ pub type Action = call(robot: Size) | rest(until: MonotonicTime)
 
 // `plan` has the calls that can follow the action. It's none if no plan was found for any action.
 // The ship `is_overloaded` if a robot that isn't lost may have to go without its call.
-pub data Choice { action: Action, plan: List<Slot>?, is_overloaded: Bool = false }
+pub data Choice {
+  action: Action,
+  plan: List<Slot>?,
+  is_overloaded: Bool = false,
+  is_last_call: Bool = false,
+}
 
-type Purpose = contact | commands | search
+type Purpose = contact | commands | search | last_call
 
 data Want { robot: Size, purpose: Purpose, since: MonotonicTime }
 
+// A plan is for the lost robots whose deadlines are no earlier than this one, apart from those
+// whose addresses are passed over.
+data Cutoff { deadline: MonotonicTime, passed_over: List<u8> = [] }
+
 // With this cutoff, a plan is only for the robots that aren't lost.
-const no_lost_robots = MonotonicTime.distant_future()
+const no_lost_robots = Cutoff { deadline: MonotonicTime.distant_future() }
 
 // If every robot is lost and no call leaves a plan, the planner looks again after this long.
 const pause = 100ms
@@ -33,14 +44,18 @@ fn can_wait(robot: Robot, now: MonotonicTime) -> Bool {
 // still ahead, it goes to the head of the line, since no later call is set aside for it.
 fn wanted_searches(
   robots: [Robot],
-  cutoff: MonotonicTime,
+  cutoff: Cutoff,
   searched_at: MonotonicTime,
   now: MonotonicTime,
 ) -> List<Want> {
+  claim every want in result { want.purpose is :search }
+  claim if robots.any(robot => robot.is_lost) { not result.is_empty() }
+
   var wants = List<Want>()
   for index, robot in robots {
     if not robot.is_lost { continue }
-    since = if now <= robot.deadline < cutoff { MonotonicTime.distant_past() } else { searched_at }
+    is_left_out = now <= robot.deadline and not is_planned_for(robot, cutoff)
+    since = if is_left_out { MonotonicTime.distant_past() } else { searched_at }
     wants.push(Want { robot: index, purpose: :search, since })
   }
 
@@ -51,6 +66,8 @@ fn wanted_searches(
 }
 
 fn wanted_calls(robots: [Robot], now: MonotonicTime) -> List<Want> {
+  claim every want in result { want.robot < robots.size and not robots[want.robot].is_lost }
+
   var wants = List<Want>()
   for index, robot in robots {
     if robot.is_lost { continue }
@@ -66,39 +83,56 @@ fn wanted_calls(robots: [Robot], now: MonotonicTime) -> List<Want> {
   wants.sorted_by(want => (robots[want.robot].track.misses, robots[want.robot].deadline))
 }
 
-fn is_planned_for(robot: Robot, cutoff: MonotonicTime) -> Bool {
-  not robot.is_lost or robot.deadline >= cutoff
+// With this cutoff, a plan is for every robot but the lost ones that are overdue.
+fn everyone(now: MonotonicTime) -> Cutoff { Cutoff { deadline: now } }
+
+fn is_planned_for(robot: Robot, cutoff: Cutoff) -> Bool {
+  not robot.is_lost
+    or (robot.deadline >= cutoff.deadline and not cutoff.passed_over.has(robot.vehicle.address))
 }
 
-fn needs_of(robots: [Robot], cutoff: MonotonicTime) -> List<Need> {
+fn needs_of(robots: [Robot], cutoff: Cutoff) -> List<Need> {
   robots.filter(robot => is_planned_for(robot, cutoff)).map(robot => robot.need())
 }
 
-// Returns the earliest deadline that a lost robot can have and still be planned for. That's `now`,
-// unless there's no plan for everyone. Then the lost robots with the least time left are left out.
-fn find_cutoff(robots: [Robot], modem: Modem, now: MonotonicTime) -> MonotonicTime {
-  claim if has_time_for_everyone(robots, modem, now) { result == now }
+// Returns the addresses of the `lost` robots that no other should give way to. They've had their
+// last calls, or their windows are too long for any gap between the calls to those `in_contact`.
+fn passed_over_among(
+  lost: [Robot],
+  in_contact: [Need],
+  modem: Modem,
+  now: MonotonicTime,
+) -> List<u8> {
+  by_window = lost.sorted_by(robot => robot.track.window(modem, now))
+  fitting = by_window.partition_point(robot => {
+    any_time = Need { ..robot.need(), deadline: MonotonicTime.distant_future() }
+    plan.find(in_contact + [any_time], modem, now) is not none
+  })
 
-  deadlines = robots
-    .filter_map(robot => if robot.is_lost and robot.deadline >= now {
-      robot.deadline
-    } else {
-      none
-    })
-    .sorted()
-  if deadlines.is_empty() or plan.find(needs_of(robots, now), modem, now) is not none { return now }
+  passed_over = lost.filter(robot => robot.has_had_last_call) + by_window[fitting..]
+  passed_over.map(robot => robot.vehicle.address)
+}
+
+// Plans are for every lost robot whose deadline is still ahead, unless there's no plan for
+// everyone. Then some are passed over, and after that those with the least time left are left out.
+fn find_cutoff(robots: [Robot], modem: Modem, now: MonotonicTime) -> Cutoff {
+  claim if has_time_for_everyone(robots, modem, now) { result == everyone(now) }
+
+  lost = robots.filter(robot => robot.is_lost and robot.deadline >= now)
+  if lost.is_empty() or plan.find(needs_of(robots, everyone(now)), modem, now) is not none {
+    return everyone(now)
+  }
+
+  passed_over = passed_over_among(lost, needs_of(robots, no_lost_robots), modem, now)
+  cutoffs =
+    lost.map(robot => robot.deadline).sorted().map(deadline => Cutoff { deadline, passed_over })
   left_out =
-    deadlines.partition_point(cutoff => plan.find(needs_of(robots, cutoff), modem, now) is none)
-  deadlines.get(left_out) else no_lost_robots
+    cutoffs.partition_point(cutoff => plan.find(needs_of(robots, cutoff), modem, now) is none)
+  cutoffs.get(left_out) else no_lost_robots
 }
 
 // Returns what's needed after a call that's made now. It isn't expected to find a lost robot.
-fn needs_after(
-  called: Size,
-  robots: [Robot],
-  cutoff: MonotonicTime,
-  now: MonotonicTime,
-) -> List<Need> {
+fn needs_after(called: Size, robots: [Robot], cutoff: Cutoff, now: MonotonicTime) -> List<Need> {
   claim every i in 0..robots.size {
     if i != called and is_planned_for(robots[i], cutoff) { result.has(robots[i].need()) }
   }
@@ -117,7 +151,7 @@ fn needs_after(
 
 // Time is only spare if, after it's gone, one of the others' calls could still fail and be retried.
 fn retry_time(needs: [Need], modem: Modem, from: MonotonicTime) -> Duration {
-  claim result >= 0s
+  claim result >= 0s and every need in needs { result >= need.track.window(modem, from) }
 
   needs.map(need => need.track.window(modem, from)).max() else 0s
 }
@@ -127,19 +161,25 @@ fn plan_after(
   want: Want,
   robots: [Robot],
   modem: Modem,
-  cutoff: MonotonicTime,
+  cutoff: Cutoff,
   now: MonotonicTime,
 ) -> List<Slot>? {
   claim if result is some(slots) and robots[want.robot].is_lost {
     keeps_contact(slots, robots, modem, now + robots[want.robot].track.window(modem, now))
-      and calls_the_others(slots, robots, want.robot, cutoff)
+      and if cutoff == everyone(now) { calls_the_others(slots, robots, want.robot, now) }
+  }
+
+  claim if result is some(slots) { plan.is_workable(slots, modem, now) }
+  claim if result is not none and robots[want.robot].is_lost and want.purpose is :search {
+    has_room_for_retry(robots, modem, now + robots[want.robot].track.window(modem, now))
   }
 
   end = now + robots[want.robot].track.window(modem, now)
   needs = needs_after(want.robot, robots, cutoff, now)
-  if want.purpose is not :contact {
+  if want.purpose is :commands | :search {
     in_contact = needs_after(want.robot, robots, no_lost_robots, now)
     with_retry = try plan.find(in_contact, modem, end + retry_time(in_contact, modem, end))
+    prove if robots[want.robot].is_lost { leaves_a_retry(with_retry, robots, modem, end) }
     if in_contact == needs { return with_retry }
   }
 
@@ -169,7 +209,7 @@ fn early_call(
   urgent: [Size],
   robots: [Robot],
   modem: Modem,
-  cutoff: MonotonicTime,
+  cutoff: Cutoff,
   now: MonotonicTime,
 ) -> Choice? {
   claim if result is some(choice) { choice.action is :call(index) and urgent.has(index) }
@@ -268,6 +308,67 @@ fn choose_without_time_for_all(
     else last_resort(answering, planned, robots, now)
 }
 
+// Chooses as if there were no last calls.
+fn usual_choice(
+  robots: [Robot],
+  modem: Modem,
+  cutoff: Cutoff,
+  planned: Size?,
+  searched_at: MonotonicTime,
+  now: MonotonicTime,
+) -> Choice {
+  claim not result.is_last_call and if result.action is :call(index) { index < robots.size }
+  claim if result.plan is some(slots) and robots.any(robot => robot.is_lost) {
+    plan.is_workable(slots, modem, now)
+  }
+
+  claim if result.action is :call(index) and robots[index].is_lost {
+    end = now + robots[index].track.window(modem, now)
+    result.plan is some(slots)
+      and keeps_contact(slots, robots, modem, end)
+      and has_room_for_retry(robots, modem, end)
+      and if cutoff == everyone(now) or robots[index].deadline < now {
+        calls_the_others(slots, robots, index, now)
+      }
+  }
+
+  claim if result.action is :call(index)
+      and robots[index].track.misses > 0
+      and has_time_for_the_answering(robots, modem, now) {
+    result.plan is some(slots)
+      and keeps_the_answering(slots, robots, modem, now + robots[index].track.window(modem, now))
+  }
+
+  // Whatever has waited longest goes first. All the searches wait from the latest one, so however
+  // many robots are lost, they share one place in the line.
+  var wants = wanted_calls(robots, now) + wanted_searches(robots, cutoff, searched_at, now)
+  wants.sort_by(want => want.since)
+  for want in wants {
+    if cutoff != everyone(now) and robots[want.robot].deadline < now { continue }
+    if plan_after(want, robots, modem, cutoff, now) is some(slots) {
+      return Choice { action: :call(want.robot), plan: slots }
+    }
+  }
+
+  urgent = by_deadline(robots)
+  next_due = urgent.map(index => robots[index].due_at()).min()
+    else return Choice { action: :rest(now + pause), plan: none }
+  if wants.is_empty() and plan_after_rest(robots, modem, next_due) is some(slots) {
+    return Choice { action: :rest(next_due), plan: slots }
+  }
+
+  // Either resting would be risky, or a wanted call needs more room. Calling early helps with both.
+  if early_call(urgent, robots, modem, cutoff, now) is some(choice) { return choice }
+
+  // The robots in contact come before the lost ones.
+  if robots.any(robot => robot.is_lost and is_planned_for(robot, cutoff))
+      and early_call(urgent, robots, modem, no_lost_robots, now) is some(choice) {
+    return choice
+  }
+
+  choose_without_time_for_all(urgent, planned, robots, modem, now)
+}
+
 // The plan calls every robot that isn't lost by its deadline, and begins no sooner than `from`.
 pub spec fn keeps_contact(
   slots: [Slot],
@@ -316,11 +417,45 @@ pub spec fn has_time_for_the_answering(robots: [Robot], modem: Modem, now: Monot
   plan.find(answering.map(robot => robot.need()), modem, now) is not none
 }
 
-// `planned` is the robot that's next in the latest plan, and `searched_at` is when the latest
-// search began.
+// Whether there's a plan for the robots that aren't lost, even if a call to any of them is wasted
+// at `from`.
+pub spec fn has_room_for_retry(robots: [Robot], modem: Modem, from: MonotonicTime) -> Bool {
+  any slots: List<Slot> { leaves_a_retry(slots, robots, modem, from) }
+}
+
+spec fn leaves_a_retry(slots: [Slot], robots: [Robot], modem: Modem, from: MonotonicTime) -> Bool {
+  every robot in robots {
+    robot.is_lost or keeps_contact(slots, robots, modem, from + robot.track.window(modem, from))
+  }
+}
+
+// The plan calls this robot by its deadline.
+pub spec fn calls_in_time(slots: [Slot], robot: Robot, modem: Modem, from: MonotonicTime) -> Bool {
+  plan.is_workable(slots, modem, from) and slots.any(slot => slot.need == robot.need())
+}
+
+// Whether this robot is lost and hasn't had its last call, one made now would reach it in time, and
+// a plan can be found for everyone else after that.
+pub spec fn can_have_last_call(
+  index: Size,
+  robots: [Robot],
+  modem: Modem,
+  now: MonotonicTime,
+) -> Bool {
+  robot = robots.get(index) else return false
+  others = needs_after(index, robots, everyone(now), now)
+  robot.is_lost
+    and not robot.has_had_last_call
+    and robot.track.arrival(modem, now) <= robot.deadline
+    and plan.find(others, modem, now + robot.track.window(modem, now)) is not none
+}
+
+// `order` has the addresses that are left in the latest plan, and `planned` is the first of those
+// robots that isn't lost. `searched_at` is when the latest search began.
 pub fn choose(
   robots: [Robot],
   modem: Modem,
+  order: [u8],
   planned: Size?,
   searched_at: MonotonicTime,
   now: MonotonicTime,
@@ -347,34 +482,28 @@ pub fn choose(
       and keeps_the_answering(slots, robots, modem, now + robots[index].track.window(modem, now))
   }
 
-  cutoff = find_cutoff(robots, modem, now)
-
-  // Whatever has waited longest goes first. All the searches wait from the latest one, so however
-  // many robots are lost, they share one place in the line.
-  var wants = wanted_calls(robots, now) + wanted_searches(robots, cutoff, searched_at, now)
-  wants.sort_by(want => want.since)
-  for want in wants {
-    if cutoff > now and robots[want.robot].deadline < now { continue }
-    if plan_after(want, robots, modem, cutoff, now) is some(slots) {
-      return Choice { action: :call(want.robot), plan: slots }
+  // A last call that could be made now is made, or else put off to a plan that has it in time.
+  claim every i in 0..robots.size {
+    if can_have_last_call(i, robots, modem, now) and has_time_for_everyone(robots, modem, now) {
+      result.action == :call(i)
+        or (result.plan is some(slots) and calls_in_time(slots, robots[i], modem, now))
     }
   }
 
-  urgent = by_deadline(robots)
-  next_due = urgent.map(index => robots[index].due_at()).min()
-    else return Choice { action: :rest(now + pause), plan: none }
-  if wants.is_empty() and plan_after_rest(robots, modem, next_due) is some(slots) {
-    return Choice { action: :rest(next_due), plan: slots }
+  // Only a last call goes without room for a retry. It's in time, and the robot hasn't had one.
+  claim if result.action is :call(index) {
+    robot = robots[index]
+    if result.is_last_call {
+      robot.is_lost
+        and not robot.has_had_last_call
+        and robot.track.arrival(modem, now) <= robot.deadline
+    } else if robot.is_lost {
+      has_room_for_retry(robots, modem, now + robot.track.window(modem, now))
+    }
   }
 
-  // Either resting would be risky, or a wanted call needs more room. Calling early helps with both.
-  if early_call(urgent, robots, modem, cutoff, now) is some(choice) { return choice }
-
-  // The robots in contact come before the lost ones.
-  if robots.any(robot => robot.is_lost and is_planned_for(robot, cutoff))
-      and early_call(urgent, robots, modem, no_lost_robots, now) is some(choice) {
-    return choice
-  }
-
-  choose_without_time_for_all(urgent, planned, robots, modem, now)
+  cutoff = find_cutoff(robots, modem, now)
+  usual = usual_choice(robots, modem, cutoff, planned, searched_at, now)
+  choice = last_call(usual, robots, modem, cutoff, now) else usual
+  keep_to_plan(choice, order, robots, modem, cutoff, now) else choice
 }

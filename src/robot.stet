@@ -22,6 +22,7 @@ pub type Robot {
   pub readonly deadline: MonotonicTime,
   pub readonly called_at: MonotonicTime? = none,
   pub readonly is_lost: Bool = false,
+  pub readonly has_had_last_call: Bool = false,  // For this deadline.
 }
   claim if @outbox.carried is not none { @called_at is not none }
 
@@ -64,6 +65,8 @@ pub fn Robot.call(edit self, now: MonotonicTime) -> List<u8> {
   @outbox.next_packet()
 }
 
+pub fn Robot.note_last_call(edit self) { @has_had_last_call = true }
+
 // Notes that a call's window has closed, and counts a miss if there was no answer in it.
 pub fn Robot.close_window(edit self) -> List<News> {
   if @outbox.carried is none { return [] }
@@ -105,5 +108,6 @@ pub fn Robot.hear(
   @track = Track { speed: @track.speed, fix: Fix { range, at: began } }
   @deadline = began + @vehicle.surfaces_after
   @is_lost = false
+  @has_had_last_call = false
   news
 }

@@ -84,6 +84,13 @@ pub type RollCall {
     }
   }
 
+  // Only an answer, which brings a new deadline, gives a robot another last call.
+  claim every method except [hear] {
+    every i in 0..@robots.size {
+      @robots[i].has_had_last_call or not (old @robots)[i].has_had_last_call
+    }
+  }
+
   claim every method except [advance, next_step] { @awaited == old @awaited }
 
 // An earlier run may have made a call just before it ended, so this one begins by listening.
@@ -101,6 +108,7 @@ pub fn RollCall.new(fleet: Fleet, now: MonotonicTime) -> RollCall {
       and robot.track.misses == 0
       and robot.deadline == now + vehicle.surfaces_after
       and not robot.is_lost
+      and not robot.has_had_last_call
       and identical(robot.outbox, Outbox.new(fleet.modem.packet_bytes))
   }
 
@@ -203,6 +211,28 @@ pub fn RollCall.next_step(edit self, now: MonotonicTime) -> Step {
     }
   }
 
+  // A lost robot's last call isn't given up. If it could be made now, it's made or still planned.
+  claim every i, robot in old @robots {
+    if now >= old @reserved_until
+        and planner.can_have_last_call(i, old @robots, @modem, now)
+        and planner.has_time_for_everyone(old @robots, @modem, now) {
+      (result is :transmit(call) and call.address == robot.vehicle.address)
+        or planner.calls_in_time(@plan, robot, @modem, now)
+    }
+  }
+
+  // A search with no room for a retry uses up that robot's one last call, and reaches it in time.
+  claim every i, was in old @robots {
+    if result is :transmit(call)
+        and call.address == was.vehicle.address
+        and was.is_lost
+        and not planner.has_room_for_retry(old @robots, @modem, @reserved_until) {
+      not was.has_had_last_call
+        and @robots[i].has_had_last_call
+        and was.track.arrival(@modem, now) <= was.deadline
+    }
+  }
+
   // The packet is a new one from that robot's own queue. It notes when, and no other robot changes.
   claim every i, was in old @robots {
     if result is :transmit(call) and call.address == was.vehicle.address {
@@ -218,8 +248,9 @@ pub fn RollCall.next_step(edit self, now: MonotonicTime) -> Step {
   }
 
   if now < @reserved_until { return :wait(@reserved_until) }
+  order = @plan.map(slot => slot.need.address)
   planned = take_planned(edit @plan, @robots)
-  choice = planner.choose(@robots, @modem, planned, @searched_at, now)
+  choice = planner.choose(@robots, @modem, order, planned, @searched_at, now)
   @is_overloaded = choice.is_overloaded
   if choice.plan is some(slots) { @plan = slots }
   match choice.action {
@@ -230,6 +261,7 @@ pub fn RollCall.next_step(edit self, now: MonotonicTime) -> Step {
       @reserved_until = now + window
       @awaited = index
       if robot.is_lost { @searched_at = now }
+      if choice.is_last_call { robot.note_last_call() }
       :transmit(Call { address: robot.vehicle.address, packet: robot.call(now), window })
     }
   }
@@ -288,6 +320,7 @@ pub fn RollCall.hear(edit self, reply: Reply, now: MonotonicTime) -> List<Event>
         and robot.deadline == began + was.vehicle.surfaces_after
         and robot.track.misses == 0
         and not robot.is_lost
+        and not robot.has_had_last_call
     } else {
       identical(robot, was)
     }

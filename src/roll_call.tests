@@ -12,6 +12,7 @@ type Voyage {
   now: MonotonicTime,
   window_end: MonotonicTime = MonotonicTime.distant_past(),
   calls: Text = "",
+  oversleep: Duration = 0s,     // Each wait lasts this much too long.
   false_range: Meters? = none,  // The modem gives this for the next reply.
 }
 
@@ -36,7 +37,7 @@ fn Voyage.step(edit self, end: MonotonicTime) {
   match @ship.next_step(@now) {
     :wait(until) => {
       expect until > @now
-      @now = min(until, end)
+      @now = min(until + @oversleep, end)
     }
     :transmit(call) => {
       expect @now >= @window_end
@@ -281,12 +282,8 @@ type Tenths = Int where 0 <= it <= 100
 type Stagger = Int where 0 <= it <= 3
 type Strays = List<(Stagger, Range)> where 1 <= it.size <= 4
 
-test "however busy the fleet, lost robots that hear again near their deadlines stay down" (
-  crew: Crew,
-  spare: Tenths,
-  strays: Strays,
-  were_heard: Bool,
-) {
+// Returns who surfaces if the strays are deaf until near their deadlines.
+fn surfaced_among(crew: Crew, spare: Tenths, strays: Strays, were_heard: Bool) -> List<Text> {
   // A round of calls to the crew has time for one search, and often for no retry.
   round = 10s * (crew.size + 1)
   var voyage = Voyage.new(
@@ -307,7 +304,76 @@ test "however busy the fleet, lost robots that hear again near their deadlines s
     voyage.step(end)
   }
 
+  voyage.surfaced()
+}
+
+test "however busy the fleet, lost robots that hear again near their deadlines stay down" (
+  crew: Crew,
+  spare: Tenths,
+  strays: Strays,
+  were_heard: Bool,
+) {
+  expect surfaced_among(crew, spare, strays, were_heard) == []
+}
+
+test "a last call is kept when the planner can't find the rest of its own plan" {
+  expect surfaced_among([4188, 0], 15, [(2, 0), (0, 854), (1, 0), (0, 0)], were_heard: false) == []
+}
+
+test "a last call isn't put off so far that the next one has no time to spare" {
+  expect surfaced_among([0], 36, [(1, 2255), (2, 3981), (0, 1248), (2, 3199)], were_heard: true)
+    == []
+}
+
+// Makes a robot deaf until `time_left` before its deadline, and returns how many calls it then gets
+// by that deadline.
+fn Voyage.calls_in_final(edit self, time_left: Duration, index: Size) -> Int {
+  deadline = @ship.robots[index].deadline
+  @sea.swimmers[index].is_deaf = true
+  _ = @sail(deadline - @now - time_left)
+  @sea.swimmers[index].is_deaf = false
+  @sail(time_left).count("{index}")
+}
+
+test "a robot that its last call finds gets another before its next deadline" {
+  var voyage = Voyage.new([(20s, 1000), (5m, 2000)])
+  for edit swimmer in voyage.sea.swimmers { swimmer.is_still = true }
+  _ = voyage.sail(1m)
+  for _ in 0..3 { expect voyage.calls_in_final(12s, 1) == 1 }
   expect voyage.surfaced() == []
+}
+
+test "a last call isn't put off so far that a late wake-up loses it" {
+  // These put the deadline at every point in one of r0's windows.
+  var voyage = Voyage.new([(20s, 1000), (5m + 100ms * each(0..60), 2000)])
+  for edit swimmer in voyage.sea.swimmers { swimmer.is_still = true }
+  voyage.oversleep = 300ms
+  _ = voyage.sail(1m)
+  expect voyage.calls_in_final(12s, 1) == 1
+}
+
+test "a last call doesn't give way to a lost robot that there's no time for anyway" {
+  var voyage = Voyage.new([(17s, 100), (8m, 100), (12m, 1400)])
+  for edit swimmer in voyage.sea.swimmers[1..] { swimmer.is_still = true }
+  _ = voyage.sail(5m)
+
+  // r0 stops where it leaves time for a call out to 3,600 m. After three misses, r2's go farther.
+  voyage.sea.swimmers[2].is_deaf = true
+  voyage.sea.swimmers[0].start_range = 1000
+  voyage.sea.swimmers[0].is_still = true
+  expect voyage.calls_in_final(12s, 1) == 1
+  expect voyage.ship.robots[2].is_lost and voyage.ship.robots[2].track.misses == 3
+  expect voyage.surfaced() == []
+}
+
+test "when there's no time for every last call, those that fit are made" {
+  // There are 24 gaps between r0's calls before the deadline, and 21 go on losing the others.
+  var voyage = Voyage.new([(20s, 1000)] + List.filled(7, (400s, 2000)))
+  for edit swimmer in voyage.sea.swimmers { swimmer.is_still = true }
+  for edit swimmer in voyage.sea.swimmers[1..] { swimmer.is_deaf = true }
+  _ = voyage.sail(20m)
+  expect not voyage.surfaced().has("r0")
+  expect voyage.sea.swimmers[1..].map(swimmer => swimmer.calls).sorted() == [3, 3, 3, 3, 4, 4, 4]
 }
 
 test "a robot that hears every call stays down, however long its replies are lost" (
@@ -364,11 +430,15 @@ test "a robot in contact keeps its retry while more lost ones are due than can b
   for edit swimmer in voyage.sea.swimmers[1..] { swimmer.is_deaf = true }
   while not voyage.ship.robots[1..].all(robot => robot.is_lost) { _ = voyage.sail(1s) }
 
-  // From here on, every other call to r0 is lost.
+  // From here on, every other call to r0 is lost, unless it's the first since a last call.
   end = voyage.now + 20m
+  var last_calls = 0
   while voyage.now < end {
-    voyage.sea.swimmers[0].is_deaf = voyage.sea.swimmers[0].calls % 2 == 0
+    calls = voyage.sea.swimmers[0].calls
+    so_far = voyage.ship.robots.count(robot => robot.has_had_last_call)
+    voyage.sea.swimmers[0].is_deaf = calls % 2 == 0 and so_far == last_calls
     voyage.step(end)
+    if voyage.sea.swimmers[0].calls > calls { last_calls = so_far }
   }
 
   expect not voyage.surfaced().has("r0")

@@ -57,6 +57,8 @@ pub fn Track.reach(self, modem: Modem, start: MonotonicTime) -> Meters {
 
 // Returns the latest time at which the robot will have heard all of a call that begins at `start`.
 pub fn Track.arrival(self, modem: Modem, start: MonotonicTime) -> MonotonicTime {
+  claim result >= start
+
   start + (handover + modem.call_time + travel_time(@reach(modem, start)))
 }
 

@@ -1,0 +1,121 @@
+// Plans set a call aside for each lost robot. Once that can be put off no longer, it's made as the
+// robot's last call, which is the only search that needn't leave room for a retry.
+part of planner
+
+// The ship may act this much later than it planned to.
+const lateness = 500ms
+
+fn positions(robots: [Robot]) -> List<Size> { List.filled_by(robots.size, i => i) }
+
+fn is_owed_last_call(robot: Robot, modem: Modem, now: MonotonicTime) -> Bool {
+  robot.is_lost
+    and not robot.has_had_last_call
+    and robot.track.arrival(modem, now) <= robot.deadline
+}
+
+// Whether the robot is called now, or else in the plan.
+fn Choice.has_call_for(self, index: Size, robots: [Robot]) -> Bool {
+  @action == :call(index)
+    or (@plan is some(slots) and slots.any(slot => slot.need == robots[index].need()))
+}
+
+// Whether the plan begins with this robot's call, and a slight delay would make someone's late.
+fn Choice.cuts_it_fine(self, index: Size, robots: [Robot], modem: Modem) -> Bool {
+  @plan is some(slots)
+    and slots.first()?.need == robots[index].need()
+    and slots.any(
+      slot => slot.need.track.arrival(modem, slot.start + lateness) > slot.need.deadline
+        and robots.any(robot => robot.need() == slot.need)
+    )
+}
+
+// Returns a call to a lost robot that the `usual` choice would leave without one, if there's then a
+// plan for the others.
+fn last_call(
+  usual: Choice,
+  robots: [Robot],
+  modem: Modem,
+  cutoff: Cutoff,
+  now: MonotonicTime,
+) -> Choice? {
+  claim if result is some(choice) {
+    choice.is_last_call
+      and choice.action is :call(index)
+      and index < robots.size
+      and is_owed_last_call(robots[index], modem, now)
+      and choice.plan is some(slots)
+      and keeps_contact(slots, robots, modem, now + robots[index].track.window(modem, now))
+      and if cutoff == everyone(now) { calls_the_others(slots, robots, index, now) }
+  }
+
+  claim every i in 0..robots.size {
+    if result is none and cutoff == everyone(now) and can_have_last_call(i, robots, modem, now) {
+      usual.has_call_for(i, robots)
+    }
+  }
+
+  // The same calls would follow one to any robot that plans leave out, so if one such robot's
+  // window is too long, it's no use trying a longer one.
+  var too_long: Duration = forever
+  by_urgency = positions(robots).sorted_by(i => robots[i].deadline)
+  for done, index in by_urgency {
+    invariant every i in by_urgency[..done] {
+      if cutoff == everyone(now) and can_have_last_call(i, robots, modem, now) {
+        usual.has_call_for(i, robots)
+      }
+    }
+
+    robot = robots[index]
+    if not is_owed_last_call(robot, modem, now) { continue }
+    if usual.has_call_for(index, robots) and not usual.cuts_it_fine(index, robots, modem) {
+      continue
+    }
+
+    is_left_out = not is_planned_for(robot, cutoff)
+    if is_left_out and robot.track.window(modem, now) >= too_long { continue }
+    want = Want { robot: index, purpose: :last_call, since: now }
+    if plan_after(want, robots, modem, cutoff, now) is some(slots) {
+      return Choice { action: :call(index), plan: slots, is_last_call: true }
+    }
+
+    if is_left_out { too_long = robot.track.window(modem, now) }
+  }
+
+  none
+}
+
+// `plan.find` can miss even the rest of a plan that it has just found. So if `choice` gives up a
+// last call that was in the latest plan, this returns that plan's next call, if it still works.
+fn keep_to_plan(
+  choice: Choice,
+  order: [u8],
+  robots: [Robot],
+  modem: Modem,
+  cutoff: Cutoff,
+  now: MonotonicTime,
+) -> Choice? {
+  claim if result is some(kept) {
+    kept.action is :call(index)
+      and index < robots.size
+      and kept.is_last_call == robots[index].is_lost
+      and (not robots[index].is_lost or is_owed_last_call(robots[index], modem, now))
+      and kept.plan is some(slots)
+      and plan.is_workable(slots, modem, now + robots[index].track.window(modem, now))
+      and every i in 0..robots.size {
+        if i != index and is_planned_for(robots[i], cutoff) {
+          slots.any(slot => slot.need == robots[i].need())
+        }
+      }
+  }
+
+  promised = positions(robots)
+    .filter(i => is_owed_last_call(robots[i], modem, now) and order.has(robots[i].vehicle.address))
+  if promised.all(i => choice.has_call_for(i, robots)) { return none }
+  index = try robots.find_where(robot => robot.vehicle.address == order[0])
+  next = robots[index]
+  if next.is_lost and not is_owed_last_call(next, modem, now) { return none }
+  left_out = promised.filter(i => i != index and not is_planned_for(robots[i], cutoff))
+  needs = needs_after(index, robots, cutoff, now) + left_out.map(i => robots[i].need())
+  slots = try plan.follow(order[1..], needs, modem, now + next.track.window(modem, now))
+  Choice { action: :call(index), plan: slots, is_last_call: next.is_lost }
+}
