@@ -22,6 +22,7 @@ shared port Ocean = World {
   carry,
   swimmers,
   set_hearing,
+  set_measured,
   take_call,
   call_count,
   set_mood,
@@ -40,6 +41,10 @@ fn World.swimmers(self) -> List<Swimmer> { @sea?.swimmers else [] }
 
 fn World.set_hearing(edit self, index: Size, can_hear: Bool) {
   if edit @sea is some(sea) { sea.swimmers[index].is_deaf = not can_hear }
+}
+
+fn World.set_measured(edit self, index: Size, is_measured: Bool) {
+  if edit @sea is some(sea) { sea.swimmers[index].is_unmeasured = not is_measured }
 }
 
 fn World.take_call(edit self) -> Mood {
@@ -176,6 +181,39 @@ test "a lost robot in a busy fleet gets a last call, shortly before its deadline
     } else {
       expect surfaced() == ["manta"] and Ocean.swimmers()[1].calls == 4
     }
+  })
+}
+
+// Returns the robot's row of the latest table, with one space between its words.
+fn last_row(ship: HostProcess, name: Str) -> Text? {
+  (try ship.stdout().lines().last_where(line => line.starts_with("{name} "))).words()
+    .list()
+    .join(" ")
+}
+
+test "a robot whose range is given as 0 stays in contact, and no call goes out over its reply"
+    with scenarios {
+  fleet = busy_fleet
+    .replace(": 20", ": 60")
+    .replace(": 120", ": 60")
+    .replace(`"manta", "address": 2, "top_speed": 1.5`, `"squid", "address": 3, "top_speed": 0.5`)
+  sail(fleet, [1000, 3000], are_still: true, ship => {
+    Ocean.set_measured(1, false)
+    ship.type_text("squid up\n")
+    wait(5m)
+    expect ship.stdout().contains("squid: in contact\n")
+      and ship.stdout().contains("squid: confirmed #1 up\n")
+    expect ["ignored", "no reply", "LOST"].filter(word => ship.stdout().contains(word)) == []
+    expect last_row(ship, "squid") is some(row)
+      and row.starts_with("squid in contact - ")
+      and row.ends_with(" 9.2 s -")
+
+    Ocean.set_measured(1, true)
+    wait(1m)
+    expect last_row(ship, "squid") is some(row)
+      and row.starts_with("squid in contact 3000 m ")
+      and row.ends_with(" 7.9 s -")
+    expect surfaced() == []
   })
 }
 

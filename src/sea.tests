@@ -16,6 +16,7 @@ pub data Swimmer {
   is_still: Bool = false,
   is_deaf: Bool = false,
   is_mute: Bool = false,
+  is_unmeasured: Bool = false,  // The modem can't measure its range, and gives 0.
   longest_silence: Duration = 0s,
   calls: Int = 0,
   sighting: Sighting? = none,
@@ -102,9 +103,15 @@ pub fn Sea.carry(edit self, address: u8, packet: [u8], now: MonotonicTime) -> Ec
   swimmer.heard_at = heard_at
   swimmer.obey(packet)
   if swimmer.is_mute { return none }
-  swimmer.sighting = Sighting { range, at: now + @fleet.modem.call_time }
+  reported = if swimmer.is_unmeasured { 0 } else { range }
+  swimmer.sighting = if reported == 0 {
+    none
+  } else {
+    Sighting { range, at: now + @fleet.modem.call_time }
+  }
+
   swimmer.unanswered = 0
-  Echo { at: @busy_until, address, range, call: packet[0] }
+  Echo { at: @busy_until, address, range: reported, call: packet[0] }
 }
 
 pub fn Swimmer.has_surfaced(self, now: MonotonicTime) -> Bool {
