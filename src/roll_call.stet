@@ -334,6 +334,17 @@ pub fn RollCall.hear(edit self, reply: Reply, now: MonotonicTime) -> List<Event>
     }
   }
 
+  // If the modem doesn't know the range, it gives 0. Every window then has time for sound at
+  // 1,400 m/s to go to the edge of the modem's range and back.
+  claim every i, was in old @robots {
+    every start: MonotonicTime {
+      if answers(reply, was) and reply.range == 0 {
+        travel = @robots[i].track.window(@modem, start) - @modem.call_time - @modem.reply_time - 1s
+        travel.micros() * 1400 >= 2 * @modem.max_range * 1_000_000
+      }
+    }
+  }
+
   // It confirms just the commands that its call carried.
   claim every i, was in old @robots {
     if answers(reply, was) {

@@ -169,6 +169,29 @@ test "however the modem overstates ranges, nobody surfaces" (
   expect voyage.surfaced() == []
 }
 
+type Answer = measured | unmeasured | lost
+
+// The sea fails the test if a call goes out before a reply from anywhere in range has had its time.
+test "however ranges come and go, no call goes out over a reply, and commands get through" (
+  robots: Robots,
+  answers: List<Answer>,
+) {
+  var voyage = fleet_that_fits(robots)
+  for answer in answers + [:unmeasured] {
+    for edit swimmer in voyage.sea.swimmers {
+      swimmer.is_unmeasured = answer is :unmeasured
+      swimmer.is_mute = answer is :lost
+    }
+
+    _ = voyage.ship.add_command("r0", "up")
+    _ = voyage.sail(30s)
+  }
+
+  _ = voyage.sail(1h)
+  expect voyage.ship.robots.all(robot => not robot.is_lost and robot.outbox.unconfirmed.is_empty())
+  expect voyage.sea.swimmers[0].obeyed.size == answers.size + 1
+}
+
 test "lost robots are searched for in turn, and found when they come back" {
   var voyage = Voyage.new([(10m, 500), (1m, 500), (1m, 500)])
   _ = voyage.sail(1m)
