@@ -11,9 +11,6 @@
   time left is the first to be left out of the plan. It's still called whenever that costs the rest
   nothing. So a search for one lost robot can take the last call of another, when both don't fit.
   None gives way to one that has had its last call, or whose window is too long for any gap.
-- **Can the modem give too short a range, such as 0 for "unknown"?** The ship believes it. That robot's
-  next window is then too short, and the call after it can go out over the reply. An adapter should give
-  `max_range` when it doesn't know. The alternative is to have the protocol say "unknown".
 - **Should commands go to a robot that has never answered?** They wait for its first answer in this run,
   since it might take them for an earlier run's and skip them. So after a restart, a robot that hears
   but can't reply gets no `abort`.
@@ -22,7 +19,8 @@
 
 ## Rules that must always hold
 1. The ship never transmits during a window reserved for a reply.
-2. The window is long enough for the reply, wherever the robot can have got to at its top speed.
+2. The window is long enough for the reply, wherever the robot can have got to at its top speed. So the
+   ship never calls over the reply of a robot whose range is unknown.
 3. Searching for a lost robot never displaces a call that another needs to meet its deadline.
    That other robot may be lost too, as long as its deadline is still ahead. Nor does a retry
    displace a call to a robot that answers, if there's time for all of those. A last call is a search

@@ -50,6 +50,10 @@ The modem, or an adapter in front of it, speaks lines over TCP. Packets are in h
 | Modem | `SENDING` | It has begun. This should take under 0.5 s. After 5 s, drop the call instead |
 | Modem | `REPLY ADDRESS RANGE PACKET` | A robot answered, from this many whole meters away |
 
+An adapter must give a range of 0 when it doesn't know, since every range from 1 to `max_range` is
+believed. An answer with 0 counts in full. RANGE then shows `-`, and the robot's windows cover all of
+`max_range` until an answer gives a range.
+
 A call's packet has its number (one byte), the number of its first command (two bytes, high first),
 and then each command as a length byte and UTF-8 text. The commands' numbers count up, and wrap after
 65535. A robot obeys each command whose number wasn't in the previous call that it heard. It answers
@@ -64,10 +68,10 @@ every call addressed to it, with a packet whose first byte is the call's number.
   tested, and nothing stops two runs from calling at once if the modem serves them both.
 - **Windows are long enough.** Sound at 1,400 m/s has time to go there and back, wherever in range a
   robot can have got to. That starts from the range in its latest answer, at the time when that call
-  began, and allows for its top speed plus the ship's. More misses never shorten the window. A range
-  is ignored only if it's beyond `max_range`, and the proof supposes that any other is true. Reading
-  the fleet file and cutting the modem's bytes into lines are only tested. So is that a window isn't
-  too long.
+  began, and allows for its top speed plus the ship's. More misses never shorten the window. After
+  a range of 0, it covers all of `max_range`. Every range from 1 to `max_range` is believed, and the
+  proof supposes that it's true. Reading the fleet file and cutting the modem's bytes into lines are
+  only tested. So is that a window isn't too long.
 - **A search leaves time for the others.** A lost robot is called only if there's then a plan, starting
   after that window, in which every robot that isn't lost hears its next call by its deadline. The
   plan does the same for every other lost robot whose deadline is still ahead, unless the planner
@@ -101,7 +105,7 @@ every call addressed to it, with a packet whose first byte is the call's number.
 The rest is tested against a simulated sea, which checks every call for its size, for a collision, and
 for starting in a reserved window, whose length it works out for itself. That covers generated fleets,
 lost calls and replies, robots that hear again just before their deadlines or can't reply, the table,
-restarts, and a modem that's slow, hangs up, sends noise or overstates ranges. test/voyages.py runs the
+restarts, and a modem that's slow, hangs up, sends noise, overstates ranges or can't measure them. test/voyages.py runs the
 built program in real time, with 256 robots, and with 100,000 commands and output that nobody reads. It
 has never been tried with a real modem.
 

@@ -8,6 +8,9 @@ import ./sound { Fix, Track }
 // A robot is lost once this many calls in a row go unanswered.
 const max_attempts = 3
 
+// The modem gives this for a range that it couldn't measure.
+const unknown_range = 0
+
 pub type News =
   | missed(in_a_row: Int)
   | lost
@@ -100,9 +103,10 @@ pub fn Robot.hear(
   commands = @outbox.confirm(call) else return []
 
   // A window for an impossible range could keep the channel from every robot for hours.
-  range = if sound.is_possible(reported, modem, now - began) { reported } else { none }
+  is_possible = sound.is_possible(reported, modem, now - began)
+  range = if is_possible and reported != unknown_range { reported } else { none }
   var news = List<News>()
-  if range is none { news.push(:impossible_range(reported)) }
+  if not is_possible { news.push(:impossible_range(reported)) }
   if @is_lost or @track.fix is none { news.push(:found(range)) }
   for i, command in commands { news.push(:confirmed(first_number + i, command)) }
   @track = Track { speed: @track.speed, fix: Fix { range, at: began } }

@@ -59,3 +59,16 @@ test "a range beyond max_range is believed only if sound had time to go there an
   _ = robot.hear(robot.call(start)[0], reported, modem, start + delay)
   expect robot.track.fix == Fix { range: believed, at: start }
 }
+
+test "an answer with a range of 0 counts in full but gives no range, and one of 1 m is believed" {
+  (reported, believed) = each<(Meters, Meters?)>((0, none), (1, 1))
+  start = Clock.monotonic()
+  var robot = orca(start)
+  _ = robot.hear(robot.call(start)[0], 900, modem, start + 5s)
+  _ = robot.add_command("up")
+  expect robot.check_deadline(start + 61s) == [:lost]
+  expect robot.hear(robot.call(start + 70s)[0], reported, modem, start + 75s)
+    == [:found(believed), :confirmed(1, "up")]
+  expect robot.track.fix == Fix { range: believed, at: start + 70s }
+  expect robot.deadline == start + 130s and not robot.is_lost
+}

@@ -309,14 +309,18 @@ spec fn answers(reply: Reply, robot: Robot) -> Bool {
 
 // A reply from an address that isn't in the fleet is ignored.
 pub fn RollCall.hear(edit self, reply: Reply, now: MonotonicTime) -> List<Event> {
-  // An answer records the range that it gave, dated from the start of its call. So is the deadline.
+  // An answer records any range that it gave, dated from the start of its call. So is the deadline.
   claim every i, was in old @robots {
     robot = @robots[i]
     if answers(reply, was) {
       was.called_at is some(began)
         and robot.track.fix is some(fix)
         and fix.at == began
-        and (fix.range == reply.range or (fix.range is none and reply.range > @modem.max_range))
+        and if reply.range == 0 {
+          fix.range is none
+        } else {
+          fix.range == reply.range or (fix.range is none and reply.range > @modem.max_range)
+        }
         and robot.deadline == began + was.vehicle.surfaces_after
         and robot.track.misses == 0
         and not robot.is_lost

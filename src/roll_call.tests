@@ -73,7 +73,7 @@ test "a call that begins late gets the window that it would have had if it were 
   vehicle = Vehicle { name: "r0", address: 0, top_speed: 100, surfaces_after: 1h }
   var ship = RollCall.new(Fleet { ship_speed: 40, modem, robots: [vehicle] }, Clock.monotonic())
   _ = ship.next_step(ship.reserved_until)
-  _ = ship.hear(Reply { address: 0, range: 0, call: 1 }, ship.reserved_until)
+  _ = ship.hear(Reply { address: 0, range: 1, call: 1 }, ship.reserved_until)
   _ = ship.add_command("r0", "stop")
   now = ship.reserved_until
   :transmit(call) = ship.next_step(now) else panic("a command is waiting")
@@ -188,8 +188,15 @@ test "however ranges come and go, no call goes out over a reply, and commands ge
   }
 
   _ = voyage.sail(1h)
-  expect voyage.ship.robots.all(robot => not robot.is_lost and robot.outbox.unconfirmed.is_empty())
-  expect voyage.sea.swimmers[0].obeyed.size == answers.size + 1
+  if not answers.has(:lost) {
+    expect voyage.surfaced() == [] and voyage.ship.robots.all(robot => not robot.is_lost)
+  }
+
+  // Lost replies can leave a robot overdue, and a busy fleet has no time to search for it.
+  if not voyage.ship.robots[0].is_lost {
+    expect voyage.ship.robots[0].outbox.unconfirmed.is_empty()
+    expect voyage.sea.swimmers[0].obeyed.size == answers.size + 1
+  }
 }
 
 test "lost robots are searched for in turn, and found when they come back" {

@@ -20,7 +20,7 @@ const widening_steps = 10
 pub type PartingSpeed = Int where 0 <= it <= 20_000
 
 // A range that the modem measured, and when the call that it came from began. The range is none if
-// the modem gave an impossible one.
+// the modem didn't know it, or gave an impossible one.
 pub data Fix { range: Meters?, at: MonotonicTime }
 
 // What's known about where a robot is. `misses` counts the calls in a row that it hasn't answered.

@@ -43,9 +43,9 @@ class Robot:
 class Sea:
     def __init__(self, fleet, silent=(), loss=0, say=print):
         self.modem, self.ship_speed = fleet["modem"], fleet["ship_speed"]
-        spacing = self.modem["max_range"] // (len(fleet["robots"]) + 1)
+        spacing = self.modem["max_range"] / (len(fleet["robots"]) + 1)
         self.robots = {
-            entry["address"]: Robot(entry, spacing * (i + 1))
+            entry["address"]: Robot(entry, max(int(spacing * (i + 1)), 1))  # 0 would mean unknown.
             for i, entry in enumerate(fleet["robots"])
         }
         self.silent, self.loss, self.say = silent, loss, say
