@@ -387,6 +387,25 @@ test "a line with a mistake is refused, and what was never confirmed is listed a
   })
 }
 
+test "a robot's 1,001st unconfirmed command is refused, until one is confirmed" with scenarios {
+  at_sea(ship => {
+    ship.type_text("orca dive 40\n".repeat(1001) + "orca {"x".repeat(29)}\nsquid up\n")
+    expect prints(ship, "squid: queued #1 up\n")
+    expect ship.stdout().count("orca: queued") == 1000
+    expect ship.stdout().lines().filter_map(line => line.cut_text(" REFUSED ").1) == [
+      `"orca dive 40": that robot already has 1000 unconfirmed commands`,
+      "\"orca {"x".repeat(29)}\": a command can have at most 28 bytes",
+    ]
+
+    // A call carries three of them.
+    expect prints(ship, "orca: confirmed #3 ")
+    ship.type_text("orca up\n".repeat(4))
+    expect prints(ship, `REFUSED "orca up": that robot already has 1000 unconfirmed commands`)
+    expect ship.stdout().contains("orca: queued #1001 up\n")
+    expect ship.stdout().count("orca: queued") == 1003
+  })
+}
+
 test "calls go on when the output is closed" with scenarios {
   at_sea(ship => {
     ship.close_output()
