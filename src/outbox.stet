@@ -13,6 +13,7 @@ pub type Outbox {
   // come from an earlier run of this program. So commands wait until it has answered an empty call.
   pub readonly has_answered: Bool = false,
 }
+  claim @unconfirmed.size <= 1000
   claim if @carried is some(count) { count <= @unconfirmed.size }
   // No command is too long to send, which would block those behind it.
   claim every command in @unconfirmed { 4 + command.size <= @limit }
