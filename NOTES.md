@@ -29,6 +29,8 @@
 5. A robot gets my commands once each and in order, and each shows as unconfirmed until the robot
    has answered a call that carried it.
 6. Nothing that I type, and no output that I leave unread, holds up a call that a robot needs.
+7. No robot ever has more than 1,000 unconfirmed commands, and none is refused for want of room while
+   it has fewer.
 
 ## Other rules
 - A deadline counts from the start of the last call that the robot answered. Before its first answer,
@@ -56,6 +58,7 @@
 - A call that's made just for commands needs spare time, as a search does. But every call carries them.
 - A command has at most `packet_bytes` minus 4 bytes, and at most 255. A longer one is refused, and so is
   a line with a control character, or a last line with no newline, which may have been cut short.
+- A line is refused for a full queue only if there's no other reason to. A refused line uses no number.
 - If there's no plan even for the robots that aren't lost, the table says so, and searches stop. Those
   that didn't miss their last calls then come before retries. If there's no plan even for those, the
   most urgent robot that's due is called, whether it missed or not.

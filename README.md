@@ -27,6 +27,9 @@ printed every 30 s, which `--status-every 10s` changes.
 CONTACT AGE counts from the last call that the robot answered, and TIME LEFT is until it may surface.
 WINDOW is how long a call to it would reserve the channel now.
 
+A robot may have at most 1,000 unconfirmed commands, counting those in a call that awaits its answer.
+More are refused, until a confirmation makes room.
+
 ## The fleet file
 See fleet.example.json. Every field is required. Speeds are in m/s, with up to two decimal places.
 
@@ -95,6 +98,8 @@ every call addressed to it, with a packet whose first byte is the call's number.
   address, a packet from that queue, and the right number for its first command. A queue gives up just
   the commands that its latest call carried, and only at that robot's answer with that call's number.
   Reading what you type is only tested.
+- **No robot has more than 1,000 unconfirmed commands.** A command is refused for want of room only if
+  that robot has 1,000, and its name and length are right. A refusal changes no queue and uses no number.
 - **Commands are obeyed once each and in order,** whichever calls and replies are lost, and none is
   confirmed before it's obeyed. This supposes that a robot follows the rule above, and that an answer
   with the latest call's number is to that call. That commands get through at all is only tested.
@@ -104,10 +109,11 @@ every call addressed to it, with a packet whose first byte is the call's number.
 ## What's only tested
 The rest is tested against a simulated sea, which checks every call for its size, for a collision, and
 for starting in a reserved window, whose length it works out for itself. That covers generated fleets,
-lost calls and replies, robots that hear again just before their deadlines or can't reply, the table,
-restarts, and a modem that's slow, hangs up, sends noise, overstates ranges or can't measure them. test/voyages.py runs the
-built program in real time, with 256 robots, and with 100,000 commands and output that nobody reads. It
-has never been tried with a real modem.
+lost calls and replies, robots that hear again just before their deadlines or can't reply, last calls in
+busy fleets, the table, restarts, and a modem that's slow, hangs up, sends noise, overstates ranges or
+can't measure them. test/voyages.py runs the built program in real time, with 256 robots whose queues
+are full, and with a constant flood of commands and output that nobody reads. It has never been tried
+with a real modem.
 
 The proofs don't rule out a crash. Indexes and arithmetic are checked as the program runs, and the
 fleet file's limits as it's read.

@@ -3,7 +3,7 @@ import io
 import streams
 import tasks
 import ./caller { Ship }
-import ./outbox { BadLength }
+import ./outbox { BadLength, QueueFull, max_unconfirmed }
 import ./output { Output }
 import ./report
 import ./roll_call { NoSuchRobot }
@@ -60,6 +60,7 @@ fn obey_or_refuse(line: [u8]) {
       Mistake(mistake) => mistake.message
       NoSuchRobot(_) => "no robot has that name"
       BadLength(length) => "a command can have at most {length.max_bytes} bytes"
+      QueueFull(_) => "that robot already has {max_unconfirmed} unconfirmed commands"
     }
 
     output.log("REFUSED \"{line.trim().utf8_lossy().first_bytes(80)}\": {reason}")

@@ -2,6 +2,9 @@
 import ./fleet { PacketBytes }
 import ./packet { Command, framed, longest_command, pack }
 
+// This keeps a runaway script from using up the memory.
+pub const max_unconfirmed = 1000
+
 pub type Outbox {
   pub readonly limit: PacketBytes,
   pub readonly unconfirmed: List<Command> = [],
@@ -70,6 +73,7 @@ pub spec fn is_latest_packet(bytes: [u8], outbox: Outbox) -> Bool {
 }
 
 pub data BadLength { max_bytes: Int }
+pub data QueueFull {}
 
 pub fn Outbox.new(limit: PacketBytes) -> Outbox {
   claim result.unconfirmed.is_empty() and result.confirmed_count == 0
@@ -80,7 +84,14 @@ pub fn Outbox.new(limit: PacketBytes) -> Outbox {
 
 // Queues a command, and returns its number. The first is 1.
 pub fn Outbox.add(edit self, text: Str) -> Int {
-  claim fails == (text.is_empty() or text.size > 255 or 4 + text.size > @limit)
+  claim if text.is_empty() or text.size > 255 or 4 + text.size > @limit {
+    fails BadLength
+  } else if old @unconfirmed.size == 1000 {
+    fails QueueFull
+  } else {
+    succeeds
+  }
+
   claim if succeeds {
     @unconfirmed.size == old @unconfirmed.size + 1
       and @unconfirmed.last() == text
@@ -93,6 +104,7 @@ pub fn Outbox.add(edit self, text: Str) -> Int {
 
   max_bytes = longest_command(@limit)
   if not (1 <= text.size <= max_bytes) { fail BadLength { max_bytes } }
+  if @unconfirmed.size >= max_unconfirmed { fail QueueFull {} }
   @unconfirmed.push(copy text)
   @confirmed_count + @unconfirmed.size
 }

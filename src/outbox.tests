@@ -62,9 +62,20 @@ test "no command is skipped when the numbers wrap around" {
 test "a command that could never be sent is refused" {
   (limit, max_bytes) = each((5, 1), (32, 28), (1000, 255))
   var outbox = Outbox.new(limit)
-  expect outbox.add("x".repeat(max_bytes + 1)) fails e and e.max_bytes == max_bytes
+  expect outbox.add("x".repeat(max_bytes + 1)) fails BadLength(e) and e.max_bytes == max_bytes
   expect outbox.add("") fails BadLength { .. }
   expect outbox.add("x".repeat(max_bytes)) == 1
+}
+
+test "commands that await their answer count toward the limit, and a refused one uses no number" {
+  var outbox = Outbox.new(9), robot = Receiver {}
+  _ = exchange(edit outbox, edit robot)
+  for _ in 0..1000 { _ = outbox.add("up") }
+  call = outbox.next_packet()[0]
+  expect outbox.add("go") fails QueueFull {}
+  expect outbox.confirm(call) == ["up", "up"]
+  expect outbox.add("go") == 1001 and outbox.add("go") == 1002
+  expect outbox.add("go") fails QueueFull {}
 }
 
 test "a repeated answer confirms nothing more" {

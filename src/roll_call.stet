@@ -1,6 +1,6 @@
 // The state of the channel and of every robot. It's told the time, and does no input or output.
 import ./fleet { Fleet, Meters, Modem }
-import ./outbox { BadLength, Outbox, is_latest_packet }
+import ./outbox { BadLength, Outbox, QueueFull, is_latest_packet }
 import ./plan { Slot }
 import ./planner
 import ./robot { News, Robot }
@@ -366,12 +366,20 @@ pub fn RollCall.hear(edit self, reply: Reply, now: MonotonicTime) -> List<Event>
 }
 
 // Queues a command for the robot with this name, and returns its number.
-pub fn RollCall.add_command(edit self, name: Str, text: Str) -> Int fails NoSuchRobot | BadLength {
-  claim fails
-    == (not (old @robots).any(robot => robot.vehicle.name == name)
-      or text.is_empty()
-      or text.size > 255
-      or 4 + text.size > @modem.packet_bytes)
+pub fn RollCall.add_command(edit self, name: Str, text: Str) -> Int
+    fails NoSuchRobot | BadLength | QueueFull {
+  claim if not (old @robots).any(robot => robot.vehicle.name == name) {
+    fails NoSuchRobot
+  } else if text.is_empty() or text.size > 255 or 4 + text.size > @modem.packet_bytes {
+    fails BadLength
+  } else if (old @robots).any(
+    robot => robot.vehicle.name == name and robot.outbox.unconfirmed.size == 1000
+  ) {
+    fails QueueFull
+  } else {
+    succeeds
+  }
+
   claim every i, was in old @robots {
     if succeeds and was.vehicle.name == name {
       outbox = @robots[i].outbox

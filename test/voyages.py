@@ -3,6 +3,7 @@
 import contextlib
 import json
 import os
+import re
 import socket
 import subprocess
 import sys
@@ -71,33 +72,42 @@ def commands_and_a_lost_robot():
 
 
 def a_flood_of_commands_with_output_that_nobody_reads():
-    commands = [f"{i:0255}" for i in range(100_000)]
     with voyage("flood", fleet_of([15, 15], 65535)) as (ship, sea):
-        ship.stdin.write("".join(f"r0 {command}\n" for command in commands))
-        ship.stdin.flush()
-        wait_until(lambda: len(sea.calls) >= 14)
-        obeyed = list(sea.robots[0].obeyed)
-        assert len(obeyed) >= 255 and obeyed == commands[: len(obeyed)]
+        sent, deadline = 0, time.monotonic() + 45
+        while sent < 100_000 or len(sea.calls) < 14:
+            assert time.monotonic() < deadline, "gave up waiting"
+            ship.stdin.write(f"r0 {sent:0255}\n")
+            sent += 1
         assert not any(robot.has_surfaced() for robot in sea.robots.values())
         output = stop(ship)
         assert "lines were dropped" in output and "CONTACT AGE" in output
-        assert output.endswith(f"r0: never confirmed #100000 {commands[-1]}\n")
+
+        # The first 1,000 all fit, and after those, as many as each confirmation makes room for.
+        obeyed = [int(command) for command in sea.robots[0].obeyed]
+        assert len(obeyed) > 1000 and obeyed[:1000] == list(range(1000))
+        left = re.findall(r"^r0: never confirmed #(\d+) (\d+)$", output, re.MULTILINE)
+        assert 0 < len(left) <= 1000 and output.endswith(f"{left[-1][1]}\n"), len(left)
+        queued = dict(enumerate(obeyed, 1)) | {int(number): int(text) for number, text in left}
+        assert list(queued) == list(range(1, len(queued) + 1))
+        assert list(queued.values()) == sorted(set(queued.values()))
 
 
-def the_largest_fleet():
+def the_largest_fleet_with_every_queue_full():
     with voyage("large", fleet_of([12] + [600] * 255, 32)) as (ship, sea):
-        ship.stdin.write("".join(f"r{i} up\n" for i in range(256)))
+        for i in range(256):
+            ship.stdin.write(f"r{i} {'x' * 28}\n" * 1001)
         ship.stdin.flush()
         wait_until(lambda: len(sea.calls) >= 14)
         assert not sea.robots[0].has_surfaced()
-        assert stop(ship).count("\nr255 ") >= 1
+        output = stop(ship)
+        assert output.count("\nr255 ") >= 1 and output.count("r255: never confirmed") == 1000
 
 
 with ThreadPoolExecutor() as pool:
     tests = [
         commands_and_a_lost_robot,
         a_flood_of_commands_with_output_that_nobody_reads,
-        the_largest_fleet,
+        the_largest_fleet_with_every_queue_full,
     ]
     for result in [pool.submit(test) for test in tests]:
         result.result()
