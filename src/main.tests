@@ -446,3 +446,16 @@ test "a fleet file with a mistake is refused, with the reason" with scenarios {
     },
   )
 }
+
+test "a bad start is refused before any command is taken, and names what's wrong" with scenarios {
+  (fleet, options, name) = each<(Text, Text, Text)>(
+    (busy_fleet.replace(`, "max_range": 4000`, ""), arguments, "max_range"),
+    (busy_fleet.replace("4000", `"unknown"`), arguments, "max_range"),
+    (busy_fleet.replace(": 120", ": 0"), arguments, "surfaces_after_seconds"),
+    (busy_fleet, "fleet.json", "--modem"),
+  )
+  scenarios.run(main, autostart: false, files: [("fleet.json", fleet)], () => {
+    refused = run_command(options, input: "orca dive 40\n")
+    expect refused.exit_code == 2 and refused.stdout == "" and refused.stderr.contains(name)
+  })
+}
