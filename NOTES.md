@@ -1,30 +1,18 @@
 # Notes
 
 ## Open questions
-- **Which modem is it?** The spec names none. The program speaks a small line protocol over TCP, so
-  a real modem needs an adapter, and the robots have to read this program's packets.
 - **Should a last call go out early, if the planner sees no later gap for it?** It does, since windows
   grow and the gap may never come again. In a very tight fleet, or with dozens of robots lost, that can
   be minutes before the deadline, and a later gap sometimes does turn up. The alternative is to wait
   for one, and risk making no last call at all.
-- **Who gives way when there isn't time for everyone?** Lost robots do, and the one with the least
-  time left is the first to be left out of the plan. It's still called whenever that costs the rest
-  nothing. So a search for one lost robot can take the last call of another, when both don't fit.
-  None gives way to one that has had its last call, or whose window is too long for any gap.
-- **Should commands go to a robot that has never answered?** They wait for its first answer in this run,
-  since it might take them for an earlier run's and skip them. So after a restart, a robot that hears
-  but can't reply gets no `abort`.
-- **Should commands expire, or outlast a restart?** They do neither. A lost robot gets its commands
-  whenever it's found, however old they are. They're kept in memory, and a clean stop lists them.
 
 ## Rules that must always hold
 1. The ship never transmits during a window reserved for a reply.
 2. The window is long enough for the reply, wherever the robot can have got to at its top speed. So the
    ship never calls over the reply of a robot whose range is unknown.
 3. Searching for a lost robot never displaces a call that another needs to meet its deadline.
-   That other robot may be lost too, as long as its deadline is still ahead. Nor does a retry
-   displace a call to a robot that answers, if there's time for all of those. A last call is a search
-   too, so it never displaces one either.
+   That goes for a last call too. The other robot may also be lost, as long as its deadline is still
+   ahead. Nor does a retry displace a call to a robot that answers, if there's time for all of those.
 4. Commands are packed whole, and never exceed the packet's byte limit.
 5. A robot gets my commands once each and in order, and each shows as unconfirmed until the robot
    has answered a call that carried it.
@@ -33,6 +21,8 @@
    it has fewer.
 
 ## Other rules
+- The program speaks README.md's line protocol, so a real modem needs an adapter, and the robots have
+  to read this program's packets.
 - A deadline counts from the start of the last call that the robot answered. Before its first answer,
   it counts from the start of the program.
 - The program begins by listening for the longest window and 4.5 s more, in case the modem is holding
@@ -43,7 +33,8 @@
   next 5 s, and keeps the channel free for the reply.
 - A range beyond `max_range` is believed, with a warning in the table, if sound at 1,600 m/s had time to
   go there and back before the answer came. If not, it's reported and ignored. The answer still counts,
-  and the robot's next window covers all of `max_range`.
+  and the robot's next window covers all of `max_range`. After that or a range of 0, the window covers
+  no more than `max_range`, even if the robot was last heard from beyond it.
 - Each miss widens a robot's window by a tenth of `max_range`, up to the whole of it.
 - A robot is called halfway to its deadline, and sooner if it has commands or the channel is busy.
 - A missed call is retried as soon as the others' deadlines allow. A robot is lost after three misses
@@ -55,12 +46,20 @@
   The one exception is a lost robot's last call, which it gets at most once for each deadline. That's
   the call that's set aside for it. It's made once no other call can go first and still leave time
   for it, with 0.5 s to spare in the plan. The ship doesn't idle to make it later.
+- When there isn't time for everyone, lost robots give way, and the one with the least time left is the
+  first to be left out of the plan. It's still called whenever that costs the rest nothing. So a search
+  for one lost robot can take the last call of another, when both don't fit. None gives way to one that
+  has had its last call, or whose window is too long for any gap.
 - A call that's made just for commands needs spare time, as a search does. But every call carries them.
+- Commands wait for a robot's first answer in this run, since it might take them for an earlier run's
+  and skip them. So after a restart, a robot that hears but can't reply gets no `abort`.
+- For now, commands neither expire nor outlast a restart. A lost robot gets its commands whenever it's
+  found, however old they are. They're kept in memory, and a clean stop lists them.
 - A command has at most `packet_bytes` minus 4 bytes, and at most 255. A longer one is refused, and so is
   a line with a control character, or a last line with no newline, which may have been cut short.
 - A line is refused for a full queue only if there's no other reason to. A refused line uses no number.
 - If there's no plan even for the robots that aren't lost, the table says so, and searches stop. Those
-  that didn't miss their last calls then come before retries. If there's no plan even for those, the
+  that didn't miss their latest calls then come before retries. If there's no plan even for those, the
   most urgent robot that's due is called, whether it missed or not.
 - If the modem fails, the program says so and tries again every second. It ignores, and reports, lines
   that it can't read. It ignores replies from addresses that aren't in the fleet.

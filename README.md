@@ -87,7 +87,7 @@ every call addressed to it, with a packet whose first byte is the call's number.
 - **A last call isn't given up** while the planner finds a plan for everyone. If it could be made now,
   with a plan for the others after it, then either it's made or the ship's plan still has it in time.
   That it's made late is only tested, and so is what happens when there's no plan for everyone.
-- **A retry leaves time for the robots that answer.** A robot that missed its last call is called only
+- **A retry leaves time for the robots that answer.** A robot that missed its latest call is called only
   if there's then a plan for all those that didn't miss theirs and aren't lost, unless the planner
   found none for them anyway.
 - **A robot is lost only for good reason:** at its third miss in a row, or once its deadline has

@@ -32,8 +32,9 @@ const no_lost_robots = Cutoff { deadline: MonotonicTime.distant_future() }
 // If every robot is lost and no call leaves a plan, the planner looks again after this long.
 const pause = 100ms
 
-// An overdue robot may still be down, since it may have heard its last call and only the reply was
-// lost. So it lets the others go first only until halfway to the deadline that this would give it.
+// An overdue robot may still be down, since it may have heard its latest call and only the reply
+// was lost. So it lets the others go first only until halfway to the deadline that this would give
+// it.
 fn can_wait(robot: Robot, now: MonotonicTime) -> Bool {
   robot.deadline < now
     and robot.called_at is some(called_at)
@@ -399,7 +400,7 @@ pub spec fn has_time_for_everyone(robots: [Robot], modem: Modem, now: MonotonicT
   plan.find(still_down.map(robot => robot.need()), modem, now) is not none
 }
 
-// The plan calls every robot that isn't lost and didn't miss its last call, by its deadline.
+// The plan calls every robot that isn't lost and didn't miss its latest call, by its deadline.
 pub spec fn keeps_the_answering(
   slots: [Slot],
   robots: [Robot],

@@ -201,7 +201,7 @@ pub fn RollCall.next_step(edit self, now: MonotonicTime) -> Step {
     }
   }
 
-  // If the robot missed its last call, the ship now has a plan for those that didn't miss theirs.
+  // If the robot missed its latest call, the ship now has a plan for those that didn't miss theirs.
   claim every robot in old @robots {
     if result is :transmit(call)
         and call.address == robot.vehicle.address
