@@ -32,9 +32,8 @@ const no_lost_robots = Cutoff { deadline: MonotonicTime.distant_future() }
 // If every robot is lost and no call leaves a plan, the planner looks again after this long.
 const pause = 100ms
 
-// An overdue robot may still be down, since it may have heard its latest call and only the reply
-// was lost. So it lets the others go first only until halfway to the deadline that this would give
-// it.
+// An overdue robot may still be down, if it heard its latest call and only the reply was lost. So
+// it lets the others go first only until halfway to the deadline that this would give it.
 fn can_wait(robot: Robot, now: MonotonicTime) -> Bool {
   robot.deadline < now
     and robot.called_at is some(called_at)
@@ -167,7 +166,11 @@ fn plan_after(
 ) -> List<Slot>? {
   claim if result is some(slots) and robots[want.robot].is_lost {
     keeps_contact(slots, robots, modem, now + robots[want.robot].track.window(modem, now))
-      and if cutoff == everyone(now) { calls_the_others(slots, robots, want.robot, now) }
+      and every i in 0..robots.size {
+        if i != want.robot and is_planned_for(robots[i], cutoff) {
+          slots.any(slot => slot.need == robots[i].need())
+        }
+      }
   }
 
   claim if result is some(slots) { plan.is_workable(slots, modem, now) }
