@@ -187,7 +187,8 @@ test "however ranges come and go, no call goes out over a reply, and commands ge
     _ = voyage.sail(30s)
   }
 
-  _ = voyage.sail(1h)
+  // A call carries four of these commands, and a busy fleet makes one only when the robot is due.
+  _ = voyage.sail(1h + 1m * voyage.ship.robots[0].outbox.unconfirmed.size)
   if not answers.has(:lost) {
     expect voyage.surfaced() == [] and voyage.ship.robots.all(robot => not robot.is_lost)
   }
