@@ -1,10 +1,13 @@
 # Notes
 
 ## Open questions
-- **Should a last call go out early, if the planner sees no later gap for it?** It does, since windows
-  grow and the gap may never come again. In a very tight fleet, or with dozens of robots lost, that can
-  be minutes before the deadline, and a later gap sometimes does turn up. The alternative is to wait
-  for one, and risk making no last call at all.
+- **May a command wait for an answer after `/cancel ROBOT all`, once the packets' numbers run out?** It
+  does. If 65,536 commands have been sent since the start of the last call that a robot answered, it may
+  remember any number, and would skip a new command that was then confirmed. Rule 5 forbids that, so
+  its calls take no new commands until it answers.
+- **Should a retry leave out a command with a time limit, to keep the way clear for an urgent one?** It
+  doesn't, since a call carries all that it safely can. So after two or more unanswered calls, even an
+  urgent command may have to wait for an answer, as README.md describes. `/cancel ROBOT all` frees it.
 
 ## Rules that must always hold
 1. The ship never transmits during a window reserved for a reply.
@@ -14,11 +17,15 @@
    That goes for a last call too. The other robot may also be lost, as long as its deadline is still
    ahead. Nor does a retry displace a call to a robot that answers, if there's time for all of those.
 4. Commands are packed whole, and never exceed the packet's byte limit.
-5. A robot gets my commands once each and in order, and each shows as unconfirmed until the robot
-   has answered a call that carried it.
+5. A robot obeys the commands that aren't withdrawn once each, in the queue's order. Each shows as
+   unconfirmed until the robot has answered a call that carried it, and none is confirmed unless it was
+   obeyed.
 6. Nothing that I type, and no output that I leave unread, holds up a call that a robot needs.
 7. No robot ever has more than 1,000 unconfirmed commands, and none is refused for want of room while
    it has fewer.
+8. No call that's made after a command is withdrawn or its time has passed carries it. One that's
+   reported without "may have been obeyed" is never obeyed.
+9. An urgent command never displaces a call that another robot needs to meet its deadline.
 
 ## Other rules
 - The program speaks README.md's line protocol, so a real modem needs an adapter, and the robots have
@@ -45,22 +52,34 @@
 - A search has to leave room for one retry of a robot in contact, as well as for everyone's next call.
   The one exception is a lost robot's last call, which it gets at most once for each deadline. That's
   the call that's set aside for it. It's made once no other call can go first and still leave time
-  for it, with 0.5 s to spare in the plan. The ship doesn't idle to make it later.
+  for it, with 0.5 s to spare in the plan. The ship doesn't idle to make it later. If the planner sees
+  no later gap, it goes out at once, even minutes before the deadline.
 - When there isn't time for everyone, lost robots give way, and the one with the least time left is the
   first to be left out of the plan. It's still called whenever that costs the rest nothing. So a search
   for one lost robot can take the last call of another, when both don't fit. None gives way to one that
   has had its last call, or whose window is too long for any gap.
-- A call that's made just for commands needs spare time, as a search does. But every call carries them.
+- A call that's made just for commands needs spare time, as a search does, unless one is urgent and
+  unsent. But every call carries them.
+- An urgent call leaves 0.5 s to spare in a plan that has a last call. It doesn't wait for a lost robot
+  that has had its last call, or that there's no time for anyway. If the earliest urgent command's call
+  doesn't fit, a later one's that does may go first.
 - Commands wait for a robot's first answer in this run, since it might take them for an earlier run's
   and skip them. So after a restart, a robot that hears but can't reply gets no `abort`.
-- For now, commands neither expire nor outlast a restart. A lost robot gets its commands whenever it's
-  found, however old they are. They're kept in memory, and a clean stop lists them.
+- A lost robot gets its commands that have no time limit whenever it's found, however old they are.
+  Commands don't outlast a restart. They're kept in memory, and a clean stop lists them.
+- A time limit counts from when the line is read. A call counts as made, and its commands as sent, when
+  the ship chooses it, even if the modem then begins it late or fails.
+- An expired command is confirmed after all in the same way as a canceled one.
+- Only the table marks a command as urgent or shows its time left, which is rounded down.
+- The duration after `/within` is one word, and a bad one is refused before the name is looked at. The
+  number after `/cancel` is just digits. Whatever follows the robot's name in any other line is the
+  command, even if it begins with `/`.
 - A command has at most `packet_bytes` minus 4 bytes, and at most 255. A longer one is refused, and so is
   a line with a control character, or a last line with no newline, which may have been cut short.
 - A line is refused for a full queue only if there's no other reason to. A refused line uses no number.
 - If there's no plan even for the robots that aren't lost, the table says so, and searches stop. Those
   that didn't miss their latest calls then come before retries. If there's no plan even for those, the
-  most urgent robot that's due is called, whether it missed or not.
+  due robot with the earliest deadline is called, whether it missed or not.
 - If the modem fails, the program says so and tries again every second. It ignores, and reports, lines
   that it can't read. It ignores replies from addresses that aren't in the fleet.
 - The end of the input doesn't stop the program, and nor does closed output. Once a megabyte of output
