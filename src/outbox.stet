@@ -1,4 +1,5 @@
 // Keeps one robot's commands until the robot has answered a call that carried them.
+import ./entry { Entry }
 import ./fleet { PacketBytes }
 import ./packet { Command, framed, longest_command, pack }
 
@@ -7,23 +8,25 @@ pub const max_unconfirmed = 1000
 
 pub type Outbox {
   pub readonly limit: PacketBytes,
-  pub readonly unconfirmed: List<Command> = [],
-  pub readonly confirmed_count: Size = 0,
-  // The number of the latest call, and how many commands it carried if it's still unanswered.
+  // The queue has the commands that some call has carried, and then the rest.
+  pub readonly sent: List<Entry> = [],
+  pub readonly unsent: List<Entry> = [],
+  pub readonly last_number: Size = 0,
+  // The latest call's number and first serial, and what it carried if it's still unanswered.
   pub readonly call: u8 = 0,
-  pub readonly carried: Size? = none,
+  pub readonly first_serial: Int = 1,
+  pub readonly carried: List<Entry>? = none,
+  pub readonly next_serial: Int = 1,  // No call has had this one, or any above it.
   // A robot skips a command whose number was in the previous call that it heard, which may have
   // come from an earlier run of this program. So commands wait until it has answered an empty call.
   pub readonly has_answered: Bool = false,
 }
-  claim @unconfirmed.size <= 1000
-  claim if @carried is some(count) { count <= @unconfirmed.size }
+  claim @sent.size + @unsent.size <= 1000
   // No command is too long to send, which would block those behind it.
-  claim every command in @unconfirmed { 4 + command.size <= @limit }
-  // What the latest call carried fits in a packet, so the next call can carry it all again.
-  claim if @carried is some(count) {
-    3 + framed(@unconfirmed[..count]).size <= @limit and (@has_answered or count == 0)
-  }
+  claim every entry in @unsent { 4 + entry.text.size <= @limit }
+  // What has been sent fits in a packet, so the next call can carry it all again.
+  claim 3 + @sent.sum(entry => 1 + entry.text.size) <= @limit
+  claim @has_answered or @sent.is_empty()
 
   claim every method except [confirm] { @has_answered == old @has_answered }
   claim every method except [confirm] {
@@ -32,106 +35,124 @@ pub type Outbox {
     }
   }
 
-// A robot that has obeyed the first `end` commands in its queue, once each and in order. The last
-// call that it heard carried those from position `start` on. Positions begin at 0, and never wrap.
+// A robot that has obeyed the commands with serials below `end`, once each and in order. The last
+// call that it heard carried those from `start` on. Serials wrap only in packets.
 pub spec data Listener { start: Int, end: Int }
 
 // README.md's rule for a robot: it obeys a command unless the last call had the same 16-bit number.
-spec fn obeys(robot: Listener, position: Int) -> Bool {
-  every heard in robot.start..robot.end { (heard + 1) % 65_536 != (position + 1) % 65_536 }
+spec fn obeys(robot: Listener, serial: Int) -> Bool {
+  every heard in robot.start..robot.end { heard % 65_536 != serial % 65_536 }
 }
 
 // The robot has obeyed every confirmed command, and none beyond those in the latest call.
 pub spec fn is_in_step(robot: Listener, outbox: Outbox) -> Bool {
-  0 <= robot.start <= outbox.confirmed_count <= robot.end <= after_latest_call(outbox).end
+  0 <= robot.start <= after_latest_call(outbox).start <= robot.end <= outbox.next_serial
     and robot.end - robot.start < 32_768
 }
 
 spec fn after_latest_call(outbox: Outbox) -> Listener {
-  Listener { start: outbox.confirmed_count, end: outbox.confirmed_count + (outbox.carried else 0) }
+  Listener { start: outbox.next_serial - outbox.sent.size, end: outbox.next_serial }
 }
 
 // A robot that hears the latest call obeys just those of its commands that it hasn't obeyed yet,
 // and stays in step. The methods below keep it in step whatever calls and replies are lost.
 pub proof fn commands_are_obeyed_once_each(robot: Listener, outbox: Outbox) {
   require is_in_step(robot, outbox)
-  claim every position in outbox.confirmed_count..after_latest_call(outbox).end {
-    obeys(robot, position) == (position >= robot.end)
+  claim every serial in after_latest_call(outbox).start..outbox.next_serial {
+    obeys(robot, serial) == (serial >= robot.end)
   }
 
   claim is_in_step(after_latest_call(outbox), outbox)
 }
 
-// Whether this is the packet of the outbox's latest call, as README.md lays it out.
+// Whether this is the packet of a call that the outbox has just made, as README.md lays it out.
 pub spec fn is_latest_packet(bytes: [u8], outbox: Outbox) -> Bool {
   3 <= bytes.size <= outbox.limit
     and bytes[0] == outbox.call
-    and Int(bytes[1]) * 256 + bytes[2] == (outbox.confirmed_count + 1) % 65_536
-    and outbox.carried is some(count)
-    and count <= outbox.unconfirmed.size
-    and bytes[3..] == framed(outbox.unconfirmed[..count])
+    and Int(bytes[1]) * 256 + bytes[2] == outbox.first_serial.floor_mod(65_536)
+    and outbox.carried is some(entries)
+    and entries == outbox.queue()[..outbox.sent.size]
+    and bytes[3..] == framed(entries.map(entry => entry.text))
 }
+
+pub spec fn Outbox.queue(self) -> [Entry] { @sent + @unsent }
 
 pub data BadLength { max_bytes: Int }
 pub data QueueFull {}
 
 pub fn Outbox.new(limit: PacketBytes) -> Outbox {
-  claim result.unconfirmed.is_empty() and result.confirmed_count == 0
+  claim result.queue().is_empty() and result.last_number == 0
   claim result.carried is none and not result.has_answered
 
   Outbox { limit }
+}
+
+pub fn Outbox.size(self) -> Size { @sent.size + @unsent.size }
+
+// Returns the commands at the head of the queue.
+pub fn Outbox.unconfirmed(self, max_count: Size = max_unconfirmed) -> List<Entry> {
+  sent = @sent.first_items(max_count)
+  sent + @unsent.first_items(max_count - sent.size)
 }
 
 // Queues a command, and returns its number. The first is 1.
 pub fn Outbox.add(edit self, text: Str) -> Int {
   claim if text.is_empty() or text.size > 255 or 4 + text.size > @limit {
     fails BadLength
-  } else if old @unconfirmed.size == 1000 {
+  } else if (old self).queue().size == 1000 {
     fails QueueFull
   } else {
     succeeds
   }
 
   claim if succeeds {
-    @unconfirmed.size == old @unconfirmed.size + 1
-      and @unconfirmed.last() == text
-      and result == @confirmed_count + @unconfirmed.size
+    result == @last_number and is_added(text, old self, self)
+  } else {
+    identical(self, old self)
   }
-
-  claim @unconfirmed[..old @unconfirmed.size] == old @unconfirmed
-  claim identical(self, Outbox { ..old self, unconfirmed: @unconfirmed })
-  claim if fails { identical(self, old self) }
 
   max_bytes = longest_command(@limit)
   if not (1 <= text.size <= max_bytes) { fail BadLength { max_bytes } }
-  if @unconfirmed.size >= max_unconfirmed { fail QueueFull {} }
-  @unconfirmed.push(copy text)
-  @confirmed_count + @unconfirmed.size
+  if @size() >= max_unconfirmed { fail QueueFull {} }
+  @last_number += 1
+  @unsent.push(Entry { number: @last_number, text })
+  @last_number
 }
 
-// Returns the packet for a new call, which carries the oldest unconfirmed commands.
+// The command has joined the queue under the next number, and nothing else has changed.
+pub spec fn is_added(text: Str, was: Outbox, outbox: Outbox) -> Bool {
+  outbox.unsent.last() is some(entry)
+    and entry.text == text
+    and entry.number == outbox.last_number
+    and outbox.last_number == was.last_number + 1
+    and outbox.unsent == was.unsent + [entry]
+    and outbox.sent == was.sent
+}
+
+// Returns the packet for a new call, which carries the commands at the head of the queue.
 pub fn Outbox.next_packet(edit self) -> List<u8> {
-  claim @unconfirmed == old @unconfirmed and @confirmed_count == old @confirmed_count
+  claim @queue() == (old self).queue() and @last_number == old @last_number
   claim @call == (old @call) +% 1 and is_latest_packet(result, self)
-  claim (@carried != 0) == (@has_answered and not @unconfirmed.is_empty())
+  claim (@sent.size != 0) == (@has_answered and not @queue().is_empty())
 
   @call +%= 1
-  ready = if @has_answered { @unconfirmed.size } else { 0 }
-  packed = pack(@call, u16.wrap(@confirmed_count + 1), @unconfirmed[..ready], @limit)
-  @carried = packed.command_count
+  @first_serial = @next_serial - @sent.size
+  ready = @sent + @unsent[..if @has_answered { @unsent.size } else { 0 }]
+  packed = pack(@call, u16.wrap(@first_serial), ready.map(entry => entry.text), @limit)
+  joined = packed.command_count - @sent.size
+  @sent.extend(@unsent[..joined])
+  @unsent.remove_range(0, joined)
+  @next_serial += joined
+  @carried = copy ready[..packed.command_count]
   packed.bytes
 }
 
 // Takes the robot's answer to a call, and returns the commands that this confirms. Returns none
 // unless it's the first answer to the latest call.
-pub fn Outbox.confirm(edit self, call: u8) -> List<Command>? {
-  claim (result is not none) == (call == old @call and old @carried is not none)
-  claim if result is some(confirmed) {
-    confirmed.size == old @carried
-      and confirmed + @unconfirmed == old @unconfirmed
-      and @confirmed_count == old @confirmed_count + confirmed.size
-      and @carried is none
-      and @has_answered
+pub fn Outbox.confirm(edit self, call: u8) -> List<Entry>? {
+  claim result == if call == old @call { old @carried } else { none }
+  claim if result is not none {
+    @sent.is_empty() and @unsent == old @unsent and @carried is none and @has_answered
   } else {
     identical(self, old self)
   }
@@ -139,12 +160,9 @@ pub fn Outbox.confirm(edit self, call: u8) -> List<Command>? {
   // A robot that answers the latest call has heard it.
   claim if result is not none { is_in_step(after_latest_call(old self), self) }
 
-  count = try @carried
   if call != @call { return none }
-  confirmed = copy @unconfirmed[..count]
-  @unconfirmed.remove_range(0, count)
-  @confirmed_count += count
-  @carried = none
+  confirmed = try @carried.take()
+  @sent.clear()
   @has_answered = true
   confirmed
 }

@@ -14,10 +14,12 @@ fn Receiver.hear(edit self, bytes: [u8]) {
   @previous = numbers
 }
 
+fn texts(entries: [Entry]) -> List<Command> { entries.map(entry => entry.text) }
+
 fn exchange(edit outbox: Outbox, edit robot: Receiver) -> List<Command> {
   bytes = outbox.next_packet()
   robot.hear(bytes)
-  outbox.confirm(bytes[0]) else panic("that was the latest call")
+  texts(outbox.confirm(bytes[0]) else panic("that was the latest call"))
 }
 
 type Padding = Int where 0 <= it <= 8
@@ -45,7 +47,7 @@ test "whatever is lost, each command is obeyed once and in order" (steps: List<S
   }
 
   for _ in 0..=typed.size { _ = exchange(edit outbox, edit robot) }
-  expect robot.obeyed == typed and outbox.unconfirmed.is_empty()
+  expect robot.obeyed == typed and outbox.unconfirmed().is_empty()
 }
 
 test "no command is skipped when the numbers wrap around" {
@@ -73,7 +75,7 @@ test "commands that await their answer count toward the limit, and a refused one
   for _ in 0..1000 { _ = outbox.add("up") }
   call = outbox.next_packet()[0]
   expect outbox.add("go") fails QueueFull {}
-  expect outbox.confirm(call) == ["up", "up"]
+  expect texts(outbox.confirm(call) else []) == ["up", "up"]
   expect outbox.add("go") == 1001 and outbox.add("go") == 1002
   expect outbox.add("go") fails QueueFull {}
 }
@@ -83,5 +85,5 @@ test "a repeated answer confirms nothing more" {
   for text in ["up", "go"] { _ = outbox.add(text) }
   expect exchange(edit outbox, edit robot).is_empty()
   expect exchange(edit outbox, edit robot) == ["up"]
-  expect outbox.confirm(outbox.call) is none and outbox.unconfirmed == ["go"]
+  expect outbox.confirm(outbox.call) is none and texts(outbox.unconfirmed()) == ["go"]
 }

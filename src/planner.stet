@@ -74,7 +74,7 @@ fn wanted_calls(robots: [Robot], now: MonotonicTime) -> List<Want> {
     called_at = robot.called_at else robot.due_at()
     since = if robot.track.misses > 0 { min(robot.due_at(), called_at) } else { robot.due_at() }
     if since <= now { wants.push(Want { robot: index, purpose: :contact, since }) }
-    if not robot.outbox.unconfirmed.is_empty() {
+    if robot.outbox.size() > 0 {
       wants.push(Want { robot: index, purpose: :commands, since: called_at })
     }
   }

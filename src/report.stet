@@ -36,19 +36,9 @@ fn time_left(robot: Robot, now: MonotonicTime) -> Text {
   if robot.track.fix is none { "-" } else { "{(robot.deadline - now).seconds()} s" }
 }
 
-// Returns the robot's oldest unconfirmed commands, each with its number.
-fn numbered_commands(robot: Robot, max_count: Size) -> List<Text> {
-  var lines = List<Text>()
-  for i, command in robot.outbox.unconfirmed.first_items(max_count) {
-    lines.push("#{robot.outbox.confirmed_count + 1 + i} {command}")
-  }
-
-  lines
-}
-
 fn unconfirmed_cell(robot: Robot) -> Text {
-  var shown = numbered_commands(robot, commands_shown)
-  rest = robot.outbox.unconfirmed.size - shown.size
+  var shown = robot.outbox.unconfirmed(commands_shown).map(entry => "#{entry.number} {entry.text}")
+  rest = robot.outbox.size() - shown.size
   if rest > 0 { shown.push("and {rest} more") }
   if shown.is_empty() { "-" } else { shown.join("; ") }
 }
@@ -90,8 +80,8 @@ pub fn status_table(ship: RollCall, now: MonotonicTime) -> Text {
 pub fn unconfirmed_lines(ship: RollCall) -> Text {
   var text = ""
   for robot in ship.robots {
-    for command in numbered_commands(robot, robot.outbox.unconfirmed.size) {
-      text.add("{robot.vehicle.name}: never confirmed {command}\n")
+    for entry in robot.outbox.unconfirmed() {
+      text.add("{robot.vehicle.name}: never confirmed #{entry.number} {entry.text}\n")
     }
   }
 

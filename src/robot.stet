@@ -99,8 +99,7 @@ pub fn Robot.hear(
     or (old @called_at is some(began) and @deadline == began + @vehicle.surfaces_after)
 
   began = @called_at else return []
-  first_number = @outbox.confirmed_count + 1
-  commands = @outbox.confirm(call) else return []
+  entries = @outbox.confirm(call) else return []
 
   // A window for an impossible range could keep the channel from every robot for hours.
   is_possible = sound.is_possible(reported, modem, now - began)
@@ -108,7 +107,7 @@ pub fn Robot.hear(
   var news = List<News>()
   if not is_possible { news.push(:impossible_range(reported)) }
   if @is_lost or @track.fix is none { news.push(:found(range)) }
-  for i, command in commands { news.push(:confirmed(first_number + i, command)) }
+  for entry in entries { news.push(:confirmed(entry.number, entry.text)) }
   @track = Track { speed: @track.speed, fix: Fix { range, at: began } }
   @deadline = began + @vehicle.surfaces_after
   @is_lost = false

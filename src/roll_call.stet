@@ -1,6 +1,6 @@
 // The state of the channel and of every robot. It's told the time, and does no input or output.
 import ./fleet { Fleet, Meters, Modem }
-import ./outbox { BadLength, Outbox, QueueFull, is_latest_packet }
+import ./outbox { BadLength, Outbox, QueueFull, is_added, is_latest_packet }
 import ./plan { Slot }
 import ./planner
 import ./robot { News, Robot }
@@ -67,8 +67,14 @@ pub type RollCall {
   claim every method except [add_command, hear] {
     every i in 0..@robots.size {
       was = (old @robots)[i]
-      @robots[i].outbox.unconfirmed == was.outbox.unconfirmed
-        and @robots[i].outbox.confirmed_count == was.outbox.confirmed_count
+      @robots[i].outbox.queue() == was.outbox.queue()
+    }
+  }
+
+  // No number is used twice.
+  claim every method except [add_command] {
+    every i in 0..@robots.size {
+      @robots[i].outbox.last_number == (old @robots)[i].outbox.last_number
     }
   }
 
@@ -240,8 +246,8 @@ pub fn RollCall.next_step(edit self, now: MonotonicTime) -> Step {
       robot.called_at == now
         and is_latest_packet(call.packet, robot.outbox)
         and robot.outbox.call == was.outbox.call +% 1
-        and (robot.outbox.carried != 0)
-          == (was.outbox.has_answered and not was.outbox.unconfirmed.is_empty())
+        and (robot.outbox.sent.size != 0)
+          == (was.outbox.has_answered and not was.outbox.queue().is_empty())
     } else {
       identical(@robots[i], was)
     }
@@ -353,10 +359,7 @@ pub fn RollCall.hear(edit self, reply: Reply, now: MonotonicTime) -> List<Event>
   claim every i, was in old @robots {
     if answers(reply, was) {
       outbox = @robots[i].outbox
-      was.outbox.carried is some(count)
-        and outbox.unconfirmed == was.outbox.unconfirmed[count..]
-        and outbox.confirmed_count == was.outbox.confirmed_count + count
-        and outbox.carried is none
+      outbox.sent.is_empty() and outbox.unsent == was.outbox.unsent and outbox.carried is none
     }
   }
 
@@ -372,9 +375,7 @@ pub fn RollCall.add_command(edit self, name: Str, text: Str) -> Int
     fails NoSuchRobot
   } else if text.is_empty() or text.size > 255 or 4 + text.size > @modem.packet_bytes {
     fails BadLength
-  } else if (old @robots).any(
-    robot => robot.vehicle.name == name and robot.outbox.unconfirmed.size == 1000
-  ) {
+  } else if (old @robots).any(robot => robot.vehicle.name == name and robot.outbox.size() == 1000) {
     fails QueueFull
   } else {
     succeeds
@@ -382,12 +383,7 @@ pub fn RollCall.add_command(edit self, name: Str, text: Str) -> Int
 
   claim every i, was in old @robots {
     if succeeds and was.vehicle.name == name {
-      outbox = @robots[i].outbox
-      outbox.unconfirmed.size == was.outbox.unconfirmed.size + 1
-        and outbox.unconfirmed[..was.outbox.unconfirmed.size] == was.outbox.unconfirmed
-        and outbox.unconfirmed.last() == text
-        and outbox.confirmed_count == was.outbox.confirmed_count
-        and result == outbox.confirmed_count + outbox.unconfirmed.size
+      result == @robots[i].outbox.last_number and is_added(text, was.outbox, @robots[i].outbox)
     } else {
       identical(@robots[i], was)
     }

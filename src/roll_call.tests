@@ -106,9 +106,10 @@ test "a command goes out at once, and is sent again until it's confirmed" {
   _ = voyage.sail(1m)
   voyage.sea.swimmers[1].is_mute = true
   expect voyage.ship.add_command("r1", "dive") == 1
-  expect voyage.sail(1s) == "1" and voyage.ship.robots[1].outbox.unconfirmed == ["dive"]
+  expect voyage.sail(1s) == "1"
+    and voyage.ship.robots[1].outbox.unconfirmed().map(entry => entry.text) == ["dive"]
   voyage.sea.swimmers[1].is_mute = false
-  expect voyage.sail(1m) == "1" and voyage.ship.robots[1].outbox.unconfirmed.is_empty()
+  expect voyage.sail(1m) == "1" and voyage.ship.robots[1].outbox.unconfirmed().is_empty()
   expect voyage.sea.swimmers[1].obeyed == ["dive"]
 }
 
@@ -188,14 +189,14 @@ test "however ranges come and go, no call goes out over a reply, and commands ge
   }
 
   // A call carries four of these commands, and a busy fleet makes one only when the robot is due.
-  _ = voyage.sail(1h + 1m * voyage.ship.robots[0].outbox.unconfirmed.size)
+  _ = voyage.sail(1h + 1m * voyage.ship.robots[0].outbox.unconfirmed().size)
   if not answers.has(:lost) {
     expect voyage.surfaced() == [] and voyage.ship.robots.all(robot => not robot.is_lost)
   }
 
   // Lost replies can leave a robot overdue, and a busy fleet has no time to search for it.
   if not voyage.ship.robots[0].is_lost {
-    expect voyage.ship.robots[0].outbox.unconfirmed.is_empty()
+    expect voyage.ship.robots[0].outbox.unconfirmed().is_empty()
     expect voyage.sea.swimmers[0].obeyed.size == answers.size + 1
   }
 }

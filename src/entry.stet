@@ -1,0 +1,5 @@
+// A command in a robot's queue.
+import ./packet { Command }
+
+// `number` is the one that the operator sees. Packets have their own, which are called serials.
+pub data Entry { number: Int, text: Command }
