@@ -24,6 +24,7 @@ pub shared port Ship = RollCall {
   note_connection,
   hear,
   add_command,
+  cancel,
   snapshot,
 }
 

@@ -3,3 +3,6 @@ import ./packet { Command }
 
 // `number` is the one that the operator sees. Packets have their own, which are called serials.
 pub data Entry { number: Int, text: Command }
+
+// A command that has left its queue unconfirmed. If it was sent, the robot may have obeyed it.
+pub data Withdrawal { entry: Entry, was_sent: Bool }

@@ -406,6 +406,41 @@ test "a robot's 1,001st unconfirmed command is refused, until one is confirmed" 
   })
 }
 
+// Returns the log's lines that begin with this after their time, without either.
+fn logged(ship: HostProcess, prefix: Str) -> List<Text> {
+  ship.stdout().lines().filter_map(line => copy try (try line.cut(' ').1).strip_prefix(prefix))
+}
+
+test "an unsent command is withdrawn by its number, and a sent one only with all the rest"
+    with scenarios {
+  at_sea(ship => {
+    ship.type_text("/cancel squid all\nsquid up\nsquid dive 40\nsquid left\n/cancel squid 2\n")
+    expect becomes_true(1m, () => Ocean.swimmers()[2].obeyed.size > 0)
+    ship.type_text("squid right\n/cancel squid 1\n/cancel squid 2\n/cancel whale all\n/stop\n")
+    ship.type_text("/cancel squid all\nsquid abort\n")
+    wait(1m)
+    expect logged(ship, "squid: ").filter(line => not line.starts_with("queued")) == [
+      "nothing to withdraw",
+      "withdrawn #2 dive 40",
+      "in contact at 366 m",
+      "withdrawn (may have been obeyed) #1 up",
+      "withdrawn (may have been obeyed) #3 left",
+      "withdrawn #4 right",
+      "confirmed #1 up",
+      "confirmed #3 left",
+      "confirmed #5 abort",
+    ]
+    expect logged(ship, "REFUSED ") == [
+      `"/cancel squid 1": that command has been sent, so only all can withdraw it`,
+      `"/cancel squid 2": that robot has no such unconfirmed command`,
+      `"/cancel whale all": no robot has that name`,
+      `"/stop": expected /cancel ROBOT NUMBER, /cancel ROBOT all, `
+        + "/within DURATION ROBOT COMMAND or /urgent ROBOT COMMAND",
+    ]
+    expect Ocean.swimmers()[2].obeyed == ["up", "left", "abort"]
+  })
+}
+
 test "calls go on when the output is closed" with scenarios {
   at_sea(ship => {
     ship.close_output()

@@ -3,20 +3,54 @@ import io
 import streams
 import tasks
 import ./caller { Ship }
-import ./outbox { BadLength, QueueFull, max_unconfirmed }
+import ./outbox { BadLength, CannotCancel, QueueFull, max_unconfirmed }
 import ./output { Output }
 import ./report
+import ./robot { Selection }
 import ./roll_call { NoSuchRobot }
 
 // This is far more than a robot's name and the longest command.
 const max_line_bytes = 1 << 16
 
-type Request = nothing | status | command(robot: Str, text: Str)
+type Request = nothing | status | command(robot: Str, text: Str) | cancel(robot: Str, Selection)
+
+const expected_forms = "expected /cancel ROBOT NUMBER, /cancel ROBOT all, "
+  + "/within DURATION ROBOT COMMAND or /urgent ROBOT COMMAND"
 
 table Mistake | message: Str {
   not_text    | "it has a control character, or isn't UTF-8"
   no_command  | "expected a robot's name and a command, or the word status"
   cut_off     | "the input ended before the line did"
+  bad_form    | expected_forms
+}
+
+// Returns the first word and the rest, which may be empty.
+fn first_word(text: Str) -> (Str, Str) {
+  (word, rest) = text.cut(' ')
+  (word, (rest else "").trim())
+}
+
+// Reads a line that begins with a slash.
+fn parse_form(text: Str) -> Request {
+  match first_word(text) {
+    ("/cancel", rest) => {
+      (robot, selection) = parse_robot(rest)
+      :cancel(robot, parse_selection(selection))
+    }
+    else => fail Mistake.bad_form
+  }
+}
+
+// Returns the robot's name in a form, and what follows it. Another form can't take its place.
+fn parse_robot(text: Str) -> (Str, Str) {
+  (robot, rest) = first_word(text)
+  if robot.starts_with("/") or rest.is_empty() { fail Mistake.bad_form }
+  (robot, rest)
+}
+
+fn parse_selection(text: Str) -> Selection {
+  if text == "all" { return :all }
+  :one(text.bytes.parse_size_clamped(10) else fail Mistake.bad_form)
 }
 
 // Reads a line that still has its ending. Without one it may be half a command, such as "dive 4"
@@ -25,6 +59,7 @@ fn parse(line: [u8]) -> Request {
   if not line.ends_with("\n") { fail Mistake.cut_off }
   text = (line.utf8() else fail Mistake.not_text).trim()
   if text.chars.any(c => c.is_unsafe_to_print()) { fail Mistake.not_text }
+  if text.starts_with("/") { return parse_form(text) }
   match text.cut(' ') {
     ("", _) => :nothing
     ("status", none) => :status
@@ -51,6 +86,7 @@ fn obey(line: [u8]) {
     :nothing => {}
     :status => show_status()
     :command(robot, text) => queue_command(robot, text)
+    :cancel(robot, selection) => caller.log_events(Ship.cancel(robot, selection))
   }
 }
 
@@ -61,6 +97,8 @@ fn obey_or_refuse(line: [u8]) {
       NoSuchRobot(_) => "no robot has that name"
       BadLength(length) => "a command can have at most {length.max_bytes} bytes"
       QueueFull(_) => "that robot already has {max_unconfirmed} unconfirmed commands"
+      CannotCancel(:already_sent) => "that command has been sent, so only all can withdraw it"
+      CannotCancel(:no_such_command) => "that robot has no such unconfirmed command"
     }
 
     output.log("REFUSED \"{line.trim().utf8_lossy().first_bytes(80)}\": {reason}")
@@ -98,3 +136,21 @@ expect parse("orca \n") fails :no_command
 expect parse("orca dive 4") fails :cut_off
 expect parse("orca \u{1b}[Aup\n") fails :not_text
 expect parse([0xff, '\n']) fails :not_text
+expect parse(" /cancel  orca  3 \n") == :cancel("orca", :one(3))
+expect parse("/cancel orca all\n") == :cancel("orca", :all)
+
+test "any other line that begins with a slash is refused" {
+  line = each(
+    "/",
+    "/status",
+    "/orca up",
+    "/Cancel orca 3",
+    "/cancel",
+    "/cancel orca",
+    "/cancel orca #3",
+    "/cancel orca -3",
+    "/cancel orca 3 4",
+    "/cancel /urgent orca 3",
+  )
+  expect parse("{line}\n") fails :bad_form
+}

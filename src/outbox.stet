@@ -1,10 +1,13 @@
 // Keeps one robot's commands until the robot has answered a call that carried them.
-import ./entry { Entry }
+import ./entry { Entry, Withdrawal }
 import ./fleet { PacketBytes }
 import ./packet { Command, framed, longest_command, pack }
 
 // This keeps a runaway script from using up the memory.
 pub const max_unconfirmed = 1000
+
+// A packet gives a serial in two bytes.
+const distinct_serials = 65_536
 
 pub type Outbox {
   pub readonly limit: PacketBytes,
@@ -16,7 +19,9 @@ pub type Outbox {
   pub readonly call: u8 = 0,
   pub readonly first_serial: Int = 1,
   pub readonly carried: List<Entry>? = none,
-  pub readonly next_serial: Int = 1,  // No call has had this one, or any above it.
+  // The robot may remember any of the serials from the oldest up to, but not including, the next.
+  pub readonly oldest_serial: Int = 1,
+  pub readonly next_serial: Int = 1,
   // A robot skips a command whose number was in the previous call that it heard, which may have
   // come from an earlier run of this program. So commands wait until it has answered an empty call.
   pub readonly has_answered: Bool = false,
@@ -77,8 +82,16 @@ pub spec fn is_latest_packet(bytes: [u8], outbox: Outbox) -> Bool {
 
 pub spec fn Outbox.queue(self) -> [Entry] { @sent + @unsent }
 
+// Whether a call would carry any command. None is sent until the robot has answered, or while it
+// may remember every serial.
+pub spec fn Outbox.has_something_to_send(self) -> Bool {
+  not @sent.is_empty()
+    or (@has_answered and not @unsent.is_empty() and @next_serial - @oldest_serial < 65_536)
+}
+
 pub data BadLength { max_bytes: Int }
 pub data QueueFull {}
+pub type CannotCancel = already_sent | no_such_command
 
 pub fn Outbox.new(limit: PacketBytes) -> Outbox {
   claim result.queue().is_empty() and result.last_number == 0
@@ -129,15 +142,65 @@ pub spec fn is_added(text: Str, was: Outbox, outbox: Outbox) -> Bool {
     and outbox.sent == was.sent
 }
 
+// Withdraws the unsent command with this number.
+pub fn Outbox.cancel(edit self, number: Int) -> Withdrawal {
+  claim if (old @sent).any(entry => entry.number == number) {
+    fails CannotCancel.already_sent
+  } else if (old @unsent).any(entry => entry.number == number) {
+    succeeds
+  } else {
+    fails CannotCancel.no_such_command
+  }
+
+  claim if succeeds {
+    result.entry.number == number
+      and not result.was_sent
+      and (old @unsent).has(result.entry)
+      and @unsent == (old @unsent).filter(entry => entry.number != number)
+      and @sent == old @sent
+  } else {
+    identical(self, old self)
+  }
+
+  if @sent.any(entry => entry.number == number) { fail CannotCancel.already_sent }
+  canceled =
+    @unsent.first_where(entry => entry.number == number) else fail CannotCancel.no_such_command
+  @unsent.retain(entry => entry.number != number)
+  Withdrawal { entry: canceled, was_sent: false }
+}
+
+// Withdraws every command. Those that follow get serials that no call has had.
+pub fn Outbox.cancel_all(edit self) -> List<Withdrawal> {
+  claim @queue().is_empty() and result.size == (old self).queue().size
+  claim every i, entry in (old self).queue() {
+    result[i].entry == entry and result[i].was_sent == (i < old @sent.size)
+  }
+
+  withdrawals(replace(edit @sent, []), replace(edit @unsent, []))
+}
+
+fn withdrawals(sent: [Entry], unsent: [Entry]) -> List<Withdrawal> {
+  sent.map(entry => Withdrawal { entry, was_sent: true })
+    + unsent.map(entry => Withdrawal { entry, was_sent: false })
+}
+
+// Returns how many unsent commands may join the next call, if they fit in its packet.
+fn Outbox.joinable(self) -> Size {
+  if not @has_answered { return 0 }
+
+  // The robot would skip a command whose serial had wrapped around to one that it remembers.
+  min(@unsent.size, @oldest_serial + distinct_serials - @next_serial)
+}
+
 // Returns the packet for a new call, which carries the commands at the head of the queue.
 pub fn Outbox.next_packet(edit self) -> List<u8> {
   claim @queue() == (old self).queue() and @last_number == old @last_number
   claim @call == (old @call) +% 1 and is_latest_packet(result, self)
-  claim (@sent.size != 0) == (@has_answered and not @queue().is_empty())
+  claim (@sent.size != 0) == (old self).has_something_to_send()
 
   @call +%= 1
   @first_serial = @next_serial - @sent.size
-  ready = @sent + @unsent[..if @has_answered { @unsent.size } else { 0 }]
+  ready = @sent + @unsent[..@joinable()]
   packed = pack(@call, u16.wrap(@first_serial), ready.map(entry => entry.text), @limit)
   joined = packed.command_count - @sent.size
   @sent.extend(@unsent[..joined])
@@ -163,6 +226,7 @@ pub fn Outbox.confirm(edit self, call: u8) -> List<Entry>? {
   if call != @call { return none }
   confirmed = try @carried.take()
   @sent.clear()
+  @oldest_serial = @first_serial
   @has_answered = true
   confirmed
 }

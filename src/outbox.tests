@@ -87,3 +87,38 @@ test "a repeated answer confirms nothing more" {
   expect exchange(edit outbox, edit robot) == ["up"]
   expect outbox.confirm(outbox.call) is none and texts(outbox.unconfirmed()) == ["go"]
 }
+
+test "a command that follows a cancel of all is obeyed at once, whatever the robot heard" {
+  var outbox = Outbox.new(9), robot = Receiver {}
+  _ = exchange(edit outbox, edit robot)
+  for text in ["up", "go", "on"] { _ = outbox.add(text) }
+  bytes = outbox.next_packet()
+  if each(true, false) { robot.hear(bytes) }
+  expect outbox.cancel_all().map(gone => (gone.entry.number, gone.was_sent))
+    == [(1, true), (2, true), (3, false)]
+  expect outbox.add("abort") == 4
+  expect exchange(edit outbox, edit robot) == ["abort"] and robot.obeyed.last() == "abort"
+}
+
+test "once the robot may remember every serial, a new command waits for an answer" {
+  var outbox = Outbox.new(65_535), robot = Receiver {}
+  _ = exchange(edit outbox, edit robot)
+  for round in 0..66 {
+    for _ in 0..1000 { _ = outbox.add("up") }
+    bytes = outbox.next_packet()
+    if round == 0 { robot.hear(bytes) }
+    expect outbox.cancel_all().count(gone => gone.was_sent) == if round < 65 { 1000 } else { 536 }
+  }
+
+  _ = outbox.add("abort")
+  expect exchange(edit outbox, edit robot) == []
+  expect exchange(edit outbox, edit robot) == ["abort"] and robot.obeyed.last() == "abort"
+}
+
+test "a withdrawal makes room at once, and its number isn't used again" {
+  var outbox = Outbox.new(9)
+  for _ in 0..1000 { _ = outbox.add("up") }
+  _ = outbox.cancel(1000)
+  expect outbox.add("go") == 1001
+  expect outbox.add("go") fails QueueFull {}
+}

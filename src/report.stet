@@ -1,10 +1,16 @@
 // The text that the operator reads.
 import unicode
+import ./entry { Withdrawal }
 import ./robot { Robot }
 import ./roll_call { Event, RollCall }
 
 // The table lists this many of a robot's unconfirmed commands, and counts the rest.
 const commands_shown = 3
+
+fn describe(withdrawal: Withdrawal) -> Text {
+  doubt = if withdrawal.was_sent { "(may have been obeyed) " } else { "" }
+  "{doubt}#{withdrawal.entry.number} {withdrawal.entry.text}"
+}
 
 pub fn event_line(event: Event) -> Text {
   news = match event.news {
@@ -15,6 +21,8 @@ pub fn event_line(event: Event) -> Text {
     :impossible_range(range) =>
       "ignored a range of {range} m, which is too far for so quick an answer"
     :confirmed(number, command) => "confirmed #{number} {command}"
+    :withdrawn(withdrawal) => "withdrawn {describe(withdrawal)}"
+    :nothing_to_withdraw => "nothing to withdraw"
   }
 
   "{event.robot}: {news}"

@@ -1,4 +1,5 @@
 // What the ship knows about one robot, and how calls, replies and silence change that.
+import ./entry { Withdrawal }
 import ./fleet { Fleet, Meters, Modem, Vehicle }
 import ./outbox { Outbox }
 import ./packet { Command }
@@ -17,6 +18,11 @@ pub type News =
   | found(range: Meters?)
   | impossible_range(range: Meters)
   | confirmed(number: Int, command: Command)
+  | withdrawn(Withdrawal)
+  | nothing_to_withdraw
+
+// Which of a robot's commands to cancel.
+pub type Selection = one(number: Int) | all
 
 pub type Robot {
   pub readonly vehicle: Vehicle,
@@ -58,6 +64,14 @@ pub fn Robot.due_at(self) -> MonotonicTime {
 }
 
 pub fn Robot.add_command(edit self, text: Str) -> Int { @outbox.add(text) }
+
+pub fn Robot.cancel(edit self, selection: Selection) -> List<News> {
+  match selection {
+    :one(number) => [:withdrawn(@outbox.cancel(number))]
+    :all if @outbox.size() == 0 => [:nothing_to_withdraw]
+    :all => @outbox.cancel_all().map(withdrawal => News.withdrawn(withdrawal))
+  }
+}
 
 // Returns the packet for a call that begins now.
 pub fn Robot.call(edit self, now: MonotonicTime) -> List<u8> {

@@ -1,9 +1,9 @@
 // The state of the channel and of every robot. It's told the time, and does no input or output.
 import ./fleet { Fleet, Meters, Modem }
-import ./outbox { BadLength, Outbox, QueueFull, is_added, is_latest_packet }
+import ./outbox { BadLength, CannotCancel, Outbox, QueueFull, is_added, is_latest_packet }
 import ./plan { Slot }
 import ./planner
-import ./robot { News, Robot }
+import ./robot { News, Robot, Selection }
 import ./sound
 
 pub data Call { address: u8, packet: List<u8>, window: Duration }
@@ -63,8 +63,8 @@ pub type RollCall {
     }
   }
 
-  // Only the operator adds to a queue, and only an answer takes from it.
-  claim every method except [add_command, hear] {
+  // Only the operator adds to a queue, and only an answer or a withdrawal takes from it.
+  claim every method except [add_command, cancel, hear] {
     every i in 0..@robots.size {
       was = (old @robots)[i]
       @robots[i].outbox.queue() == was.outbox.queue()
@@ -391,6 +391,26 @@ pub fn RollCall.add_command(edit self, name: Str, text: Str) -> Int
 
   index = @robots.find_where(robot => robot.vehicle.name == name) else fail NoSuchRobot {}
   @robots[index].add_command(text)
+}
+
+// Withdraws one or all of the commands of the robot with this name.
+pub fn RollCall.cancel(edit self, name: Str, selection: Selection) -> List<Event>
+    fails NoSuchRobot | CannotCancel {
+  claim every i, was in old @robots {
+    outbox = @robots[i].outbox
+    if fails or was.vehicle.name != name {
+      identical(@robots[i], was)
+    } else if selection is :one(number) {
+      outbox.sent == was.outbox.sent
+        and outbox.unsent == was.outbox.unsent.filter(entry => entry.number != number)
+    } else {
+      outbox.queue().is_empty()
+    }
+  }
+
+  index = @robots.find_where(robot => robot.vehicle.name == name) else fail NoSuchRobot {}
+  news = @robots[index].cancel(selection)
+  events_of(@robots[index], news)
 }
 
 pub fn RollCall.snapshot(self) -> RollCall { self }
