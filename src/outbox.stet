@@ -1,7 +1,9 @@
-// Keeps one robot's commands until the robot has answered a call that carried them.
-import ./entry { Entry, Withdrawal }
+// Keeps one robot's commands until the robot has answered a call that carried them, or until
+// they're withdrawn.
+import ./entry { Entry, Terms, Withdrawal }
 import ./fleet { PacketBytes }
 import ./packet { Command, framed, longest_command, pack }
+import ./serials { Sent, Span }
 
 // This keeps a runaway script from using up the memory.
 pub const max_unconfirmed = 1000
@@ -12,9 +14,10 @@ const distinct_serials = 65_536
 pub type Outbox {
   pub readonly limit: PacketBytes,
   // The queue has the commands that some call has carried, and then the rest.
-  pub readonly sent: List<Entry> = [],
+  pub readonly sent: List<Sent> = [],
   pub readonly unsent: List<Entry> = [],
   pub readonly last_number: Size = 0,
+  pub readonly next_expiry: MonotonicTime = MonotonicTime.distant_future(),  // None is sooner.
   // The latest call's number and first serial, and what it carried if it's still unanswered.
   pub readonly call: u8 = 0,
   pub readonly first_serial: Int = 1,
@@ -30,7 +33,7 @@ pub type Outbox {
   // No command is too long to send, which would block those behind it.
   claim every entry in @unsent { 4 + entry.text.size <= @limit }
   // What has been sent fits in a packet, so the next call can carry it all again.
-  claim 3 + @sent.sum(entry => 1 + entry.text.size) <= @limit
+  claim 3 + @sent.sum(each => 1 + each.entry.text.size) <= @limit
   claim @has_answered or @sent.is_empty()
 
   claim every method except [confirm] { @has_answered == old @has_answered }
@@ -80,7 +83,7 @@ pub spec fn is_latest_packet(bytes: [u8], outbox: Outbox) -> Bool {
     and bytes[3..] == framed(entries.map(entry => entry.text))
 }
 
-pub spec fn Outbox.queue(self) -> [Entry] { @sent + @unsent }
+pub spec fn Outbox.queue(self) -> [Entry] { @sent.map(each => each.entry) + @unsent }
 
 // Whether a call would carry any command. None is sent until the robot has answered, or while it
 // may remember every serial.
@@ -104,12 +107,12 @@ pub fn Outbox.size(self) -> Size { @sent.size + @unsent.size }
 
 // Returns the commands at the head of the queue.
 pub fn Outbox.unconfirmed(self, max_count: Size = max_unconfirmed) -> List<Entry> {
-  sent = @sent.first_items(max_count)
+  sent = @sent.first_items(max_count).map(each => each.entry)
   sent + @unsent.first_items(max_count - sent.size)
 }
 
 // Queues a command, and returns its number. The first is 1.
-pub fn Outbox.add(edit self, text: Str) -> Int {
+pub fn Outbox.add(edit self, text: Str, terms: Terms = :lasting) -> Int {
   claim if text.is_empty() or text.size > 255 or 4 + text.size > @limit {
     fails BadLength
   } else if (old self).queue().size == 1000 {
@@ -119,7 +122,7 @@ pub fn Outbox.add(edit self, text: Str) -> Int {
   }
 
   claim if succeeds {
-    result == @last_number and is_added(text, old self, self)
+    result == @last_number and is_added(text, terms, old self, self)
   } else {
     identical(self, old self)
   }
@@ -128,14 +131,17 @@ pub fn Outbox.add(edit self, text: Str) -> Int {
   if not (1 <= text.size <= max_bytes) { fail BadLength { max_bytes } }
   if @size() >= max_unconfirmed { fail QueueFull {} }
   @last_number += 1
-  @unsent.push(Entry { number: @last_number, text })
+  entry = Entry { number: @last_number, text, terms }
+  @next_expiry = min(@next_expiry, entry.expires_at())
+  @unsent.push(entry)
   @last_number
 }
 
 // The command has joined the queue under the next number, and nothing else has changed.
-pub spec fn is_added(text: Str, was: Outbox, outbox: Outbox) -> Bool {
+pub spec fn is_added(text: Str, terms: Terms, was: Outbox, outbox: Outbox) -> Bool {
   outbox.unsent.last() is some(entry)
     and entry.text == text
+    and entry.terms == terms
     and entry.number == outbox.last_number
     and outbox.last_number == was.last_number + 1
     and outbox.unsent == was.unsent + [entry]
@@ -144,7 +150,7 @@ pub spec fn is_added(text: Str, was: Outbox, outbox: Outbox) -> Bool {
 
 // Withdraws the unsent command with this number.
 pub fn Outbox.cancel(edit self, number: Int) -> Withdrawal {
-  claim if (old @sent).any(entry => entry.number == number) {
+  claim if (old @sent).any(each => each.entry.number == number) {
     fails CannotCancel.already_sent
   } else if (old @unsent).any(entry => entry.number == number) {
     succeeds
@@ -162,7 +168,7 @@ pub fn Outbox.cancel(edit self, number: Int) -> Withdrawal {
     identical(self, old self)
   }
 
-  if @sent.any(entry => entry.number == number) { fail CannotCancel.already_sent }
+  if @sent.any(each => each.entry.number == number) { fail CannotCancel.already_sent }
   canceled =
     @unsent.first_where(entry => entry.number == number) else fail CannotCancel.no_such_command
   @unsent.retain(entry => entry.number != number)
@@ -179,8 +185,34 @@ pub fn Outbox.cancel_all(edit self) -> List<Withdrawal> {
   withdrawals(replace(edit @sent, []), replace(edit @unsent, []))
 }
 
-fn withdrawals(sent: [Entry], unsent: [Entry]) -> List<Withdrawal> {
-  sent.map(entry => Withdrawal { entry, was_sent: true })
+// Withdraws the commands whose time has passed.
+pub fn Outbox.expire(edit self, now: MonotonicTime) -> List<Withdrawal> {
+  claim is_expired(now, old self, self)
+
+  if now < @next_expiry { return [] }
+  expired = withdrawals(
+    @sent.filter(each => each.entry.expires_at() <= now),
+    @unsent.filter(entry => entry.expires_at() <= now),
+  )
+  @sent.retain(each => each.entry.expires_at() > now)
+  @unsent.retain(entry => entry.expires_at() > now)
+  @next_expiry = earliest_expiry(@sent, @unsent)
+  expired
+}
+
+// The queue has lost the commands whose time has passed, and no others.
+pub spec fn is_expired(now: MonotonicTime, was: Outbox, outbox: Outbox) -> Bool {
+  outbox.sent == was.sent.filter(each => each.entry.expires_at() > now)
+    and outbox.unsent == was.unsent.filter(entry => entry.expires_at() > now)
+}
+
+fn earliest_expiry(sent: [Sent], unsent: [Entry]) -> MonotonicTime {
+  times = sent.map(each => each.entry.expires_at()) + unsent.map(entry => entry.expires_at())
+  times.min() else MonotonicTime.distant_future()
+}
+
+fn withdrawals(sent: [Sent], unsent: [Entry]) -> List<Withdrawal> {
+  sent.map(each => Withdrawal { entry: each.entry, was_sent: true })
     + unsent.map(entry => Withdrawal { entry, was_sent: false })
 }
 
@@ -189,7 +221,10 @@ fn Outbox.joinable(self) -> Size {
   if not @has_answered { return 0 }
 
   // The robot would skip a command whose serial had wrapped around to one that it remembers.
-  min(@unsent.size, @oldest_serial + distinct_serials - @next_serial)
+  min(
+    serials.joinable(@sent, @unsent, @next_serial),
+    @oldest_serial + distinct_serials - @next_serial,
+  )
 }
 
 // Returns the packet for a new call, which carries the commands at the head of the queue.
@@ -198,14 +233,18 @@ pub fn Outbox.next_packet(edit self) -> List<u8> {
   claim @call == (old @call) +% 1 and is_latest_packet(result, self)
   claim (@sent.size != 0) == (old self).has_something_to_send()
 
+  ready = @unconfirmed(@sent.size + @joinable())
   @call +%= 1
-  @first_serial = @next_serial - @sent.size
-  ready = @sent + @unsent[..@joinable()]
+  @first_serial = serials.first(@sent) else @next_serial
   packed = pack(@call, u16.wrap(@first_serial), ready.map(entry => entry.text), @limit)
+
   joined = packed.command_count - @sent.size
-  @sent.extend(@unsent[..joined])
+  call = Span { start: @first_serial, end: @first_serial + packed.command_count }
+  batch = Span { start: @next_serial, end: @next_serial + joined }
+  @sent =
+    @sent.map(each => each.resent(call)) + @unsent[..joined].map(entry => Sent { entry, batch })
   @unsent.remove_range(0, joined)
-  @next_serial += joined
+  @next_serial = batch.end
   @carried = copy ready[..packed.command_count]
   packed.bytes
 }

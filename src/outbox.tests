@@ -122,3 +122,35 @@ test "a withdrawal makes room at once, and its number isn't used again" {
   expect outbox.add("go") == 1001
   expect outbox.add("go") fails QueueFull {}
 }
+
+// Queues a command that expires after this many seconds.
+fn Outbox.add_for(edit self, seconds: Int, text: Str) {
+  _ = @add(text, :until(Clock.monotonic() + 1s * seconds))
+}
+
+test "a command that expires in the middle of a packet takes no other with it" {
+  var outbox = Outbox.new(32), robot = Receiver {}
+  _ = exchange(edit outbox, edit robot)
+  for (seconds, text) in [(90, "a"), (10, "b"), (90, "c")] { outbox.add_for(seconds, text) }
+  bytes = outbox.next_packet()
+  is_heard = each(true, false)
+  if is_heard { robot.hear(bytes) }
+  expect outbox.expire(Clock.monotonic() + 10s).map(gone => gone.entry.text) == ["b"]
+  _ = outbox.add("d")
+  expect exchange(edit outbox, edit robot) == ["a", "c", "d"]
+  expect robot.obeyed.join("") == if is_heard { "abcd" } else { "acd" }
+}
+
+test "a command waits for an answer if an expiry could leave a gap that can't be closed" {
+  var outbox = Outbox.new(32), robot = Receiver {}
+  _ = exchange(edit outbox, edit robot)
+  for (seconds, text) in [(90, "a"), (10, "b")] {
+    outbox.add_for(seconds, text)
+    _ = outbox.next_packet()
+  }
+
+  outbox.add_for(5, "c")
+  outbox.add_for(20, "d")
+  expect exchange(edit outbox, edit robot) == ["a", "b", "c"]
+  expect exchange(edit outbox, edit robot) == ["d"]
+}

@@ -383,7 +383,8 @@ pub fn RollCall.add_command(edit self, name: Str, text: Str) -> Int
 
   claim every i, was in old @robots {
     if succeeds and was.vehicle.name == name {
-      result == @robots[i].outbox.last_number and is_added(text, was.outbox, @robots[i].outbox)
+      result == @robots[i].outbox.last_number
+        and is_added(text, :lasting, was.outbox, @robots[i].outbox)
     } else {
       identical(@robots[i], was)
     }
