@@ -1,3 +1,5 @@
+import random
+
 // A robot's side of the protocol, written from README.md.
 type Receiver { previous: List<Int> = [], obeyed: List<Text> = [] }
 
@@ -153,4 +155,155 @@ test "a command waits for an answer if an expiry could leave a gap that can't be
   outbox.add_for(20, "d")
   expect exchange(edit outbox, edit robot) == ["a", "b", "c"]
   expect exchange(edit outbox, edit robot) == ["d"]
+}
+
+// A queue as the ticket describes it, and what the robot would be after each choice of lost calls.
+// A command's text is its number.
+data Modeled { text: Text, expires_at: MonotonicTime, is_sent: Bool = false }
+data Model { queue: List<Modeled> = [], robots: List<Receiver>, carried: List<Text>? = none }
+
+// Returns a packet with these commands.
+fn packet_of(first: Int, commands: [Modeled]) -> List<u8> {
+  var bytes: List<u8> = [0, u8(first / 256), u8(first % 256)]
+  for command in commands {
+    bytes.extend(concat([[u8(command.text.size)], command.text]))
+  }
+
+  bytes
+}
+
+// Whether every robot would obey just those of the commands that it hasn't yet.
+fn is_heard_right(robots: [Receiver], first: Int, commands: [Modeled]) -> Bool {
+  robots.all(robot => {
+    due = commands.map(command => command.text).filter(text => not robot.obeyed.has(text))
+    robot.after(packet_of(first, commands)).obeyed == robot.obeyed + due
+  })
+}
+
+fn Receiver.after(self, bytes: [u8]) -> Receiver {
+  var robot = self
+  robot.hear(bytes)
+  robot
+}
+
+fn heard_or_not(robots: [Receiver], bytes: [u8]) -> List<Receiver> {
+  var possible = copy robots
+  for robot in robots { possible.push_unique(robot.after(bytes)) }
+  possible
+}
+
+// Whether some call could carry these, and leave a right call for those that outlast each expiry.
+fn could_carry(robots: [Receiver], commands: [Modeled], serials: [Int]) -> Bool {
+  serials.filter(first => is_heard_right(robots, first, commands)).any(first => {
+    later = heard_or_not(robots, packet_of(first, commands))
+    commands.all(expired => {
+      left = commands.filter(command => command.expires_at > expired.expires_at)
+      serials.any(retry => is_heard_right(later, retry, left))
+    })
+  })
+}
+
+// Checks a call's packet, which may carry fewer commands than would fit only if no call could do
+// better.
+fn Model.check_call(edit self, bytes: [u8], limit: Int) {
+  carried = Receiver {}.after(bytes).obeyed
+  (first, count) = (Int(bytes[1]) * 256 + bytes[2], carried.size)
+  expect bytes.size <= limit and carried == @queue.first_items(count).map(command => command.text)
+  expect is_heard_right(@robots, first, @queue[..count])
+  if count < @queue.size and packet_of(first, @queue[..count + 1]).size <= limit {
+    expect not could_carry(@robots, @queue[..count + 1], List.filled_by(first + limit, i => i))
+  }
+
+  for edit command in @queue[..count] { command.is_sent = true }
+  @robots = heard_or_not(@robots, bytes)
+  @carried = carried
+}
+
+fn Model.check_withdrawn(edit self, reported: [Withdrawal], is_gone: fn(Modeled) -> Bool) {
+  expect reported.map(gone => ("{gone.entry.number}", gone.was_sent))
+    == @queue.filter(is_gone).map(command => (command.text, command.is_sent))
+  @queue.retain(command => not is_gone(command))
+}
+
+type Few = Int where 1 <= it <= 4
+type Typed = lasting | within(Few)
+type Lines = List<Typed> where it.size <= 3
+type Sequel = silence | wait(Few) | answer | cancel(Few) | cancel_all
+type Sequels = List<Sequel> where it.size <= 2
+
+// In each round, some lines are typed, a call is made, and something follows.
+type Rounds = List<(Lines, Sequels)> where it.size <= 8
+
+fn check_rounds(rounds: Rounds, limit: PacketBytes) {
+  var outbox = Outbox.new(limit), listener = Receiver {}, now = Clock.monotonic(), count = 0
+  _ = exchange(edit outbox, edit listener)
+  var model = Model { robots: [listener] }
+  for (lines, sequels) in rounds + [([], [])] {
+    for typed in lines {
+      count += 1
+      (terms, expires_at) = match typed {
+        :lasting => (Terms.lasting, now + forever)
+        :within(seconds) => (Terms.until(now + 1s * seconds), now + 1s * seconds)
+      }
+
+      expect outbox.add("{count}", terms) == count
+      model.queue.push(Modeled { text: "{count}", expires_at })
+    }
+
+    bytes = outbox.next_packet()
+    heard = model.robots.map(robot => robot.after(bytes))
+    model.check_call(bytes, limit)
+    for sequel in sequels {
+      match sequel {
+        :silence => {}
+        :wait(seconds) => {
+          now += 1s * seconds
+          model.check_withdrawn(outbox.expire(now), command => command.expires_at <= now)
+        }
+        :answer => {
+          expect outbox.confirm(bytes[0]).map(entries => entries.map(entry => "{entry.number}"))
+            == model.carried.take()
+          model.queue.retain(command => not command.is_sent)
+          model.robots = heard
+        }
+        :cancel(back) => {
+          number = count + 1 - back
+          match model.queue.first_where(command => command.text == "{number}")?.is_sent {
+            none => expect outbox.cancel(number) fails :no_such_command
+            some(true) => expect outbox.cancel(number) fails :already_sent
+            some(false) =>
+              model.check_withdrawn([outbox.cancel(number)], command => command.text == "{number}")
+          }
+        }
+        :cancel_all => model.check_withdrawn(outbox.cancel_all(), _ => true)
+      }
+    }
+  }
+}
+
+test "whatever is withdrawn or lost, a call carries all that the robot can safely be given" (
+  rounds: Rounds,
+  is_small: Bool,
+) {
+  check_rounds(rounds, if is_small { 11 } else { 40 })
+}
+
+// Generated rounds seldom have so many calls in a row without an answer.
+test "the same holds through a long silence" (seed: u32) {
+  var rng = random.new(seed)
+  for _ in 0..10 {
+    check_rounds(
+      List.filled_by(8, _ => {
+        lines: Lines = List.filled_by(rng.below(3), _ => if rng.chance(0.3) {
+          Typed.lasting
+        } else {
+          :within(1 + rng.below(4))
+        })
+
+        sequels: Sequels = [if rng.chance(0.5) { :wait(1) } else { :silence }]
+        (lines, sequels)
+      }),
+      40,
+    )
+  }
 }
