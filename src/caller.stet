@@ -25,6 +25,8 @@ pub shared port Ship = RollCall {
   hear,
   add_command,
   cancel,
+  expire,
+  next_expiry,
   snapshot,
 }
 

@@ -1,4 +1,4 @@
-// rollcall FLEET --modem HOST:PORT [--status-every DURATION]
+// rollcall FLEET --modem HOST:PORT [--status-every DURATION] [--expire-after DURATION]
 import cli
 import io
 import net
@@ -6,6 +6,7 @@ import settings
 import sockets
 import tasks
 import ./caller { Ship }
+import ./expiry { TimeLimit }
 import ./fleet { Fleet }
 import ./modem
 import ./operator
@@ -14,15 +15,20 @@ import ./report
 import ./roll_call { RollCall }
 
 // Keeps contact with underwater robots over one acoustic modem. On standard input, type a
-// robot's name and a command to send it one, or `status` for the table.
+// robot's name and a command to send it one, or `status` for the table. You can also type
+// `/cancel ROBOT NUMBER`, `/cancel ROBOT all` or `/within DURATION ROBOT COMMAND`.
 data Options {
   fleet: cli.File,               // a JSON file that describes the modem and the robots
   modem: settings.Peer,          // where the modem listens
   status_every: Interval = 30s,  // how often to print the status table
+  expire_after: TimeLimit?,      // withdraw a plain command that's unconfirmed after this long
 }
 
 Options is cli.Cli {
-  fleet as "FLEET", modem as "--modem HOST:PORT", status_every as "--status-every DURATION"
+  fleet as "FLEET",
+  modem as "--modem HOST:PORT",
+  status_every as "--status-every DURATION",
+  expire_after as "--expire-after DURATION"
 }
 
 // Only the task that works the modem makes a call, takes its reply, or closes its window.
@@ -55,7 +61,8 @@ fn work(options: Options) -> u8 {
   _ = tasks.all(
     () => caller.keep_contact(options.modem),
     () => show_status_every(options.status_every),
-    operator.take_requests,
+    () => operator.take_requests(options.expire_after),
+    expiry.keep_watch,
     write_output,
   )
 

@@ -100,7 +100,13 @@ fn fake_modem() {
 
 with Ocean = World {}
 
-fn sail(fleet_file: [u8], ranges: [Int], are_still: Bool, scene: fn(HostProcess)) {
+fn sail(
+  fleet_file: [u8],
+  ranges: [Int],
+  are_still: Bool,
+  scene: fn(HostProcess),
+  options: Str = "",
+) {
   fleet = json.try_decode<Fleet>(fleet_file.utf8_lossy()) else panic("the fleet file is valid")
   scenarios.run(
     main,
@@ -111,7 +117,7 @@ fn sail(fleet_file: [u8], ranges: [Int], are_still: Bool, scene: fn(HostProcess)
       var sea = Sea.new(fleet, ranges, Clock.monotonic())
       for edit swimmer in sea.swimmers { swimmer.is_still = are_still }
       Ocean.launch(sea)
-      scene(start_command(arguments))
+      scene(start_command("{arguments} {options}"))
     },
   )
 }
@@ -441,6 +447,66 @@ test "an unsent command is withdrawn by its number, and a sent one only with all
   })
 }
 
+test "a lost robot doesn't obey the commands that expired while it was away" with scenarios {
+  sail(example, [1500, 3600, 300], are_still: false, ship => {
+    wait(1m)
+    Ocean.set_hearing(1, false)
+    ship.type_text("manta up\n/within 1h manta left\n/within 45.5s manta dive 40\nstatus\n")
+    wait(3m)
+    expect ship.stdout()
+      .contains("  #1 (120 s left) up; #2 (3600 s left) left; #3 (45 s left) dive 40\n")
+    expect logged(ship, "manta: expired ")
+      == ["(may have been obeyed) #3 dive 40", "(may have been obeyed) #1 up"]
+    Ocean.set_hearing(1, true)
+    expect prints(ship, "manta: confirmed")
+    expect logged(ship, "manta: confirmed ") == ["#2 left"]
+      and Ocean.swimmers()[1].obeyed == ["left"]
+  }, options: "--expire-after 2m")
+}
+
+test "plain commands share a packet under --expire-after, and an answer confirms them after all"
+    with scenarios {
+  sail(example, [1500, 3600, 300], are_still: false, ship => {
+    wait(1m)
+    calls = Ocean.swimmers()[2].calls
+
+    // The first goes out at once, and the others are typed during its window of about 4.3 s.
+    for pause in [3s, 200ms, 200ms, 10s] {
+      ship.type_text("squid up\n")
+      wait(pause)
+    }
+
+    sent = logged(ship, "squid: expired (may have been obeyed) ")
+    expect sent.size == 4 and logged(ship, "squid: confirmed ") == sent
+    expect Ocean.swimmers()[2].obeyed.size == 4 and Ocean.swimmers()[2].calls == calls + 2
+  }, options: "--expire-after 2.5s")
+}
+
+test "a command expires on time while the modem is down" with scenarios {
+  scenarios.run(main, autostart: false, files: [("fleet.json", example)], () => {
+    ship = start_command(arguments)
+    ship.type_text("orca up\n/within 1h orca left\n/within 90 orca right\n")
+    wait(5s)
+    ship.type_text("/within 90s orca dive 40\n")
+    wait(89.9s)
+    expect logged(ship, "orca: expired ") == []
+    wait(200ms)
+    expect logged(ship, "orca: expired ") == ["#3 dive 40"]
+    expect logged(ship, "orca: queued ") == ["#1 up", "#2 left", "#3 dive 40"]
+    expect logged(ship, `REFUSED "/within 90 orca right": expected a duration`).size == 1
+  })
+}
+
+test "a command expires on time while the modem holds a call" with scenarios {
+  Ocean.set_mood(:silent)
+  at_sea(ship => {
+    expect becomes_true(1m, () => Ocean.call_count() == 1)
+    ship.type_text("/within 1s orca up\n")
+    wait(1.1s)
+    expect logged(ship, "orca: expired ") == ["#1 up"]
+  })
+}
+
 test "calls go on when the output is closed" with scenarios {
   at_sea(ship => {
     ship.close_output()
@@ -483,14 +549,24 @@ test "a fleet file with a mistake is refused, with the reason" with scenarios {
 }
 
 test "a bad start is refused before any command is taken, and names what's wrong" with scenarios {
+  no_range = busy_fleet.replace(`, "max_range": 4000`, "")
   (fleet, options, name) = each<(Text, Text, Text)>(
-    (busy_fleet.replace(`, "max_range": 4000`, ""), arguments, "max_range"),
+    (no_range, arguments, "max_range"),
     (busy_fleet.replace("4000", `"unknown"`), arguments, "max_range"),
     (busy_fleet.replace(": 120", ": 0"), arguments, "surfaces_after_seconds"),
     (busy_fleet, "fleet.json", "--modem"),
+    (busy_fleet, "{arguments} --expire-after 0s", "--expire-after"),
+    (busy_fleet, "{arguments} --expire-after 90", "--expire-after"),
+    (busy_fleet, "{arguments} --expire-after 8761h", "--expire-after"),
+    (no_range, "{arguments} --expire-after 8760h", "max_range"),
+    (no_range, "{arguments} --expire-after 1h30m --status-every 10s", "max_range"),
+    (busy_fleet.replace("orca", "/cancel"), arguments, "name"),
   )
   scenarios.run(main, autostart: false, files: [("fleet.json", fleet)], () => {
-    refused = run_command(options, input: "orca dive 40\n")
+    refused = run_command(
+      options,
+      input: each("orca dive 40\n", "/urgent orca abort\n", "/cancel orca all\n"),
+    )
     expect refused.exit_code == 2 and refused.stdout == "" and refused.stderr.contains(name)
   })
 }

@@ -2,7 +2,10 @@
 import io
 import streams
 import tasks
+import time
 import ./caller { Ship }
+import ./entry { Terms }
+import ./expiry { TimeLimit }
 import ./outbox { BadLength, CannotCancel, QueueFull, max_unconfirmed }
 import ./output { Output }
 import ./report
@@ -12,7 +15,12 @@ import ./roll_call { NoSuchRobot }
 // This is far more than a robot's name and the longest command.
 const max_line_bytes = 1 << 16
 
-type Request = nothing | status | command(robot: Str, text: Str) | cancel(robot: Str, Selection)
+type Request =
+  | nothing
+  | status
+  | command(robot: Str, text: Str)
+  | within(TimeLimit, robot: Str, text: Str)
+  | cancel(robot: Str, Selection)
 
 const expected_forms = "expected /cancel ROBOT NUMBER, /cancel ROBOT all, "
   + "/within DURATION ROBOT COMMAND or /urgent ROBOT COMMAND"
@@ -22,6 +30,7 @@ table Mistake | message: Str {
   no_command  | "expected a robot's name and a command, or the word status"
   cut_off     | "the input ended before the line did"
   bad_form    | expected_forms
+  bad_limit   | "expected a duration such as 90s or 1h30m, above 0 and at most 8760h"
 }
 
 // Returns the first word and the rest, which may be empty.
@@ -37,6 +46,12 @@ fn parse_form(text: Str) -> Request {
       (robot, selection) = parse_robot(rest)
       :cancel(robot, parse_selection(selection))
     }
+    ("/within", rest) => {
+      (duration, plain) = first_word(rest)
+      if duration.starts_with("/") { fail Mistake.bad_form }
+      (robot, command) = parse_robot(plain)
+      :within(parse_limit(duration) else fail Mistake.bad_limit, robot, command)
+    }
     else => fail Mistake.bad_form
   }
 }
@@ -47,6 +62,8 @@ fn parse_robot(text: Str) -> (Str, Str) {
   if robot.starts_with("/") or rest.is_empty() { fail Mistake.bad_form }
   (robot, rest)
 }
+
+fn parse_limit(text: Str) -> TimeLimit? { TimeLimit.of(try time.parse_duration(text)) }
 
 fn parse_selection(text: Str) -> Selection {
   if text == "all" { return :all }
@@ -71,27 +88,37 @@ fn parse(line: [u8]) -> Request {
 pub fn show_status() {
   now = Clock.monotonic()
   caller.log_events(Ship.check_deadlines(now))
+  expiry.withdraw_expired(now)
   output.log("status")
   Output.add(report.status_table(Ship.snapshot(), now))
 }
 
-fn queue_command(robot: Str, text: Str) {
-  number = Ship.add_command(robot, text)
+fn queue_command(robot: Str, text: Str, terms: Terms) {
+  number = Ship.add_command(robot, text, terms)
   output.log("{robot}: queued #{number} {text}")
   caller.has_work.wake_all()
+  if terms is :until(_) { expiry.has_new_limit.wake_all() }
 }
 
-fn obey(line: [u8]) {
+fn obey(line: [u8], expire_after: TimeLimit?) {
+  // A command whose time has just passed mustn't take up room, or be there to cancel.
+  now = Clock.monotonic()
+  expiry.withdraw_expired(now)
   match parse(line) {
     :nothing => {}
     :status => show_status()
-    :command(robot, text) => queue_command(robot, text)
+    :command(robot, text) => queue_command(
+      robot,
+      text,
+      if expire_after is some(limit) { :until(now + limit) } else { :lasting },
+    )
+    :within(limit, robot, text) => queue_command(robot, text, :until(now + limit))
     :cancel(robot, selection) => caller.log_events(Ship.cancel(robot, selection))
   }
 }
 
-fn obey_or_refuse(line: [u8]) {
-  obey(line) catch e {
+fn obey_or_refuse(line: [u8], expire_after: TimeLimit?) {
+  obey(line, expire_after) catch e {
     reason: Text = match e {
       Mistake(mistake) => mistake.message
       NoSuchRobot(_) => "no robot has that name"
@@ -105,8 +132,9 @@ fn obey_or_refuse(line: [u8]) {
   }
 }
 
-// Takes requests until the input ends or the task is canceled.
-pub fn take_requests() {
+// Takes requests until the input ends or the task is canceled. `expire_after` is the time limit for
+// plain commands.
+pub fn take_requests(expire_after: TimeLimit?) {
   var lines = streams.LineReader.new(max_line_bytes)
 
   // Yielding keeps a flood of lines from holding up a call.
@@ -125,7 +153,7 @@ pub fn take_requests() {
     }
 
     if not has_line { return }
-    obey_or_refuse(lines.line_with_ending())
+    obey_or_refuse(lines.line_with_ending(), expire_after)
   }
 }
 
@@ -138,6 +166,9 @@ expect parse("orca \u{1b}[Aup\n") fails :not_text
 expect parse([0xff, '\n']) fails :not_text
 expect parse(" /cancel  orca  3 \n") == :cancel("orca", :one(3))
 expect parse("/cancel orca all\n") == :cancel("orca", :all)
+expect parse("/within  1h30m  orca  dive  40\n") == :within(90m, "orca", "dive  40")
+expect parse("/within 8760h orca /up\n") == :within(8760h, "orca", "/up")
+expect parse("/within {each("0s", "-1s", "90", "8760h1s", "soon")} orca up\n") fails :bad_limit
 
 test "any other line that begins with a slash is refused" {
   line = each(
@@ -151,6 +182,9 @@ test "any other line that begins with a slash is refused" {
     "/cancel orca -3",
     "/cancel orca 3 4",
     "/cancel /urgent orca 3",
+    "/within 90s orca",
+    "/within 90s /urgent orca up",
+    "/within /urgent orca up",
   )
   expect parse("{line}\n") fails :bad_form
 }

@@ -1,6 +1,6 @@
 // The text that the operator reads.
 import unicode
-import ./entry { Withdrawal }
+import ./entry { Entry, Withdrawal }
 import ./robot { Robot }
 import ./roll_call { Event, RollCall }
 
@@ -22,6 +22,7 @@ pub fn event_line(event: Event) -> Text {
       "ignored a range of {range} m, which is too far for so quick an answer"
     :confirmed(number, command) => "confirmed #{number} {command}"
     :withdrawn(withdrawal) => "withdrawn {describe(withdrawal)}"
+    :expired(withdrawal) => "expired {describe(withdrawal)}"
     :nothing_to_withdraw => "nothing to withdraw"
   }
 
@@ -44,8 +45,17 @@ fn time_left(robot: Robot, now: MonotonicTime) -> Text {
   if robot.track.fix is none { "-" } else { "{(robot.deadline - now).seconds()} s" }
 }
 
-fn unconfirmed_cell(robot: Robot) -> Text {
-  var shown = robot.outbox.unconfirmed(commands_shown).map(entry => "#{entry.number} {entry.text}")
+fn marked(entry: Entry, now: MonotonicTime) -> Text {
+  mark = match entry.terms {
+    :lasting => ""
+    :until(time) => "({(time - now).seconds()} s left) "
+  }
+
+  "#{entry.number} {mark}{entry.text}"
+}
+
+fn unconfirmed_cell(robot: Robot, now: MonotonicTime) -> Text {
+  var shown = robot.outbox.unconfirmed(commands_shown).map(entry => marked(entry, now))
   rest = robot.outbox.size() - shown.size
   if rest > 0 { shown.push("and {rest} more") }
   if shown.is_empty() { "-" } else { shown.join("; ") }
@@ -64,7 +74,7 @@ pub fn status_table(ship: RollCall, now: MonotonicTime) -> Text {
       time_left(robot, now),
       age_of(robot.called_at, now),
       "{robot.track.window(ship.modem, now).float_seconds().to_fixed(1)} s",
-      unconfirmed_cell(robot),
+      unconfirmed_cell(robot, now),
     ])
   }
 

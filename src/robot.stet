@@ -1,5 +1,5 @@
 // What the ship knows about one robot, and how calls, replies and silence change that.
-import ./entry { Withdrawal }
+import ./entry { Terms, Withdrawal }
 import ./fleet { Fleet, Meters, Modem, Vehicle }
 import ./outbox { Outbox }
 import ./packet { Command }
@@ -19,6 +19,7 @@ pub type News =
   | impossible_range(range: Meters)
   | confirmed(number: Int, command: Command)
   | withdrawn(Withdrawal)
+  | expired(Withdrawal)
   | nothing_to_withdraw
 
 // Which of a robot's commands to cancel.
@@ -63,7 +64,9 @@ pub fn Robot.due_at(self) -> MonotonicTime {
   @deadline - if @track.fix is none { @vehicle.surfaces_after } else { @vehicle.surfaces_after / 2 }
 }
 
-pub fn Robot.add_command(edit self, text: Str) -> Int { @outbox.add(text) }
+pub fn Robot.add_command(edit self, text: Str, terms: Terms = :lasting) -> Int {
+  @outbox.add(text, terms)
+}
 
 pub fn Robot.cancel(edit self, selection: Selection) -> List<News> {
   match selection {
@@ -71,6 +74,10 @@ pub fn Robot.cancel(edit self, selection: Selection) -> List<News> {
     :all if @outbox.size() == 0 => [:nothing_to_withdraw]
     :all => @outbox.cancel_all().map(withdrawal => News.withdrawn(withdrawal))
   }
+}
+
+pub fn Robot.expire(edit self, now: MonotonicTime) -> List<News> {
+  @outbox.expire(now).map(withdrawal => News.expired(withdrawal))
 }
 
 // Returns the packet for a call that begins now.

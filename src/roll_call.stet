@@ -1,6 +1,9 @@
 // The state of the channel and of every robot. It's told the time, and does no input or output.
+import ./entry { Terms }
 import ./fleet { Fleet, Meters, Modem }
-import ./outbox { BadLength, CannotCancel, Outbox, QueueFull, is_added, is_latest_packet }
+import ./outbox {
+  BadLength, CannotCancel, Outbox, QueueFull, is_added, is_expired, is_latest_packet,
+}
 import ./plan { Slot }
 import ./planner
 import ./robot { News, Robot, Selection }
@@ -64,7 +67,7 @@ pub type RollCall {
   }
 
   // Only the operator adds to a queue, and only an answer or a withdrawal takes from it.
-  claim every method except [add_command, cancel, hear] {
+  claim every method except [add_command, cancel, expire, advance, hear] {
     every i in 0..@robots.size {
       was = (old @robots)[i]
       @robots[i].outbox.queue() == was.outbox.queue()
@@ -147,8 +150,26 @@ pub fn RollCall.check_deadlines(edit self, now: MonotonicTime) -> List<Event> {
   events
 }
 
-// Notes the window and the deadlines that have passed. Call this before `next_step`, and not
-// between that and `note_start`, when the window may yet be extended.
+// Withdraws the commands whose time has passed.
+pub fn RollCall.expire(edit self, now: MonotonicTime) -> List<Event> {
+  claim every i in 0..@robots.size { is_expired(now, (old @robots)[i].outbox, @robots[i].outbox) }
+
+  var events = List<Event>()
+  for edit robot in @robots {
+    news = robot.expire(now)
+    events.append(events_of(robot, news))
+  }
+
+  events
+}
+
+// Returns a time that no command expires before.
+pub fn RollCall.next_expiry(self) -> MonotonicTime {
+  @robots.map(robot => robot.outbox.next_expiry).min() else MonotonicTime.distant_future()
+}
+
+// Notes the window, the deadlines and the time limits that have passed. Call this before
+// `next_step`, and not between that and `note_start`, when the window may yet be extended.
 pub fn RollCall.advance(edit self, now: MonotonicTime) -> List<Event> {
   // A miss is a call whose window has closed with no answer. A robot is lost at its third miss in a
   // row, or once its deadline has passed, and for no other reason.
@@ -160,6 +181,8 @@ pub fn RollCall.advance(edit self, now: MonotonicTime) -> List<Event> {
         == (was.is_lost or was.deadline < now or (is_missed and @robots[i].track.misses >= 3))
   }
 
+  claim every i in 0..@robots.size { is_expired(now, (old @robots)[i].outbox, @robots[i].outbox) }
+
   // No window is counted twice.
   claim @awaited == if now >= @reserved_until { none } else { old @awaited }
 
@@ -169,7 +192,7 @@ pub fn RollCall.advance(edit self, now: MonotonicTime) -> List<Event> {
     events = events_of(@robots[index], news)
   }
 
-  events + @check_deadlines(now)
+  events + @check_deadlines(now) + @expire(now)
 }
 
 // Takes the plan's next call to a robot that isn't lost, and returns that robot's position.
@@ -369,7 +392,7 @@ pub fn RollCall.hear(edit self, reply: Reply, now: MonotonicTime) -> List<Event>
 }
 
 // Queues a command for the robot with this name, and returns its number.
-pub fn RollCall.add_command(edit self, name: Str, text: Str) -> Int
+pub fn RollCall.add_command(edit self, name: Str, text: Str, terms: Terms = :lasting) -> Int
     fails NoSuchRobot | BadLength | QueueFull {
   claim if not (old @robots).any(robot => robot.vehicle.name == name) {
     fails NoSuchRobot
@@ -384,14 +407,14 @@ pub fn RollCall.add_command(edit self, name: Str, text: Str) -> Int
   claim every i, was in old @robots {
     if succeeds and was.vehicle.name == name {
       result == @robots[i].outbox.last_number
-        and is_added(text, :lasting, was.outbox, @robots[i].outbox)
+        and is_added(text, terms, was.outbox, @robots[i].outbox)
     } else {
       identical(@robots[i], was)
     }
   }
 
   index = @robots.find_where(robot => robot.vehicle.name == name) else fail NoSuchRobot {}
-  @robots[index].add_command(text)
+  @robots[index].add_command(text, terms)
 }
 
 // Withdraws one or all of the commands of the robot with this name.
