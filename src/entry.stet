@@ -1,7 +1,8 @@
 // A command in a robot's queue.
 import ./packet { Command }
 
-pub type Terms = lasting | until(MonotonicTime)
+// An urgent command has the number of the line that it was typed on, to settle which goes first.
+pub type Terms = lasting | until(MonotonicTime) | urgent(line: Int)
 
 // `number` is the one that the operator sees. Packets have their own, which are called serials.
 pub data Entry { number: Int, text: Command, terms: Terms }

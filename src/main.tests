@@ -497,6 +497,28 @@ test "a command expires on time while the modem is down" with scenarios {
   })
 }
 
+test "an urgent command is marked, never expires, and is refused as any other is" with scenarios {
+  scenarios.run(main, autostart: false, files: [("fleet.json", example)], () => {
+    ship = start_command("{arguments} --expire-after 45.5s")
+    form = each("/urgent", "/within 1h")
+    ship.type_text("orca up\n".repeat(998) + "/urgent orca stop\n/urgent orca abort\nstatus\n")
+    ship.type_text("{form} whale up\n{form} orca {"x".repeat(29)}\n{form} orca up\n")
+    wait(1m)
+    expect logged(ship, "orca: queued ").last() == "#1000 abort"
+    expect ship.stdout()
+      .contains("  #999 (urgent) stop; #1000 (urgent) abort; #1 (45 s left) up; and 997 more\n")
+    expect logged(ship, "REFUSED ").filter_map(line => line.cut_text(": ").1) == [
+      "no robot has that name",
+      "a command can have at most 28 bytes",
+      "that robot already has 1000 unconfirmed commands",
+    ]
+    ship.signal(:int)
+    expect ship.wait_for_exit(1s) == 0 and logged(ship, "orca: expired ").size == 998
+    expect ship.stdout()
+      .ends_with("-\norca: never confirmed #999 stop\norca: never confirmed #1000 abort\n")
+  })
+}
+
 test "a command expires on time while the modem holds a call" with scenarios {
   Ocean.set_mood(:silent)
   at_sea(ship => {

@@ -20,6 +20,7 @@ type Request =
   | status
   | command(robot: Str, text: Str)
   | within(TimeLimit, robot: Str, text: Str)
+  | urgent(robot: Str, text: Str)
   | cancel(robot: Str, Selection)
 
 const expected_forms = "expected /cancel ROBOT NUMBER, /cancel ROBOT all, "
@@ -51,6 +52,10 @@ fn parse_form(text: Str) -> Request {
       if duration.starts_with("/") { fail Mistake.bad_form }
       (robot, command) = parse_robot(plain)
       :within(parse_limit(duration) else fail Mistake.bad_limit, robot, command)
+    }
+    ("/urgent", rest) => {
+      (robot, command) = parse_robot(rest)
+      :urgent(robot, command)
     }
     else => fail Mistake.bad_form
   }
@@ -100,7 +105,7 @@ fn queue_command(robot: Str, text: Str, terms: Terms) {
   if terms is :until(_) { expiry.has_new_limit.wake_all() }
 }
 
-fn obey(line: [u8], expire_after: TimeLimit?) {
+fn obey(line: [u8], line_number: Int, expire_after: TimeLimit?) {
   // A command whose time has just passed mustn't take up room, or be there to cancel.
   now = Clock.monotonic()
   expiry.withdraw_expired(now)
@@ -113,12 +118,13 @@ fn obey(line: [u8], expire_after: TimeLimit?) {
       if expire_after is some(limit) { :until(now + limit) } else { :lasting },
     )
     :within(limit, robot, text) => queue_command(robot, text, :until(now + limit))
+    :urgent(robot, text) => queue_command(robot, text, :urgent(line_number))
     :cancel(robot, selection) => caller.log_events(Ship.cancel(robot, selection))
   }
 }
 
-fn obey_or_refuse(line: [u8], expire_after: TimeLimit?) {
-  obey(line, expire_after) catch e {
+fn obey_or_refuse(line: [u8], line_number: Int, expire_after: TimeLimit?) {
+  obey(line, line_number, expire_after) catch e {
     reason: Text = match e {
       Mistake(mistake) => mistake.message
       NoSuchRobot(_) => "no robot has that name"
@@ -153,7 +159,7 @@ pub fn take_requests(expire_after: TimeLimit?) {
     }
 
     if not has_line { return }
-    obey_or_refuse(lines.line_with_ending(), expire_after)
+    obey_or_refuse(lines.line_with_ending(), lines.number, expire_after)
   }
 }
 
@@ -166,6 +172,7 @@ expect parse("orca \u{1b}[Aup\n") fails :not_text
 expect parse([0xff, '\n']) fails :not_text
 expect parse(" /cancel  orca  3 \n") == :cancel("orca", :one(3))
 expect parse("/cancel orca all\n") == :cancel("orca", :all)
+expect parse("/urgent orca abort\n") == :urgent("orca", "abort")
 expect parse("/within  1h30m  orca  dive  40\n") == :within(90m, "orca", "dive  40")
 expect parse("/within 8760h orca /up\n") == :within(8760h, "orca", "/up")
 expect parse("/within {each("0s", "-1s", "90", "8760h1s", "soon")} orca up\n") fails :bad_limit
@@ -182,6 +189,8 @@ test "any other line that begins with a slash is refused" {
     "/cancel orca -3",
     "/cancel orca 3 4",
     "/cancel /urgent orca 3",
+    "/urgent orca",
+    "/urgent /within 90s orca up",
     "/within 90s orca",
     "/within 90s /urgent orca up",
     "/within /urgent orca up",

@@ -35,6 +35,12 @@ pub type Outbox {
   // What has been sent fits in a packet, so the next call can carry it all again.
   claim 3 + @sent.sum(each => 1 + each.entry.text.size) <= @limit
   claim @has_answered or @sent.is_empty()
+  // The urgent commands come first among the unsent.
+  claim every j in 0..@unsent.size {
+    every i in 0..j {
+      @unsent[i].terms is :urgent(_) or @unsent[j].terms is not :urgent(_)
+    }
+  }
 
   claim every method except [confirm] { @has_answered == old @has_answered }
   claim every method except [confirm] {
@@ -133,19 +139,30 @@ pub fn Outbox.add(edit self, text: Str, terms: Terms = :lasting) -> Int {
   @last_number += 1
   entry = Entry { number: @last_number, text, terms }
   @next_expiry = min(@next_expiry, entry.expires_at())
-  @unsent.push(entry)
+  place = if terms is :urgent(_) {
+    @unsent.find_where(each => each.terms is not :urgent(_))
+  } else {
+    none
+  }
+
+  @unsent.insert(place else @unsent.size, entry)
   @last_number
 }
 
-// The command has joined the queue under the next number, and nothing else has changed.
+// The command has joined the queue under the next number, and nothing else has changed. It's last,
+// unless it's urgent. Then it's behind the sent and the urgent ones, and ahead of the rest.
 pub spec fn is_added(text: Str, terms: Terms, was: Outbox, outbox: Outbox) -> Bool {
-  outbox.unsent.last() is some(entry)
-    and entry.text == text
-    and entry.terms == terms
-    and entry.number == outbox.last_number
-    and outbox.last_number == was.last_number + 1
-    and outbox.unsent == was.unsent + [entry]
+  outbox.last_number == was.last_number + 1
     and outbox.sent == was.sent
+    and any place, entry in outbox.unsent {
+      entry.text == text
+        and entry.terms == terms
+        and entry.number == outbox.last_number
+        and outbox.unsent.without(place) == was.unsent
+        and every i, other in was.unsent {
+          (i < place) == (terms is not :urgent(_) or other.terms is :urgent(_))
+        }
+    }
 }
 
 // Withdraws the unsent command with this number.

@@ -157,9 +157,27 @@ test "a command waits for an answer if an expiry could leave a gap that can't be
   expect exchange(edit outbox, edit robot) == ["d"]
 }
 
-// A queue as the ticket describes it, and what the robot would be after each choice of lost calls.
+test "an urgent command goes behind a sent one and ahead of the rest, whatever is lost" {
+  var outbox = Outbox.new(each(5, 7, 32)), robot = Receiver {}
+  _ = exchange(edit outbox, edit robot)
+  _ = outbox.add("1")
+  first = outbox.next_packet()
+  if each(true, false) { robot.hear(first) }
+  for text in ["2", "3"] { _ = outbox.add(text) }
+  expect outbox.add("4", :urgent(4)) == 4
+  _ = outbox.cancel(2)
+  for _ in 0..3 {
+    unanswered = outbox.next_packet()
+    if each(true, false) { robot.hear(unanswered) }
+    _ = exchange(edit outbox, edit robot)
+  }
+
+  expect robot.obeyed == ["1", "4", "3"]
+}
+
+// A queue as README.md describes it, and what the robot would be after each choice of lost calls.
 // A command's text is its number.
-data Modeled { text: Text, expires_at: MonotonicTime, is_sent: Bool = false }
+data Modeled { text: Text, expires_at: MonotonicTime, is_urgent: Bool, is_sent: Bool = false }
 data Model { queue: List<Modeled> = [], robots: List<Receiver>, carried: List<Text>? = none }
 
 // Returns a packet with these commands.
@@ -226,7 +244,7 @@ fn Model.check_withdrawn(edit self, reported: [Withdrawal], is_gone: fn(Modeled)
 }
 
 type Few = Int where 1 <= it <= 4
-type Typed = lasting | within(Few)
+type Typed = lasting | within(Few) | urgent
 type Lines = List<Typed> where it.size <= 3
 type Sequel = silence | wait(Few) | answer | cancel(Few) | cancel_all
 type Sequels = List<Sequel> where it.size <= 2
@@ -243,11 +261,13 @@ fn check_rounds(rounds: Rounds, limit: PacketBytes) {
       count += 1
       (terms, expires_at) = match typed {
         :lasting => (Terms.lasting, now + forever)
+        :urgent => (Terms.urgent(count), now + forever)
         :within(seconds) => (Terms.until(now + 1s * seconds), now + 1s * seconds)
       }
 
       expect outbox.add("{count}", terms) == count
-      model.queue.push(Modeled { text: "{count}", expires_at })
+      model.queue.push(Modeled { text: "{count}", expires_at, is_urgent: typed is :urgent })
+      model.queue.sort_by(command => not (command.is_sent or command.is_urgent))
     }
 
     bytes = outbox.next_packet()

@@ -48,6 +48,7 @@ fn time_left(robot: Robot, now: MonotonicTime) -> Text {
 fn marked(entry: Entry, now: MonotonicTime) -> Text {
   mark = match entry.terms {
     :lasting => ""
+    :urgent(_) => "(urgent) "
     :until(time) => "({(time - now).seconds()} s left) "
   }
 
