@@ -57,9 +57,9 @@ fn last_call(
   // The same calls would follow one to any robot that plans leave out, so if one such robot's
   // window is too long, it's no use trying a longer one.
   var too_long: Duration = forever
-  by_urgency = positions(robots).sorted_by(i => robots[i].deadline)
-  for done, index in by_urgency {
-    invariant every i in by_urgency[..done] {
+  earliest_first = positions(robots).sorted_by(i => robots[i].deadline)
+  for done, index in earliest_first {
+    invariant every i in earliest_first[..done] {
       if cutoff == everyone(now) and can_have_last_call(i, robots, modem, now) {
         usual.has_call_for(i, robots)
       }

@@ -51,7 +51,7 @@ pub fn find(needs: [Need], modem: Modem, from: MonotonicTime) -> List<Slot>? {
 
   uncalled = needs.sorted_by(need => need.deadline)
   var slots = List<Slot>(), start = from
-  var called = List<Need>()  // Their next needs, the most urgent first.
+  var called = List<Need>()  // Their next needs, the earliest deadline first.
   var done = 0, repeats = 0
   while uncalled.get(done) is some(next) {
     invariant 0 <= done <= uncalled.size and from <= start and is_workable(slots, modem, from)

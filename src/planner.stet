@@ -196,7 +196,7 @@ fn plan_after_rest(robots: [Robot], modem: Modem, end: MonotonicTime) -> List<Sl
   plan.find(needs, modem, end + retry_time(needs, modem, end))
 }
 
-// Returns the positions of the robots that aren't lost, the most urgent first.
+// Returns the positions of the robots that aren't lost, the earliest deadline first.
 fn by_deadline(robots: [Robot]) -> List<Size> {
   claim every index in result { index < robots.size and not robots[index].is_lost }
 
@@ -208,17 +208,17 @@ fn by_deadline(robots: [Robot]) -> List<Size> {
   indexes.sorted_by(index => (robots[index].deadline, robots[index].track.misses))
 }
 
-// Returns a call to the first of the `urgent` robots whose call leaves a plan.
+// Returns a call to the first of the `candidates` whose call leaves a plan.
 fn early_call(
-  urgent: [Size],
+  candidates: [Size],
   robots: [Robot],
   modem: Modem,
   cutoff: Cutoff,
   now: MonotonicTime,
 ) -> Choice? {
-  claim if result is some(choice) { choice.action is :call(index) and urgent.has(index) }
+  claim if result is some(choice) { choice.action is :call(index) and candidates.has(index) }
 
-  for index in urgent {
+  for index in candidates {
     early = Want { robot: index, purpose: :contact, since: now }
     if plan_after(early, robots, modem, cutoff, now) is some(slots) {
       return Choice { action: :call(index), plan: slots }
@@ -236,16 +236,16 @@ fn answering_needs(robots: [Robot]) -> List<Need> {
   robots.filter(robot => is_answering(robot)).map(robot => robot.need())
 }
 
-// Returns a call to the first of the `urgent` robots that leaves a plan for those that answer.
+// Returns a call to the first of the `candidates` that leaves a plan for those that answer.
 fn call_sparing_the_answering(
-  urgent: [Size],
+  candidates: [Size],
   robots: [Robot],
   modem: Modem,
   now: MonotonicTime,
 ) -> Choice? {
   claim if result is some(choice) {
     choice.action is :call(index)
-      and urgent.has(index)
+      and candidates.has(index)
       and if robots[index].track.misses > 0 {
         choice.plan is some(slots)
           and keeps_the_answering(
@@ -258,7 +258,7 @@ fn call_sparing_the_answering(
   }
 
   answering = answering_needs(robots)
-  for index in urgent {
+  for index in candidates {
     called = robots[index].need()
     needs = answering.map(need => if need == called { need.renewed(now) } else { need })
     if plan.find(needs, modem, now + called.track.window(modem, now)) is some(slots) {
@@ -269,45 +269,45 @@ fn call_sparing_the_answering(
   none
 }
 
-// Chooses among the `urgent` robots when no plan is found.
-fn last_resort(urgent: [Size], planned: Size?, robots: [Robot], now: MonotonicTime) -> Choice {
-  claim result.action is :call(index) and urgent.has(index)
+// Chooses among the `candidates` when no plan is found.
+fn last_resort(candidates: [Size], planned: Size?, robots: [Robot], now: MonotonicTime) -> Choice {
+  claim result.action is :call(index) and candidates.has(index)
 
   // `plan.find` can miss a plan that exists, even the rest of one that it has just found.
-  if planned is some(index) and urgent.has(index) {
+  if planned is some(index) and candidates.has(index) {
     return Choice { action: :call(index), plan: none }
   }
 
-  // One with a short timeout is nearly always the most urgent, so it has to be due, or it would
+  // One with a short timeout nearly always comes first, so it has to be due, or it would
   // take the whole channel.
-  index = urgent.first_where(index => robots[index].due_at() <= now)
-    else urgent.min_by(index => robots[index].called_at else now)
+  index = candidates.first_where(index => robots[index].due_at() <= now)
+    else candidates.min_by(index => robots[index].called_at else now)
     else panic("there's a robot to choose")
   Choice { action: :call(index), plan: none, is_overloaded: true }
 }
 
-// Chooses among the `urgent` robots when no call leaves a plan for them all. Those that answer come
+// Chooses among the `candidates` when no call leaves a plan for them all. Those that answer come
 // before those that are being retried, unless there's no plan for them either.
 fn choose_without_time_for_all(
-  urgent: [Size],
+  candidates: [Size],
   planned: Size?,
   robots: [Robot],
   modem: Modem,
   now: MonotonicTime,
 ) -> Choice {
   claim result.action is :call(index)
-    and urgent.has(index)
+    and candidates.has(index)
     and if robots[index].track.misses > 0 and has_time_for_the_answering(robots, modem, now) {
       result.plan is some(slots)
         and keeps_the_answering(slots, robots, modem, now + robots[index].track.window(modem, now))
     }
 
-  retried = urgent.filter(index => not is_answering(robots[index]))
+  retried = candidates.filter(index => not is_answering(robots[index]))
   if retried.is_empty() or plan.find(answering_needs(robots), modem, now) is none {
-    return last_resort(urgent, planned, robots, now)
+    return last_resort(candidates, planned, robots, now)
   }
 
-  answering = urgent.filter(index => is_answering(robots[index]))
+  answering = candidates.filter(index => is_answering(robots[index]))
   call_sparing_the_answering(retried + answering, robots, modem, now)
     else last_resort(answering, planned, robots, now)
 }
@@ -354,23 +354,23 @@ fn usual_choice(
     }
   }
 
-  urgent = by_deadline(robots)
-  next_due = urgent.map(index => robots[index].due_at()).min()
+  candidates = by_deadline(robots)
+  next_due = candidates.map(index => robots[index].due_at()).min()
     else return Choice { action: :rest(now + pause), plan: none }
   if wants.is_empty() and plan_after_rest(robots, modem, next_due) is some(slots) {
     return Choice { action: :rest(next_due), plan: slots }
   }
 
   // Either resting would be risky, or a wanted call needs more room. Calling early helps with both.
-  if early_call(urgent, robots, modem, cutoff, now) is some(choice) { return choice }
+  if early_call(candidates, robots, modem, cutoff, now) is some(choice) { return choice }
 
   // The robots in contact come before the lost ones.
   if robots.any(robot => robot.is_lost and is_planned_for(robot, cutoff))
-      and early_call(urgent, robots, modem, no_lost_robots, now) is some(choice) {
+      and early_call(candidates, robots, modem, no_lost_robots, now) is some(choice) {
     return choice
   }
 
-  choose_without_time_for_all(urgent, planned, robots, modem, now)
+  choose_without_time_for_all(candidates, planned, robots, modem, now)
 }
 
 // The plan calls every robot that isn't lost by its deadline, and begins no sooner than `from`.
