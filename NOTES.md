@@ -60,9 +60,10 @@
   has had its last call, or whose window is too long for any gap.
 - A call that's made just for commands needs spare time, as a search does, unless one is urgent and
   unsent. But every call carries them.
-- An urgent call leaves 0.5 s to spare in a plan that has a last call. It doesn't wait for a lost robot
-  that has had its last call, or that there's no time for anyway. If the earliest urgent command's call
-  doesn't fit, a later one's that does may go first.
+- No lost robot gives way to an urgent call, unless it has had its last call, can't be reached in time,
+  or fits in no gap. If the earliest urgent command's call doesn't fit, a later one's may go first.
+- While a robot that isn't lost has an unsent urgent command, no time is spare. So the only searches
+  are last calls, and the ship looks for plans that keep 0.5 s to spare around those.
 - Commands wait for a robot's first answer in this run, since it might take them for an earlier run's
   and skip them. So after a restart, a robot that hears but can't reply gets no `abort`.
 - A lost robot gets its commands that have no time limit whenever it's found, however old they are.

@@ -110,7 +110,8 @@ fn keep_to_plan(
 
   promised = positions(robots)
     .filter(i => is_owed_last_call(robots[i], modem, now) and order.has(robots[i].vehicle.address))
-  if promised.all(i => choice.has_call_for(i, robots)) { return none }
+  is_risky = choice.plan is some(proposed) and risks_a_last_call(proposed, robots, modem)
+  if promised.all(i => choice.has_call_for(i, robots) and not is_risky) { return none }
   index = try robots.find_where(robot => robot.vehicle.address == order[0])
   next = robots[index]
   if next.is_lost and not is_owed_last_call(next, modem, now) { return none }

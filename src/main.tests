@@ -497,6 +497,21 @@ test "a command expires on time while the modem is down" with scenarios {
   })
 }
 
+test "an urgent abort overtakes a survey, while others are withdrawn and expire" with scenarios {
+  at_sea(ship => {
+    wait(1m)
+    legs = List.filled_by(12, i => "goto 1200 700 leg {i + 1}")
+    for leg in legs { ship.type_text("orca {leg}\n/within 20s squid {leg}\n") }
+    expect becomes_true(30s, () => Ocean.swimmers()[0].obeyed.size == 1)
+    ship.type_text("/urgent orca abort\n/cancel orca 2\n")
+    expect becomes_true(12s, () => ship.stdout().contains("orca: confirmed #13 abort\n"))
+    wait(3m)
+    expect Ocean.swimmers()[0].obeyed == [legs[0], "abort"] + legs[2..] and surfaced() == []
+    never_sent = logged(ship, "squid: expired #").size
+    expect never_sent > 0 and Ocean.swimmers()[2].obeyed == legs[..12 - never_sent]
+  })
+}
+
 test "an urgent command is marked, never expires, and is refused as any other is" with scenarios {
   scenarios.run(main, autostart: false, files: [("fleet.json", example)], () => {
     ship = start_command("{arguments} --expire-after 45.5s")

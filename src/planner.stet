@@ -1,6 +1,6 @@
 // Chooses what to do with a free channel. A call is made when it's wanted, provided that there's
 // then still a plan for calling everyone in time. That includes a lost robot, until its deadline.
-part last_call
+part last_call, urgent_call
 
 import ./fleet { Modem }
 import ./plan { Need, Slot }
@@ -18,7 +18,7 @@ pub data Choice {
   is_last_call: Bool = false,
 }
 
-type Purpose = contact | commands | search | last_call
+type Purpose = contact | commands | urgent | search | last_call
 
 data Want { robot: Size, purpose: Purpose, since: MonotonicTime }
 
@@ -187,7 +187,12 @@ fn plan_after(
     if in_contact == needs { return with_retry }
   }
 
-  plan.find(needs, modem, end)
+  slots = try plan.find(needs, modem, end)
+  if want.purpose is not :last_call and risks_a_last_call(slots, robots, modem) {
+    none
+  } else {
+    slots
+  }
 }
 
 // Returns a plan for the robots that aren't lost, supposing that nobody is called before `end`.
@@ -312,7 +317,7 @@ fn choose_without_time_for_all(
     else last_resort(answering, planned, robots, now)
 }
 
-// Chooses as if there were no last calls.
+// Chooses as if there were no last calls, when no urgent call can be made.
 fn usual_choice(
   robots: [Robot],
   modem: Modem,
@@ -347,7 +352,12 @@ fn usual_choice(
   // many robots are lost, they share one place in the line.
   var wants = wanted_calls(robots, now) + wanted_searches(robots, cutoff, searched_at, now)
   wants.sort_by(want => want.since)
+
+  // No time is spare while an urgent command has to wait. If it's waiting for last calls, a search
+  // would leave its robot still owed one, which could then take the place of another's.
+  has_spare_time = not is_any_urgent(robots)
   for want in wants {
+    if want.purpose is :search and not has_spare_time { continue }
     if cutoff != everyone(now) and robots[want.robot].deadline < now { continue }
     if plan_after(want, robots, modem, cutoff, now) is some(slots) {
       return Choice { action: :call(want.robot), plan: slots }
@@ -507,7 +517,8 @@ pub fn choose(
   }
 
   cutoff = find_cutoff(robots, modem, now)
-  usual = usual_choice(robots, modem, cutoff, planned, searched_at, now)
+  usual = urgent_call(robots, modem, cutoff, now)
+    else usual_choice(robots, modem, cutoff, planned, searched_at, now)
   choice = last_call(usual, robots, modem, cutoff, now) else usual
   keep_to_plan(choice, order, robots, modem, cutoff, now) else choice
 }

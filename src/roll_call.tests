@@ -14,6 +14,7 @@ type Voyage {
   calls: Text = "",
   oversleep: Duration = 0s,     // Each wait lasts this much too long.
   false_range: Meters? = none,  // The modem gives this for the next reply.
+  urgent_count: Int = 0,
 }
 
 // Each robot is its timeout and its first range. They're named r0, r1 and so on.
@@ -189,7 +190,7 @@ test "however ranges come and go, no call goes out over a reply, and commands ge
   }
 
   // A call carries four of these commands, and a busy fleet makes one only when the robot is due.
-  _ = voyage.sail(1h + 1m * voyage.ship.robots[0].outbox.unconfirmed().size)
+  _ = voyage.sail(1h + 1m * voyage.ship.robots[0].outbox.size())
   if not answers.has(:lost) {
     expect voyage.surfaced() == [] and voyage.ship.robots.all(robot => not robot.is_lost)
   }
@@ -549,4 +550,131 @@ test "when there isn't time for everyone, a short timeout doesn't take the whole
   var voyage = Voyage.new([(25s, 4200)] + List.filled(14, (270s, 4200)))
   _ = voyage.sail(280s)
   expect voyage.surfaced().size == 1
+}
+
+fn Voyage.add_urgent(edit self, index: Int) {
+  @urgent_count += 1
+  _ = @ship.add_command("r{index}", "abort", :urgent(@urgent_count))
+}
+
+test "urgent commands get the next calls, in the order they were typed" {
+  var voyage = Voyage.new(List.filled(4, (10m, 500)))
+  _ = voyage.sail(1m)
+  for _ in 0..20 { _ = voyage.ship.add_command("r0", "goto 12 70") }
+  for index in [2, 3, 1, 2] { voyage.add_urgent(index) }
+  expect voyage.sail(30s).starts_with("2310")
+}
+
+test "an urgent command waits for its robot's first answer, and gets it the first call" {
+  var voyage = Voyage.new([(5m, 500), (10m, 500)])
+  voyage.add_urgent(1)
+  expect voyage.sail(15s) == "1" and voyage.sea.swimmers[1].obeyed == []
+  expect voyage.sail(30s) == "10" and voyage.sea.swimmers[1].obeyed == ["abort"]
+}
+
+test "an urgent call needn't leave room for a retry, as a call for a plain command must" {
+  var voyage = Voyage.new([(20s, 1000), (10m, 4000)])
+  for edit swimmer in voyage.sea.swimmers { swimmer.is_still = true }
+  _ = voyage.sail(1m)
+  _ = voyage.ship.add_command("r1", "up")
+  expect not voyage.sail(1m).contains("1")
+  voyage.add_urgent(1)
+  expect voyage.sail(1m).starts_with("1") and voyage.surfaced() == []
+  expect voyage.sea.swimmers[1].obeyed == ["abort", "up"]
+}
+
+test "an urgent command for a lost robot changes no search" (range: Range, rivals: Rivals) {
+  var plain = among_rivals(3m, range, rivals)
+  plain.sea.swimmers[0].is_deaf = true
+  while not plain.ship.robots[0].is_lost { _ = plain.sail(1s) }
+  var urgent = copy plain
+  urgent.add_urgent(0)
+  expect urgent.sail(10m) == plain.sail(10m)
+}
+
+// Lets the time pass while this robot always has an unsent urgent command.
+fn Voyage.sail_urgently(edit self, time: Duration, index: Int) -> Text {
+  end = @now + time
+  while @now < end {
+    if @ship.robots[index].outbox.unsent.is_empty() { @add_urgent(index) }
+    @step(end)
+  }
+
+  replace(edit @calls, "")
+}
+
+test "no flood of urgent commands makes anyone surface" (
+  robots: Robots,
+  targets: [u8; 4],
+  wakes_late: Bool,
+) {
+  var voyage = fleet_that_fits(robots)
+  if wakes_late { voyage.oversleep = 20ms }
+  for target in targets { _ = voyage.sail_urgently(8m, Int(target) % robots.size) }
+  expect voyage.surfaced() == []
+}
+
+test "urgent commands don't bunch up the long timeouts so that a short one is missed" (
+  short: Timeout,
+  long: Timeout,
+  count: u8,
+  range: Range,
+) {
+  others = 1 + Int(count) % 6
+  relaxed = List.filled(others, (20s * others + 55s + 1s * long, 4000))
+  var voyage = Voyage.new([(25s + 1s * (short % 60), 4000), (1h, range)] + relaxed)
+  _ = voyage.sail_urgently(1h, 1)
+  expect voyage.surfaced() == []
+}
+
+type Slack = Int where 0 <= it <= 1000  // In tenths of a second.
+
+// The strays never hear, and r0 has urgent commands for the last minutes before their deadlines.
+fn check_last_calls(crew: Crew, slack: Slack, staggers: [Stagger], wakes_late: Bool) {
+  timeout = 10s * (crew.size + 1) + 5s + 100ms * slack
+  var voyage = Voyage.new(
+    crew.map(range => (timeout, range)) + staggers.map(stagger => (15m + 20s * stagger, 0))
+  )
+  if wakes_late { voyage.oversleep = 20ms }
+  for edit swimmer in voyage.sea.swimmers[crew.size..] { swimmer.is_deaf = true }
+  _ = voyage.sail(10m)
+  owed = voyage.ship.robots.filter(robot => robot.is_lost and not robot.has_had_last_call)
+  calls = voyage.sail_urgently(7m, 0)
+  expect owed.all(robot => calls.contains("{robot.vehicle.address}"))
+  expect voyage.surfaced().size == staggers.size
+}
+
+test "no flood of urgent commands takes a last call" (
+  crew: Crew,
+  slack: Slack,
+  strays: Strays,
+  wakes_late: Bool,
+) {
+  check_last_calls(crew, slack, strays.map(stray => stray.0), wakes_late)
+}
+
+test "while an urgent command waits for last calls, no search takes the place of one" {
+  check_last_calls([0, 0, 3918], 0, [1, 2], wakes_late: false)
+  check_last_calls([3524], 142, [0, 1, 1], wakes_late: true)
+}
+
+test "urgent calls don't leave the last calls so little time that a late wake-up loses one" {
+  check_last_calls([99, 1314], 68, [3, 3, 0], wakes_late: true)
+  check_last_calls([1695, 354, 143], 154, [2, 2, 2], wakes_late: true)
+  check_last_calls([926, 490], 69, [0, 0, 2, 2], wakes_late: true)
+}
+
+test "an urgent call doesn't wait for a lost robot that fits in no gap" {
+  var voyage = Voyage.new([(17s, 100), (1h, 100), (12m, 1400)])
+  for edit swimmer in voyage.sea.swimmers[1..] { swimmer.is_still = true }
+  _ = voyage.sail(5m)
+
+  // r0 stops where it leaves time for a call out to 3,600 m. After three misses, r2's go farther.
+  voyage.sea.swimmers[2].is_deaf = true
+  voyage.sea.swimmers[0].start_range = 1000
+  voyage.sea.swimmers[0].is_still = true
+  _ = voyage.sail(5m)
+  expect voyage.ship.robots[2].is_lost and not voyage.ship.robots[2].has_had_last_call
+  voyage.add_urgent(1)
+  expect voyage.sail(20s).starts_with("1")
 }

@@ -1,0 +1,55 @@
+// A robot with an unsent urgent command gets the next call, if the others can wait for it.
+part of planner
+
+// Returns the line that the robot's earliest unsent urgent command was typed on, unless it's lost.
+fn urgent_line(robot: Robot) -> Int? {
+  if not robot.is_lost and robot.outbox.unsent.first()?.terms is some(:urgent(line)) {
+    line
+  } else {
+    none
+  }
+}
+
+fn is_any_urgent(robots: [Robot]) -> Bool { robots.any(robot => urgent_line(robot) is not none) }
+
+// No lost robot gives way to an urgent call, unless it's owed no last call or fits in no gap.
+fn Cutoff.for_urgent_call(self, robots: [Robot], modem: Modem, now: MonotonicTime) -> Cutoff {
+  not_owed = robots.filter(robot => robot.is_lost and not is_owed_last_call(robot, modem, now))
+  Cutoff { deadline: now, passed_over: @passed_over + not_owed.map(robot => robot.vehicle.address) }
+}
+
+// Whether a slight delay would break a plan that has a last call. That's asked only while an urgent
+// command is waiting, since urgent calls use up the time that would usually be left over.
+fn risks_a_last_call(slots: [Slot], robots: [Robot], modem: Modem) -> Bool {
+  if not is_any_urgent(robots) { return false }
+  if not robots.any(robot => robot.is_lost and slots.any(slot => slot.need == robot.need())) {
+    return false
+  }
+
+  // A delay may come between any two calls, so it counts against every deadline.
+  var hurried = List<Need>()
+  for Slot { need, .. } in slots {
+    if hurried.any(earlier => earlier.address == need.address) { continue }
+    hurried.push(Need {
+      ..need,
+      deadline: need.deadline - lateness,
+      surfaces_after: need.surfaces_after - lateness,
+    })
+  }
+
+  plan.follow(slots.map(slot => slot.need.address), hurried, modem, slots[0].start) is none
+}
+
+// Returns a call for the earliest urgent command whose call leaves a plan for the others.
+fn urgent_call(robots: [Robot], modem: Modem, cutoff: Cutoff, now: MonotonicTime) -> Choice? {
+  waiting =
+    positions(robots).filter_map(i => (try urgent_line(robots[i]), i)).sorted_by(each => each.0)
+  for (_, index) in waiting {
+    want = Want { robot: index, purpose: :urgent, since: now }
+    slots =
+      plan_after(want, robots, modem, cutoff.for_urgent_call(robots, modem, now), now) else continue
+    return Choice { action: :call(index), plan: slots }
+  }
+
+  none
+}
