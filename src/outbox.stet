@@ -206,7 +206,6 @@ pub fn Outbox.cancel_all(edit self) -> List<Withdrawal> {
 pub fn Outbox.expire(edit self, now: MonotonicTime) -> List<Withdrawal> {
   claim is_expired(now, old self, self)
 
-  if now < @next_expiry { return [] }
   expired = withdrawals(
     @sent.filter(each => each.entry.expires_at() <= now),
     @unsent.filter(entry => entry.expires_at() <= now),

@@ -156,6 +156,7 @@ pub fn RollCall.expire(edit self, now: MonotonicTime) -> List<Event> {
 
   var events = List<Event>()
   for edit robot in @robots {
+    if now < robot.outbox.next_expiry { continue }  // This runs for every line that's typed.
     news = robot.expire(now)
     events.append(events_of(robot, news))
   }

@@ -14,8 +14,9 @@ fn is_any_urgent(robots: [Robot]) -> Bool { robots.any(robot => urgent_line(robo
 
 // No lost robot gives way to an urgent call, unless it's owed no last call or fits in no gap.
 fn Cutoff.for_urgent_call(self, robots: [Robot], modem: Modem, now: MonotonicTime) -> Cutoff {
-  not_owed = robots.filter(robot => robot.is_lost and not is_owed_last_call(robot, modem, now))
-  Cutoff { deadline: now, passed_over: @passed_over + not_owed.map(robot => robot.vehicle.address) }
+  not_owed = positions(robots)
+    .filter(i => robots[i].is_lost and not is_owed_last_call(robots[i], modem, now))
+  Cutoff { deadline: now, passed_over: @passed_over + not_owed.map(i => robots[i].vehicle.address) }
 }
 
 // Whether a slight delay would break a plan that has a last call. That's asked only while an urgent
@@ -44,11 +45,12 @@ fn risks_a_last_call(slots: [Slot], robots: [Robot], modem: Modem) -> Bool {
 fn urgent_call(robots: [Robot], modem: Modem, cutoff: Cutoff, now: MonotonicTime) -> Choice? {
   waiting =
     positions(robots).filter_map(i => (try urgent_line(robots[i]), i)).sorted_by(each => each.0)
+  planned_for = cutoff.for_urgent_call(robots, modem, now)
   for (_, index) in waiting {
     want = Want { robot: index, purpose: :urgent, since: now }
-    slots =
-      plan_after(want, robots, modem, cutoff.for_urgent_call(robots, modem, now), now) else continue
-    return Choice { action: :call(index), plan: slots }
+    if plan_after(want, robots, modem, planned_for, now) is some(slots) {
+      return Choice { action: :call(index), plan: slots }
+    }
   }
 
   none

@@ -26,14 +26,14 @@ def fleet_of(timeouts, packet_bytes):
 
 
 @contextlib.contextmanager
-def voyage(name, fleet, silent=(), stdout=subprocess.PIPE):
+def voyage(name, fleet, silent=(), stdout=subprocess.PIPE, options=()):
     with open(f"{name}.json", "w") as file:
         json.dump(fleet, file)
     sea = Sea(fleet, silent, say=lambda _: None)
     with socket.create_server(("127.0.0.1", 0)) as listener:
         listener.settimeout(20)
         address = f"127.0.0.1:{listener.getsockname()[1]}"
-        command = [os.environ["PROGRAM"], f"{name}.json", "--modem", address]
+        command = [os.environ["PROGRAM"], f"{name}.json", "--modem", address, *options]
         ship = subprocess.Popen(command, stdin=subprocess.PIPE, stdout=stdout, text=True)
         try:
             threading.Thread(target=sea.serve, args=[listener.accept()[0]], daemon=True).start()
@@ -103,11 +103,31 @@ def the_largest_fleet_with_every_queue_full():
         assert output.count("\nr255 ") >= 1 and output.count("r255: never confirmed") == 1000
 
 
+def the_largest_fleet_with_every_command_withdrawn():
+    fleet = fleet_of([12] + [600] * 255, 32)
+    with open("withdrawn.log", "w") as log:
+        with voyage("withdrawn", fleet, stdout=log, options=["--expire-after", "9s"]) as (ship, sea):
+            for i in range(256):
+                ship.stdin.write(f"r{i} {'x' * 28}\n" * 999 + f"/urgent r{i} stop\n")
+                ship.stdin.write(f"/cancel r{i} {'all' if i % 2 else 1000}\n")
+            ship.stdin.write("/urgent r255 abort\n")
+            ship.stdin.flush()
+            typed_at = time.monotonic()
+            wait_until(lambda: len(sea.calls) >= 14 and time.monotonic() > typed_at + 15)
+            assert not sea.robots[0].has_surfaced() and sea.robots[255].obeyed == ["abort"]
+            stop(ship)
+    with open("withdrawn.log") as log:
+        output = log.read()
+    assert "r255: confirmed #1001 abort\n" in output and "never confirmed" not in output
+    assert "r254: expired #999 x" in output
+
+
 with ThreadPoolExecutor() as pool:
     tests = [
         commands_and_a_lost_robot,
         a_flood_of_commands_with_output_that_nobody_reads,
         the_largest_fleet_with_every_queue_full,
+        the_largest_fleet_with_every_command_withdrawn,
     ]
     for result in [pool.submit(test) for test in tests]:
         result.result()
