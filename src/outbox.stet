@@ -1,9 +1,9 @@
 // Keeps one robot's commands until the robot has answered a call that carried them, or until
 // they're withdrawn.
-import ./entry { Entry, Terms, Withdrawal }
+import ./entry { Entry, Terms, Withdrawal, is_past_its_time }
 import ./fleet { PacketBytes }
 import ./packet { Command, framed, longest_command, pack }
-import ./serials { Sent, Span }
+import ./serials { Sent }
 
 // This keeps a runaway script from using up the memory.
 pub const max_unconfirmed = 1000
@@ -17,7 +17,7 @@ pub type Outbox {
   pub readonly sent: List<Sent> = [],
   pub readonly unsent: List<Entry> = [],
   pub readonly last_number: Size = 0,
-  pub readonly next_expiry: MonotonicTime = MonotonicTime.distant_future(),  // None is sooner.
+  pub readonly next_expiry: MonotonicTime = MonotonicTime.distant_future(),  // Or later.
   // The latest call's number and first serial, and what it carried if it's still unanswered.
   pub readonly call: u8 = 0,
   pub readonly first_serial: Int = 1,
@@ -35,6 +35,27 @@ pub type Outbox {
   // What has been sent fits in a packet, so the next call can carry it all again.
   claim 3 + @sent.sum(each => 1 + each.entry.text.size) <= @limit
   claim @has_answered or @sent.is_empty()
+  // The latest call carried all of it, so its answer confirms all of it.
+  claim if @carried is some(entries) {
+    every each in @sent { entries.has(each.entry) }
+  }
+  claim every each in @sent { each.entry.expires_at() >= @next_expiry }
+  claim every entry in @unsent { entry.expires_at() >= @next_expiry }
+  // No other command has an unsent one's number, or the next to be given.
+  claim every each in @sent {
+    each.entry.number <= @last_number
+      and every entry in @unsent { entry.number != each.entry.number }
+  }
+  claim every j in 0..@unsent.size {
+    @unsent[j].number <= @last_number and every i in 0..j { @unsent[i].number != @unsent[j].number }
+  }
+  // The sent commands can always be given serials, and no two that the robot may remember look
+  // alike.
+  claim serials.can_be_resent(@sent)
+  claim 0 <= @oldest_serial <= @first_serial <= @next_serial <= @oldest_serial + 65_536
+  claim every each in @sent {
+    @first_serial <= each.batch.start and each.batch.end <= @next_serial
+  }
   // The urgent commands come first among the unsent.
   claim every j in 0..@unsent.size {
     every i in 0..j {
@@ -49,34 +70,58 @@ pub type Outbox {
     }
   }
 
-// A robot that has obeyed the commands with serials below `end`, once each and in order. The last
-// call that it heard carried those from `start` on. Serials wrap only in packets.
-pub spec data Listener { start: Int, end: Int }
+// A robot that has obeyed the commands with these numbers. The last call that it heard had the
+// serials from `start` up to `end`. They wrap only in packets.
+pub spec data Listener { start: Int, end: Int, obeyed: List<Int> }
 
 // README.md's rule for a robot: it obeys a command unless the last call had the same 16-bit number.
 spec fn obeys(robot: Listener, serial: Int) -> Bool {
+  claim if robot.start <= serial < robot.end { not result }
+
   every heard in robot.start..robot.end { heard % 65_536 != serial % 65_536 }
 }
 
-// The robot has obeyed every confirmed command, and none beyond those in the latest call.
+// The robot has obeyed nothing that's unsent, or yet to be typed. It remembers the serials of the
+// sent commands that it has obeyed, and of no others.
 pub spec fn is_in_step(robot: Listener, outbox: Outbox) -> Bool {
-  0 <= robot.start <= after_latest_call(outbox).start <= robot.end <= outbox.next_serial
-    and robot.end - robot.start < 32_768
+  outbox.oldest_serial <= robot.start <= robot.end <= outbox.next_serial
+    and every number in robot.obeyed { number <= outbox.last_number }
+    and every entry in outbox.unsent { not robot.obeyed.has(entry.number) }
+    and every each in outbox.sent {
+      if robot.obeyed.has(each.entry.number) {
+        robot.start <= each.batch.start and each.batch.end <= robot.end
+      } else {
+        robot.end <= each.batch.start
+      }
+    }
 }
 
-spec fn after_latest_call(outbox: Outbox) -> Listener {
-  Listener { start: outbox.next_serial - outbox.sent.size, end: outbox.next_serial }
-}
-
-// A robot that hears the latest call obeys just those of its commands that it hasn't obeyed yet,
-// and stays in step. The methods below keep it in step whatever calls and replies are lost.
-pub proof fn commands_are_obeyed_once_each(robot: Listener, outbox: Outbox) {
-  require is_in_step(robot, outbox)
-  claim every serial in after_latest_call(outbox).start..outbox.next_serial {
-    obeys(robot, serial) == (serial >= robot.end)
+// A robot that hears a new call obeys just those of its commands that it hasn't obeyed yet, which
+// follow those that it has. It stays in step, and the methods below keep it so whatever is lost.
+pub proof fn commands_are_obeyed_once_each(robot: Listener, outbox: Outbox, bytes: [u8]) {
+  require is_in_step(robot, outbox) and is_latest_packet(bytes, outbox)
+  claim every i, each in outbox.sent {
+    obeys(robot, outbox.first_serial + i) == not robot.obeyed.has(each.entry.number)
   }
 
-  claim is_in_step(after_latest_call(outbox), outbox)
+  claim every j, each in outbox.sent {
+    every i in 0..j {
+      robot.obeyed.has(outbox.sent[i].entry.number) or not robot.obeyed.has(each.entry.number)
+    }
+  }
+
+  claim is_in_step(
+    Listener {
+      start: outbox.first_serial,
+      end: outbox.first_serial + outbox.sent.size,
+      obeyed: robot.obeyed + outbox.sent.map(each => each.entry.number),
+    },
+    outbox,
+  )
+
+  prove every i, each in outbox.sent {
+    robot.obeyed.has(each.entry.number) == (robot.start <= outbox.first_serial + i < robot.end)
+  }
 }
 
 // Whether this is the packet of a call that the outbox has just made, as README.md lays it out.
@@ -87,9 +132,14 @@ pub spec fn is_latest_packet(bytes: [u8], outbox: Outbox) -> Bool {
     and outbox.carried is some(entries)
     and entries == outbox.queue()[..outbox.sent.size]
     and bytes[3..] == framed(entries.map(entry => entry.text))
+    and serials.fill_a_call(outbox.sent, outbox.first_serial)
 }
 
 pub spec fn Outbox.queue(self) -> [Entry] { @sent.map(each => each.entry) + @unsent }
+
+pub spec fn Outbox.is_current(self, now: MonotonicTime) -> Bool {
+  every entry in @queue() { not is_past_its_time(entry, now) }
+}
 
 // Whether a call would carry any command. None is sent until the robot has answered, or while it
 // may remember every serial.
@@ -205,11 +255,19 @@ pub fn Outbox.cancel_all(edit self) -> List<Withdrawal> {
 // Withdraws the commands whose time has passed.
 pub fn Outbox.expire(edit self, now: MonotonicTime) -> List<Withdrawal> {
   claim is_expired(now, old self, self)
+  claim every entry in (old self).queue() {
+    entry.expires_at() > now or result.any(gone => gone.entry == entry)
+  }
+
+  claim every gone in result {
+    gone.entry.expires_at() <= now and (gone.was_sent or (old @unsent).has(gone.entry))
+  }
 
   expired = withdrawals(
     @sent.filter(each => each.entry.expires_at() <= now),
     @unsent.filter(entry => entry.expires_at() <= now),
   )
+  proof serials.survives_expiry(@sent, now)
   @sent.retain(each => each.entry.expires_at() > now)
   @unsent.retain(entry => entry.expires_at() > now)
   @next_expiry = earliest_expiry(@sent, @unsent)
@@ -246,21 +304,19 @@ fn Outbox.joinable(self) -> Size {
 // Returns the packet for a new call, which carries the commands at the head of the queue.
 pub fn Outbox.next_packet(edit self) -> List<u8> {
   claim @queue() == (old self).queue() and @last_number == old @last_number
+  claim @sent.size >= old @sent.size
   claim @call == (old @call) +% 1 and is_latest_packet(result, self)
   claim (@sent.size != 0) == (old self).has_something_to_send()
 
   ready = @unconfirmed(@sent.size + @joinable())
   @call +%= 1
-  @first_serial = serials.first(@sent) else @next_serial
+  @first_serial = serials.first_of(@sent) else @next_serial
   packed = pack(@call, u16.wrap(@first_serial), ready.map(entry => entry.text), @limit)
 
   joined = packed.command_count - @sent.size
-  call = Span { start: @first_serial, end: @first_serial + packed.command_count }
-  batch = Span { start: @next_serial, end: @next_serial + joined }
-  @sent =
-    @sent.map(each => each.resent(call)) + @unsent[..joined].map(entry => Sent { entry, batch })
+  @sent = serials.after_call(@sent, @unsent[..joined], @first_serial)
   @unsent.remove_range(0, joined)
-  @next_serial = batch.end
+  @next_serial += joined
   @carried = copy ready[..packed.command_count]
   packed.bytes
 }
@@ -276,7 +332,9 @@ pub fn Outbox.confirm(edit self, call: u8) -> List<Entry>? {
   }
 
   // A robot that answers the latest call has heard it.
-  claim if result is not none { is_in_step(after_latest_call(old self), self) }
+  claim every robot: Listener {
+    if is_in_step(robot, old self) and robot.start == @first_serial { is_in_step(robot, self) }
+  }
 
   if call != @call { return none }
   confirmed = try @carried.take()

@@ -173,6 +173,14 @@ fn plan_after(
       }
   }
 
+  claim if result is some(slots) and want.purpose is :urgent {
+    spares_the_others(slots, want.robot, robots, modem, now) and every robot in robots {
+      if not robots[want.robot].is_lost and robot.is_lost and is_planned_for(robot, cutoff) {
+        slots.any(slot => slot.need == robot.need())
+      }
+    }
+  }
+
   claim if result is some(slots) { plan.is_workable(slots, modem, now) }
   claim if result is not none and robots[want.robot].is_lost and want.purpose is :search {
     has_room_for_retry(robots, modem, now + robots[want.robot].track.window(modem, now))
@@ -474,6 +482,8 @@ pub fn choose(
   searched_at: MonotonicTime,
   now: MonotonicTime,
 ) -> Choice {
+  proved require have_distinct_addresses(robots)
+
   // A lost robot is called only if, once that window closes, there's a plan for all the others.
   claim if result.action is :call(index) and robots[index].is_lost {
     result.plan is some(slots)
@@ -514,6 +524,29 @@ pub fn choose(
     } else if robot.is_lost {
       has_room_for_retry(robots, modem, now + robot.track.window(modem, now))
     }
+  }
+
+  // No call goes ahead of the usual one, whether it's urgent or a last call, without a plan for the
+  // robots that aren't lost. If there was time for everyone, that has the other last calls too.
+  claim if result.action
+      != usual_choice(
+        robots,
+        modem,
+        find_cutoff(robots, modem, now),
+        planned,
+        searched_at,
+        now,
+      ).action {
+    result.action is :call(index)
+      and result.plan is some(slots)
+      and spares_the_others(slots, index, robots, modem, now)
+      and every i, robot in robots {
+        if i != index
+            and is_owed_last_call(robot, modem, now)
+            and has_time_for_everyone(robots, modem, now) {
+          slots.any(slot => slot.need == robot.need())
+        }
+      }
   }
 
   cutoff = find_cutoff(robots, modem, now)

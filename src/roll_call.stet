@@ -1,5 +1,5 @@
 // The state of the channel and of every robot. It's told the time, and does no input or output.
-import ./entry { Terms }
+import ./entry { Terms, is_past_its_time }
 import ./fleet { Fleet, Meters, Modem }
 import ./outbox {
   BadLength, CannotCancel, Outbox, QueueFull, is_added, is_expired, is_latest_packet,
@@ -184,6 +184,8 @@ pub fn RollCall.advance(edit self, now: MonotonicTime) -> List<Event> {
 
   claim every i in 0..@robots.size { is_expired(now, (old @robots)[i].outbox, @robots[i].outbox) }
 
+  claim every robot in @robots { robot.outbox.is_current(now) }
+
   // No window is counted twice.
   claim @awaited == if now >= @reserved_until { none } else { old @awaited }
 
@@ -251,6 +253,16 @@ pub fn RollCall.next_step(edit self, now: MonotonicTime) -> Step {
     }
   }
 
+  // No call carries a command whose time has passed, if `advance` has just withdrawn those.
+  claim every i, was in old @robots {
+    if result is :transmit(call)
+        and call.address == was.vehicle.address
+        and was.outbox.is_current(now) {
+      @robots[i].outbox.carried is some(entries)
+        and every entry in entries { not is_past_its_time(entry, now) }
+    }
+  }
+
   // A search with no room for a retry uses up that robot's one last call, and reaches it in time.
   claim every i, was in old @robots {
     if result is :transmit(call)
@@ -270,8 +282,7 @@ pub fn RollCall.next_step(edit self, now: MonotonicTime) -> Step {
       robot.called_at == now
         and is_latest_packet(call.packet, robot.outbox)
         and robot.outbox.call == was.outbox.call +% 1
-        and (robot.outbox.sent.size != 0)
-          == (was.outbox.has_answered and not was.outbox.queue().is_empty())
+        and (robot.outbox.sent.size != 0) == was.outbox.has_something_to_send()
     } else {
       identical(@robots[i], was)
     }

@@ -14,6 +14,13 @@ fn is_any_urgent(robots: [Robot]) -> Bool { robots.any(robot => urgent_line(robo
 
 // No lost robot gives way to an urgent call, unless it's owed no last call or fits in no gap.
 fn Cutoff.for_urgent_call(self, robots: [Robot], modem: Modem, now: MonotonicTime) -> Cutoff {
+  proved require have_distinct_addresses(robots)
+  claim every robot in robots {
+    if is_owed_last_call(robot, modem, now) and not @passed_over.has(robot.vehicle.address) {
+      is_planned_for(robot, result)
+    }
+  }
+
   not_owed = positions(robots)
     .filter(i => robots[i].is_lost and not is_owed_last_call(robots[i], modem, now))
   Cutoff { deadline: now, passed_over: @passed_over + not_owed.map(i => robots[i].vehicle.address) }
@@ -43,6 +50,22 @@ fn risks_a_last_call(slots: [Slot], robots: [Robot], modem: Modem) -> Bool {
 
 // Returns a call for the earliest urgent command whose call leaves a plan for the others.
 fn urgent_call(robots: [Robot], modem: Modem, cutoff: Cutoff, now: MonotonicTime) -> Choice? {
+  proved require have_distinct_addresses(robots)
+  claim if result is some(choice) {
+    not choice.is_last_call
+      and choice.action is :call(index)
+      and index < robots.size
+      and not robots[index].is_lost
+      and choice.plan is some(slots)
+      and spares_the_others(slots, index, robots, modem, now)
+      and every robot in robots {
+        if is_owed_last_call(robot, modem, now)
+            and not cutoff.passed_over.has(robot.vehicle.address) {
+          slots.any(slot => slot.need == robot.need())
+        }
+      }
+  }
+
   waiting =
     positions(robots).filter_map(i => (try urgent_line(robots[i]), i)).sorted_by(each => each.0)
   planned_for = cutoff.for_urgent_call(robots, modem, now)
@@ -54,4 +77,25 @@ fn urgent_call(robots: [Robot], modem: Modem, cutoff: Cutoff, now: MonotonicTime
   }
 
   none
+}
+
+// After a call to `called` now, the plan calls every other robot that isn't lost by its deadline.
+spec fn spares_the_others(
+  slots: [Slot],
+  called: Size,
+  robots: [Robot],
+  modem: Modem,
+  now: MonotonicTime,
+) -> Bool {
+  called < robots.size
+    and plan.is_workable(slots, modem, now + robots[called].track.window(modem, now))
+    and every i, robot in robots {
+      i == called or robot.is_lost or slots.any(slot => slot.need == robot.need())
+    }
+}
+
+pub spec fn have_distinct_addresses(robots: [Robot]) -> Bool {
+  every i in 0..robots.size {
+    every j in 0..i { robots[i].vehicle.address != robots[j].vehicle.address }
+  }
 }
