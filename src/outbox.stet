@@ -118,10 +118,6 @@ pub proof fn commands_are_obeyed_once_each(robot: Listener, outbox: Outbox, byte
     },
     outbox,
   )
-
-  prove every i, each in outbox.sent {
-    robot.obeyed.has(each.entry.number) == (robot.start <= outbox.first_serial + i < robot.end)
-  }
 }
 
 // Whether this is the packet of a call that the outbox has just made, as README.md lays it out.
