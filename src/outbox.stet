@@ -63,6 +63,7 @@ pub type Outbox {
     }
   }
 
+  claim every method except [next_packet] { @first_serial == old @first_serial }
   claim every method except [confirm] { @has_answered == old @has_answered }
   claim every method except [confirm] {
     every robot: Listener {
@@ -178,6 +179,13 @@ pub fn Outbox.add(edit self, text: Str, terms: Terms = :lasting) -> Int {
   } else {
     identical(self, old self)
   }
+
+  claim identical(self, Outbox {
+    ..old self,
+    unsent: @unsent,
+    last_number: @last_number,
+    next_expiry: @next_expiry,
+  })
 
   max_bytes = longest_command(@limit)
   if not (1 <= text.size <= max_bytes) { fail BadLength { max_bytes } }
