@@ -7,7 +7,11 @@
   its calls take no new commands until it answers.
 - **Should a retry leave out a command with a time limit, to keep the way clear for an urgent one?** It
   doesn't, since a call carries all that it safely can. So after two or more unanswered calls, even an
-  urgent command may have to wait for an answer, as README.md describes. `/cancel ROBOT all` frees it.
+  urgent command may have to wait for an answer, as README.md describes. `/cancel ROBOT all`, typed
+  before it, avoids that.
+- **Should searches pause while an urgent command waits for its call?** They do, apart from last calls.
+  I took "searched for as before" to mean that a lost robot's own urgent commands change nothing. With
+  searches going on, floods of urgent commands cost a last call in 4% of tight voyages, against rule 9.
 
 ## Rules that must always hold
 1. The ship never transmits during a window reserved for a reply.

@@ -28,7 +28,36 @@ CONTACT AGE counts from the last call that the robot answered, and TIME LEFT is 
 WINDOW is how long a call to it would reserve the channel now.
 
 A robot may have at most 1,000 unconfirmed commands, counting those in a call that awaits its answer.
-More are refused, until a confirmation makes room.
+More are refused, until a confirmation or a withdrawal makes room.
+
+## Withdrawing, time limits and urgent commands
+A command is *sent* once any call has carried it. Its number is never reused. These lines can't be combined:
+
+| Line | What it does |
+|-|-|
+| `/cancel orca 3` | Withdraws #3, if it's unsent |
+| `/cancel orca all` | Withdraws all of orca's unconfirmed commands, sent or not |
+| `/within 90s orca dive 40` | Queues a command that expires after 90 s, sent or not |
+| `/urgent orca abort` | Queues a command behind orca's sent and urgent ones, and ahead of the rest. It never expires |
+
+`--expire-after 10m` gives every plain command a time limit. A limit is above 0, and at most 8760h. The
+table marks commands like `#4 (urgent) abort` and `#2 (45 s left) dive 40`.
+
+A sent command that's withdrawn or expires is logged with `(may have been obeyed)`. If the robot's
+latest call carried it and is then answered, it's logged as confirmed after all.
+
+A robot that isn't lost and has an unsent urgent command gets the next call, provided that the others'
+next calls, including last calls, can still meet their deadlines. That call needn't leave room for a
+retry. Between robots, the earliest typed goes first.
+
+A robot remembers only the numbers in the previous call that it heard. So while its calls go unanswered,
+a new command, even an urgent one, is held back wherever the robot could otherwise skip or repeat one:
+- Commands joined the packet in different calls, and one that joined later has expired while an earlier
+  one remains.
+- The later one is going to expire before both that earlier one and the new one.
+- 65,536 commands have been sent since the start of the last call that it answered.
+
+An answer ends the wait. In the first two cases, so does `/cancel orca all`, for what you type after it.
 
 ## The fleet file
 See fleet.example.json. Every field is required. Speeds are in m/s, with up to two decimal places.
@@ -59,8 +88,9 @@ believed. An answer with 0 counts in full. RANGE then shows `-`, and the robot's
 
 A call's packet has its number (one byte), the number of its first command (two bytes, high first),
 and then each command as a length byte and UTF-8 text. The commands' numbers count up, and wrap after
-65535. A robot obeys each command whose number wasn't in the previous call that it heard. It answers
-every call addressed to it, with a packet whose first byte is the call's number.
+65535. They needn't match those in the log, and a command's may change from one call to the next. A robot
+obeys each command whose number wasn't in the previous call that it heard. It answers every call
+addressed to it, with a packet whose first byte is the call's number.
 
 ## What's proved
 - **No call in a reserved window.** The modem gets only calls that the channel has been reserved for.
@@ -87,22 +117,31 @@ every call addressed to it, with a packet whose first byte is the call's number.
 - **A last call isn't given up** while the planner finds a plan for everyone. If it could be made now,
   with a plan for the others after it, then either it's made or the ship's plan still has it in time.
   That it's made late is only tested, and so is what happens when there's no plan for everyone.
+- **An urgent call leaves time for the others.** It's made only if there's then a plan in which every
+  other robot that isn't lost hears its next call by its deadline. If the planner found a plan for
+  everyone beforehand, this one has every last call that's still owed too. What happens to last calls
+  otherwise is only tested. So is that urgent calls are made, and in the order typed.
 - **A retry leaves time for the robots that answer.** A robot that missed its latest call is called only
   if there's then a plan for all those that didn't miss theirs and aren't lost, unless the planner
   found none for them anyway.
 - **A robot is lost only for good reason:** at its third miss in a row, or once its deadline has
   passed. A miss is counted only when the window of a call to it has closed with no answer taken, and
   at most once for each call.
-- **Commands are packed whole,** oldest first, and no packet exceeds `packet_bytes`. A command joins
-  the queue of the robot that it names. The `CALL` line that's written to the modem has that robot's
-  address, a packet from that queue, and the right number for its first command. A queue gives up just
-  the commands that its latest call carried, and only at that robot's answer with that call's number.
+- **Commands are packed whole,** in the queue's order, and no packet exceeds `packet_bytes`. A command
+  joins the queue of the robot that it names: at the end, or if it's urgent, just behind the sent and
+  urgent ones. The `CALL` line that's written to the modem has that robot's address, a packet from that
+  queue, and the right number for its first command. Apart from withdrawals, a queue gives up just the
+  commands that its latest call carried, and only at that robot's answer with that call's number.
   Reading what you type is only tested.
+- **No call carries a command that was withdrawn, or whose time had passed, when the call was chosen.**
+  A withdrawal takes no other command with it, and one that counts as unsent is never obeyed. Working
+  out a command's time from its line or the option, and the log's words and timing, are only tested.
 - **No robot has more than 1,000 unconfirmed commands.** A command is refused for want of room only if
   that robot has 1,000, and its name and length are right. A refusal changes no queue and uses no number.
-- **Commands are obeyed once each and in order,** whichever calls and replies are lost, and none is
-  confirmed before it's obeyed. This supposes that a robot follows the rule above, and that an answer
-  with the latest call's number is to that call. That commands get through at all is only tested.
+- **The remaining commands are obeyed once each and in the queue's order,** whichever calls and replies
+  are lost and whatever is withdrawn, and none is confirmed before it's obeyed. This supposes that a
+  robot follows the rule above, and that an answer with the latest call's number is to that call. That
+  commands get through at all is only tested, and so is that none is held back needlessly.
 - **The task that makes the calls never reads your input or writes the output,** so it can't be stuck
   on either. That the other tasks leave it enough time is only tested.
 
@@ -111,9 +150,10 @@ The rest is tested against a simulated sea, which checks every call for its size
 for starting in a reserved window, whose length it works out for itself. That covers generated fleets,
 lost calls and replies, robots that hear again just before their deadlines or can't reply, last calls in
 busy fleets, the table, restarts, and a modem that's slow, hangs up, sends noise, overstates ranges or
-can't measure them. test/voyages.py runs the built program in real time, with 256 robots whose queues
-are full, and with a constant flood of commands and output that nobody reads. It has never been tried
-with a real modem.
+can't measure them. It also covers floods of urgent commands, which must make nobody surface and cost
+no last call. test/voyages.py runs the built program in real time, with 256 robots whose queues are
+full, or are filled and then withdrawn, and with a constant flood of commands and output that nobody
+reads. It has never been tried with a real modem.
 
 The proofs don't rule out a crash. Indexes and arithmetic are checked as the program runs, and the
 fleet file's limits as it's read.
