@@ -1,17 +1,10 @@
 # Notes
 
 ## Open questions
-- **May a command wait for an answer after `/cancel ROBOT all`, once the packets' numbers run out?** It
-  does. If 65,536 commands have been sent since the start of the last call that a robot answered, it may
-  remember any number, and would skip a new command that was then confirmed. Rule 5 forbids that, so
-  its calls take no new commands until it answers.
-- **Should a retry leave out a command with a time limit, to keep the way clear for an urgent one?** It
-  doesn't, since a call carries all that it safely can. So after two or more unanswered calls, even an
-  urgent command may have to wait for an answer, as README.md describes. `/cancel ROBOT all`, typed
-  before it, avoids that.
-- **Should searches pause while an urgent command waits for its call?** They do, apart from last calls.
-  I took "searched for as before" to mean that a lost robot's own urgent commands change nothing. With
-  searches going on, floods of urgent commands cost a last call in 4% of tight voyages, against rule 9.
+- **May a requested call wait, though `/call` promises the next one?** It does, while it would displace a
+  call that a robot needs, since rules 3 and 6 outrank it. That includes any lost robot's last call, even
+  the requested robot's own. So a request for a lost robot whose window fits in no gap stands, with
+  nothing more in the log, until there is one.
 
 ## Rules that must always hold
 1. The ship never transmits during a window reserved for a reply.
@@ -30,6 +23,8 @@
 8. No call that's made after a command is withdrawn or its time has passed carries it. One that's
    reported without "may have been obeyed" is never obeyed.
 9. An urgent command never displaces a call that another robot needs to meet its deadline.
+10. The range that's reported for a request comes from a call made after I typed it.
+11. If I never type `/call`, every call is as it would be if there were no such line.
 
 ## Other rules
 - The program speaks README.md's line protocol, so a real modem needs an adapter, and the robots have
@@ -54,10 +49,10 @@
   has passed since its last call. One that isn't overdue yet has time for one more call set aside,
   however many it has missed.
 - A search has to leave room for one retry of a robot in contact, as well as for everyone's next call.
-  The one exception is a lost robot's last call, which it gets at most once for each deadline. That's
-  the call that's set aside for it. It's made once no other call can go first and still leave time
-  for it, with 0.5 s to spare in the plan. The ship doesn't idle to make it later. If the planner sees
-  no later gap, it goes out at once, even minutes before the deadline.
+  The exceptions are a requested call, and a lost robot's last call, which it gets at most once for each
+  deadline. That's the call that's set aside for it. It's made once no other call can go first and still
+  leave time for it, with 0.5 s to spare in the plan. The ship doesn't idle to make it later. If the
+  planner sees no later gap, it goes out at once, even minutes before the deadline.
 - When there isn't time for everyone, lost robots give way, and the one with the least time left is the
   first to be left out of the plan. It's still called whenever that costs the rest nothing. So a search
   for one lost robot can take the last call of another, when both don't fit. None gives way to one that
@@ -68,6 +63,11 @@
   or fits in no gap. If the earliest urgent command's call doesn't fit, a later one's may go first.
 - While a robot that isn't lost has an unsent urgent command, no time is spare. So the only searches
   are last calls, and the ship looks for plans that keep 0.5 s to spare around those.
+- A retry carries all that it safely can, even if an urgent command then has to wait for an answer.
+- `/call` gives any robot the next call, and the earliest request goes first. If its call doesn't fit, a
+  later one's may. Requests wait while a robot that isn't lost has an unsent urgent command.
+- A request is met by the next call that the ship chooses for that robot, for whatever reason. Exactly
+  one outcome is logged for it, after the usual lines, unless the program stops first.
 - Commands wait for a robot's first answer in this run, since it might take them for an earlier run's
   and skip them. So after a restart, a robot that hears but can't reply gets no `abort`.
 - A lost robot gets its commands that have no time limit whenever it's found, however old they are.
