@@ -25,6 +25,7 @@ pub shared port Ship = RollCall {
   hear,
   add_command,
   cancel,
+  request_call,
   expire,
   next_expiry,
   snapshot,

@@ -16,8 +16,8 @@ import ./roll_call { RollCall }
 
 // Keeps contact with underwater robots over one acoustic modem. On standard input, type a
 // robot's name and a command to send it one, or `status` for the table. You can also type
-// `/cancel ROBOT NUMBER`, `/cancel ROBOT all`, `/within DURATION ROBOT COMMAND` or
-// `/urgent ROBOT COMMAND`.
+// `/cancel ROBOT NUMBER`, `/cancel ROBOT all`, `/within DURATION ROBOT COMMAND`,
+// `/urgent ROBOT COMMAND` or `/call ROBOT`.
 data Options {
   fleet: cli.File,               // a JSON file that describes the modem and the robots
   modem: settings.Peer,          // where the modem listens

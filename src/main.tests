@@ -441,7 +441,7 @@ test "an unsent command is withdrawn by its number, and a sent one only with all
       `"/cancel squid 2": that robot has no such unconfirmed command`,
       `"/cancel whale all": no robot has that name`,
       `"/stop": expected /cancel ROBOT NUMBER, /cancel ROBOT all, `
-        + "/within DURATION ROBOT COMMAND or /urgent ROBOT COMMAND",
+        + "/within DURATION ROBOT COMMAND, /urgent ROBOT COMMAND or /call ROBOT",
     ]
     expect Ocean.swimmers()[2].obeyed == ["up", "left", "abort"]
   })
@@ -544,6 +544,45 @@ test "a command expires on time while the modem holds a call" with scenarios {
   })
 }
 
+test "a request is no command, and stands while the modem is down" with scenarios {
+  scenarios.run(main, autostart: false, files: [("fleet.json", example)], () => {
+    ship = start_command(arguments)
+    ship.type_text("/call squid\nstatus\n/cancel squid all\n/call whale\n/call\n/call squid now\n")
+    wait(1s)
+    expect last_row(ship, "squid") == "squid unheard - - - - 9.2 s -"
+    wait(1m)
+    ship.type_text("/call squid\nsquid up\n")
+    wait(1s)
+    expect logged(ship, "squid: ")
+      == ["call requested", "nothing to withdraw", "call already requested", "queued #1 up"]
+    forms = "expected /cancel ROBOT NUMBER, /cancel ROBOT all, /within DURATION ROBOT COMMAND, "
+      + "/urgent ROBOT COMMAND or /call ROBOT"
+    expect logged(ship, "REFUSED ") == [
+      `"/call whale": no robot has that name`,
+      `"/call": ` + forms,
+      `"/call squid now": ` + forms,
+    ]
+  })
+}
+
+test "a request has one outcome, from a call that's made after it" with scenarios {
+  (can_hear, is_measured, outcome) = each(
+    (true, true, "answered the requested call at 3000 m"),
+    (true, false, "answered the requested call, range unknown"),
+    (false, true, "no reply to the requested call"),
+  )
+  sail(example, [1500, 2000, 3000], are_still: true, ship => {
+    expect becomes_true(1m, () => Ocean.swimmers()[2].calls == 1)
+    Ocean.set_hearing(2, can_hear)
+    Ocean.set_measured(2, is_measured)
+    ship.type_text("/call squid\n")
+    wait(5m)
+    news = logged(ship, "squid: ")
+    expect news[..2] == ["call requested", "in contact at 3000 m"]
+    expect news[2..].filter(line => line.contains("requested")) == [outcome]
+  })
+}
+
 test "calls go on when the output is closed" with scenarios {
   at_sea(ship => {
     ship.close_output()
@@ -598,11 +637,21 @@ test "a bad start is refused before any command is taken, and names what's wrong
     (no_range, "{arguments} --expire-after 8760h", "max_range"),
     (no_range, "{arguments} --expire-after 1h30m --status-every 10s", "max_range"),
     (busy_fleet.replace("orca", "/cancel"), arguments, "name"),
+    (busy_fleet, "{arguments} --call squid", "--call"),
+    (busy_fleet.replace("orca", "/call"), arguments, "name"),
+    (busy_fleet.replace("orca", "manta"), arguments, "same name"),
+    (busy_fleet.replace("orca", "call").replace(": 2,", ": 1,"), arguments, "same address"),
   )
   scenarios.run(main, autostart: false, files: [("fleet.json", fleet)], () => {
     refused = run_command(
       options,
-      input: each("orca dive 40\n", "/urgent orca abort\n", "/cancel orca all\n"),
+      input: each(
+        "orca dive 40\n",
+        "/urgent orca abort\n",
+        "/cancel orca all\n",
+        "/call squid\n",
+        "/call call\n",
+      ),
     )
     expect refused.exit_code == 2 and refused.stdout == "" and refused.stderr.contains(name)
   })

@@ -22,9 +22,10 @@ type Request =
   | within(TimeLimit, robot: Str, text: Str)
   | urgent(robot: Str, text: Str)
   | cancel(robot: Str, Selection)
+  | call(robot: Str)
 
 const expected_forms = "expected /cancel ROBOT NUMBER, /cancel ROBOT all, "
-  + "/within DURATION ROBOT COMMAND or /urgent ROBOT COMMAND"
+  + "/within DURATION ROBOT COMMAND, /urgent ROBOT COMMAND or /call ROBOT"
 
 table Mistake | message: Str {
   not_text    | "it has a control character, or isn't UTF-8"
@@ -56,6 +57,10 @@ fn parse_form(text: Str) -> Request {
     ("/urgent", rest) => {
       (robot, command) = parse_robot(rest)
       :urgent(robot, command)
+    }
+    ("/call", robot) => {
+      if robot.is_empty() or robot.starts_with("/") or robot.has(' ') { fail Mistake.bad_form }
+      :call(robot)
     }
     else => fail Mistake.bad_form
   }
@@ -120,6 +125,10 @@ fn obey(line: [u8], line_number: Int, expire_after: TimeLimit?) {
     :within(limit, robot, text) => queue_command(robot, text, :until(now + limit))
     :urgent(robot, text) => queue_command(robot, text, :urgent(line_number))
     :cancel(robot, selection) => caller.log_events(Ship.cancel(robot, selection))
+    :call(robot) => {
+      caller.log_events([Ship.request_call(robot, line_number)])
+      caller.has_work.wake_all()
+    }
   }
 }
 
@@ -173,6 +182,7 @@ expect parse([0xff, '\n']) fails :not_text
 expect parse(" /cancel  orca  3 \n") == :cancel("orca", :one(3))
 expect parse("/cancel orca all\n") == :cancel("orca", :all)
 expect parse("/urgent orca abort\n") == :urgent("orca", "abort")
+expect parse(" /call  squid \r\n") == :call("squid") and parse("/call call\n") == :call("call")
 expect parse("/within  1h30m  orca  dive  40\n") == :within(90m, "orca", "dive  40")
 expect parse("/within 8760h orca /up\n") == :within(8760h, "orca", "/up")
 expect parse("/within {each("0s", "-1s", "90", "8760h1s", "soon")} orca up\n") fails :bad_limit
@@ -194,6 +204,10 @@ test "any other line that begins with a slash is refused" {
     "/within 90s orca",
     "/within 90s /urgent orca up",
     "/within /urgent orca up",
+    "/call",
+    "/call squid now",
+    "/call /urgent",
+    "/urgent /call squid",
   )
   expect parse("{line}\n") fails :bad_form
 }

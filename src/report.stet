@@ -24,6 +24,11 @@ pub fn event_line(event: Event) -> Text {
     :withdrawn(withdrawal) => "withdrawn {describe(withdrawal)}"
     :expired(withdrawal) => "expired {describe(withdrawal)}"
     :nothing_to_withdraw => "nothing to withdraw"
+    :call_requested => "call requested"
+    :already_requested => "call already requested"
+    :request_answered(some(range)) => "answered the requested call at {range} m"
+    :request_answered(none) => "answered the requested call, range unknown"
+    :request_missed => "no reply to the requested call"
   }
 
   "{event.robot}: {news}"

@@ -21,6 +21,10 @@ pub type News =
   | withdrawn(Withdrawal)
   | expired(Withdrawal)
   | nothing_to_withdraw
+  | call_requested
+  | already_requested
+  | request_answered(range: Meters?)
+  | request_missed
 
 // Which of a robot's commands to cancel.
 pub type Selection = one(number: Int) | all
@@ -33,6 +37,10 @@ pub type Robot {
   pub readonly called_at: MonotonicTime? = none,
   pub readonly is_lost: Bool = false,
   pub readonly has_had_last_call: Bool = false,  // For this deadline.
+  // The line that a call was requested on, until the next call meets that request.
+  pub readonly request_line: Int? = none,
+  // Whether the latest call met a request, and its outcome has yet to be reported.
+  pub readonly owes_outcome: Bool = false,
 }
   claim if @outbox.carried is not none { @called_at is not none }
 
@@ -80,12 +88,20 @@ pub fn Robot.expire(edit self, now: MonotonicTime) -> List<News> {
   @outbox.expire(now).map(withdrawal => News.expired(withdrawal))
 }
 
+// A request that's still standing keeps its place.
+pub fn Robot.request_call(edit self, line: Int) -> News {
+  if @request_line is not none { return :already_requested }
+  @request_line = line
+  :call_requested
+}
+
 // Returns the packet for a call that begins now.
 pub fn Robot.call(edit self, now: MonotonicTime) -> List<u8> {
   // Only an answer shows that the robot has heard the ship.
   claim @deadline == old @deadline
 
   @called_at = now
+  @owes_outcome = @request_line.take() is not none
   @outbox.next_packet()
 }
 
@@ -95,9 +111,15 @@ pub fn Robot.note_last_call(edit self) { @has_had_last_call = true }
 pub fn Robot.close_window(edit self) -> List<News> {
   if @outbox.carried is none { return [] }
   @track.misses += 1
-  if @is_lost { return [] }
-  @is_lost = @track.misses >= max_attempts
-  if @is_lost { [:missed(@track.misses), :lost] } else { [:missed(@track.misses)] }
+  var news = List<News>()
+  if not @is_lost {
+    news.push(:missed(@track.misses))
+    @is_lost = @track.misses >= max_attempts
+    if @is_lost { news.push(:lost) }
+  }
+
+  if replace(edit @owes_outcome, false) { news.push(:request_missed) }
+  news
 }
 
 // A robot whose deadline has passed is lost too, so that chasing it can't make the others late.
@@ -129,6 +151,7 @@ pub fn Robot.hear(
   if not is_possible { news.push(:impossible_range(reported)) }
   if @is_lost or @track.fix is none { news.push(:found(range)) }
   for entry in entries { news.push(:confirmed(entry.number, entry.text)) }
+  if replace(edit @owes_outcome, false) { news.push(:request_answered(range)) }
   @track = Track { speed: @track.speed, fix: Fix { range, at: began } }
   @deadline = began + @vehicle.surfaces_after
   @is_lost = false

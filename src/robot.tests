@@ -72,3 +72,47 @@ test "an answer with a range of 0 counts in full but gives no range, and one of 
   expect robot.track.fix == Fix { range: believed, at: start + 70s }
   expect robot.deadline == start + 130s and not robot.is_lost
 }
+
+test "a request is met by the next call, and not by one that's under way" {
+  start = Clock.monotonic()
+  var robot = orca(start)
+  under_way = robot.call(start)[0]
+  expect robot.request_call(1) == :call_requested and robot.request_call(2) == :already_requested
+  expect robot.hear(under_way, 900, modem, start + 5s) == [:found(900)]
+  expect robot.close_window() == [] and robot.request_line == 1
+
+  requested = robot.call(start + 10s)[0]
+  expect robot.request_call(3) == :call_requested
+  expect robot.hear(under_way, 900, modem, start + 11s) == []
+  expect robot.hear(requested, 950, modem, start + 15s) == [:request_answered(950)]
+  expect robot.hear(requested, 950, modem, start + 16s) == [] and robot.close_window() == []
+  expect robot.hear(robot.call(start + 20s)[0], 990, modem, start + 25s) == [:request_answered(990)]
+  expect robot.hear(robot.call(start + 30s)[0], 999, modem, start + 35s) == []
+}
+
+test "a requested call that gives no range doesn't report the one before" {
+  start = Clock.monotonic()
+  var robot = orca(start)
+  _ = robot.hear(robot.call(start)[0], 900, modem, start + 5s)
+  _ = robot.request_call(1)
+  expect robot.hear(robot.call(start + 10s)[0], each(0, 65_535), modem, start + 15s).last()
+    == :request_answered(none)
+}
+
+test "a requested call counts as a miss, and a late answer gives it no second outcome" {
+  start = Clock.monotonic()
+  var robot = orca(start), news = List<List<News>>()
+  for line in 0..4 {
+    _ = robot.request_call(line)
+    _ = robot.call(start)
+    news.push(robot.close_window())
+  }
+
+  expect news == [
+    [:missed(1), :request_missed],
+    [:missed(2), :request_missed],
+    [:missed(3), :lost, :request_missed],
+    [:request_missed],
+  ]
+  expect robot.hear(4, 900, modem, start + 15s) == [:found(900)]
+}

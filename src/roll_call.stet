@@ -449,4 +449,10 @@ pub fn RollCall.cancel(edit self, name: Str, selection: Selection) -> List<Event
   events_of(@robots[index], news)
 }
 
+// Asks for a call to the robot with this name. `line` settles which request goes first.
+pub fn RollCall.request_call(edit self, name: Str, line: Int) -> Event fails NoSuchRobot {
+  index = @robots.find_where(robot => robot.vehicle.name == name) else fail NoSuchRobot {}
+  Event { robot: name, news: @robots[index].request_call(line) }
+}
+
 pub fn RollCall.snapshot(self) -> RollCall { self }
