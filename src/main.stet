@@ -62,7 +62,7 @@ fn work(options: Options) -> u8 {
   _ = tasks.all(
     () => caller.keep_contact(options.modem),
     () => show_status_every(options.status_every),
-    () => operator.take_requests(options.expire_after),
+    () => operator.take_lines(options.expire_after),
     expiry.keep_watch,
     write_output,
   )

@@ -15,7 +15,7 @@ import ./roll_call { NoSuchRobot }
 // This is far more than a robot's name and the longest command.
 const max_line_bytes = 1 << 16
 
-type Request =
+type Line =
   | nothing
   | status
   | command(robot: Str, text: Str)
@@ -42,7 +42,7 @@ fn first_word(text: Str) -> (Str, Str) {
 }
 
 // Reads a line that begins with a slash.
-fn parse_form(text: Str) -> Request {
+fn parse_form(text: Str) -> Line {
   match first_word(text) {
     ("/cancel", rest) => {
       (robot, selection) = parse_robot(rest)
@@ -82,7 +82,7 @@ fn parse_selection(text: Str) -> Selection {
 
 // Reads a line that still has its ending. Without one it may be half a command, such as "dive 4"
 // for "dive 40".
-fn parse(line: [u8]) -> Request {
+fn parse(line: [u8]) -> Line {
   if not line.ends_with("\n") { fail Mistake.cut_off }
   text = (line.utf8() else fail Mistake.not_text).trim()
   if text.chars.any(c => c.is_unsafe_to_print()) { fail Mistake.not_text }
@@ -147,9 +147,9 @@ fn obey_or_refuse(line: [u8], line_number: Int, expire_after: TimeLimit?) {
   }
 }
 
-// Takes requests until the input ends or the task is canceled. `expire_after` is the time limit for
+// Takes lines until the input ends or the task is canceled. `expire_after` is the time limit for
 // plain commands.
-pub fn take_requests(expire_after: TimeLimit?) {
+pub fn take_lines(expire_after: TimeLimit?) {
   var lines = streams.LineReader.new(max_line_bytes)
 
   // Yielding keeps a flood of lines from holding up a call.
