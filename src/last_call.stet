@@ -1,9 +1,18 @@
 // Plans set a call aside for each lost robot. Once that can be put off no longer, it's made as the
-// robot's last call, which is the only search that needn't leave room for a retry.
+// robot's last call, which needn't leave room for a retry as other searches must.
 part of planner
 
 // The ship may act this much later than it planned to.
 const lateness = 500ms
+
+// Brings a robot's deadlines forward, to allow for that.
+fn hurry(need: Need) -> Need {
+  Need {
+    ..need,
+    deadline: need.deadline - lateness,
+    surfaces_after: need.surfaces_after - lateness,
+  }
+}
 
 fn positions(robots: [Robot]) -> List<Size> { List.filled_by(robots.size, i => i) }
 

@@ -565,6 +565,21 @@ test "a request is no command, and stands while the modem is down" with scenario
   })
 }
 
+test "on an idle channel, a robot that isn't due is called within a second of a request"
+    with scenarios {
+  sail(example, [1500, 2000, 3000], are_still: true, ship => {
+    wait(1m)
+    expect becomes_true(1m, () => Ocean.swimmers()[0].calls == 3)
+    wait(6s)
+    ship.type_text("/call squid\n")
+    wait(1s)
+    expect Ocean.swimmers()[2].calls == 2
+    wait(10s)
+    expect logged(ship, "squid: ")
+      == ["in contact at 3000 m", "call requested", "answered the requested call at 3000 m"]
+  })
+}
+
 test "a request has one outcome, from a call that's made after it" with scenarios {
   (can_hear, is_measured, outcome) = each(
     (true, true, "answered the requested call at 3000 m"),

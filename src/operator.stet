@@ -110,6 +110,12 @@ fn queue_command(robot: Str, text: Str, terms: Terms) {
   if terms is :until(_) { expiry.has_new_limit.wake_all() }
 }
 
+fn request_call(robot: Str, line_number: Int) {
+  event = Ship.request_call(robot, line_number)
+  caller.log_events([event])
+  if event.news is :call_requested { caller.has_work.wake_all() }
+}
+
 fn obey(line: [u8], line_number: Int, expire_after: TimeLimit?) {
   // A command whose time has just passed mustn't take up room, or be there to cancel.
   now = Clock.monotonic()
@@ -125,10 +131,7 @@ fn obey(line: [u8], line_number: Int, expire_after: TimeLimit?) {
     :within(limit, robot, text) => queue_command(robot, text, :until(now + limit))
     :urgent(robot, text) => queue_command(robot, text, :urgent(line_number))
     :cancel(robot, selection) => caller.log_events(Ship.cancel(robot, selection))
-    :call(robot) => {
-      caller.log_events([Ship.request_call(robot, line_number)])
-      caller.has_work.wake_all()
-    }
+    :call(robot) => request_call(robot, line_number)
   }
 }
 

@@ -1,6 +1,6 @@
 // Chooses what to do with a free channel. A call is made when it's wanted, provided that there's
 // then still a plan for calling everyone in time. That includes a lost robot, until its deadline.
-part last_call, urgent_call
+part last_call, requested_call, urgent_call
 
 import ./fleet { Modem }
 import ./plan { Need, Slot }
@@ -18,7 +18,7 @@ pub data Choice {
   is_last_call: Bool = false,
 }
 
-type Purpose = contact | commands | urgent | search | last_call
+type Purpose = contact | commands | urgent | request | search | last_call
 
 data Want { robot: Size, purpose: Purpose, since: MonotonicTime }
 
@@ -195,7 +195,12 @@ fn plan_after(
     if in_contact == needs { return with_retry }
   }
 
-  slots = try plan.find(needs, modem, end)
+  slots = if want.purpose is :request {
+    try careful_plan(want, needs, robots, modem, cutoff, now)
+  } else {
+    try plan.find(needs, modem, end)
+  }
+
   if want.purpose is not :last_call and risks_a_last_call(slots, robots, modem) {
     none
   } else {
@@ -325,7 +330,7 @@ fn choose_without_time_for_all(
     else last_resort(answering, planned, robots, now)
 }
 
-// Chooses as if there were no last calls, when no urgent call can be made.
+// Chooses as if there were no last calls, when no urgent or requested call can be made.
 fn usual_choice(
   robots: [Robot],
   modem: Modem,
@@ -551,6 +556,7 @@ pub fn choose(
 
   cutoff = find_cutoff(robots, modem, now)
   usual = urgent_call(robots, modem, cutoff, now)
+    else requested_call(robots, modem, cutoff, now)
     else usual_choice(robots, modem, cutoff, planned, searched_at, now)
   choice = last_call(usual, robots, modem, cutoff, now) else usual
   keep_to_plan(choice, order, robots, modem, cutoff, now) else choice

@@ -14,7 +14,7 @@ type Voyage {
   calls: Text = "",
   oversleep: Duration = 0s,     // Each wait lasts this much too long.
   false_range: Meters? = none,  // The modem gives this for the next reply.
-  urgent_count: Int = 0,
+  lines_typed: Int = 0,
 }
 
 // Each robot is its timeout and its first range. They're named r0, r1 and so on.
@@ -553,8 +553,8 @@ test "when there isn't time for everyone, a short timeout doesn't take the whole
 }
 
 fn Voyage.add_urgent(edit self, index: Int) {
-  @urgent_count += 1
-  _ = @ship.add_command("r{index}", "abort", :urgent(@urgent_count))
+  @lines_typed += 1
+  _ = @ship.add_command("r{index}", "abort", :urgent(@lines_typed))
 }
 
 test "urgent commands get the next calls, in the order they were typed" {
@@ -677,4 +677,147 @@ test "an urgent call doesn't wait for a lost robot that fits in no gap" {
   expect voyage.ship.robots[2].is_lost and not voyage.ship.robots[2].has_had_last_call
   voyage.add_urgent(1)
   expect voyage.sail(20s).starts_with("1")
+}
+
+fn Voyage.request(edit self, index: Int) {
+  @lines_typed += 1
+  _ = @ship.request_call("r{index}", @lines_typed)
+}
+
+test "requests get the next calls, the earliest first, and after urgent commands" {
+  var voyage = Voyage.new(List.filled(5, (10m, 500)))
+  _ = voyage.sail(1m)
+  _ = voyage.ship.add_command("r0", "up")
+  for index in [3, 1, 2, 3] { voyage.request(index) }
+  voyage.add_urgent(4)
+  expect voyage.sail(2m) == "43120"
+}
+
+test "one call serves for a robot's request and its commands" {
+  var voyage = Voyage.new(List.filled(2, (10m, 500)))
+  _ = voyage.sail(1m)
+  for index in [0, 1] { voyage.request(index) }
+  _ = voyage.ship.add_command("r0", "up")
+  voyage.add_urgent(1)
+  expect voyage.sail(2m) == "10"
+  expect voyage.sea.swimmers.map(swimmer => swimmer.obeyed) == [["up"], ["abort"]]
+}
+
+test "a request gets the next call, whether its robot is unheard, retrying, lost or overdue" {
+  (time, misses, is_lost) = each((0s, 0, false), (35s, 1, false), (100s, 3, true), (11m, 20, true))
+  var voyage = Voyage.new([(8m, 500), (9m, 500), (10m, 500)])
+  for edit swimmer in voyage.sea.swimmers { swimmer.is_deaf = true }
+  _ = voyage.sail(time)
+
+  // The others' turns would come first.
+  while time > 0s and not voyage.sail(1s).contains("2") {}
+  robot = voyage.ship.robots[2]
+  expect robot.track.misses >= misses and robot.is_lost == is_lost
+  voyage.request(2)
+  expect voyage.sail(11s).starts_with("2")
+}
+
+// r0 has to be called so often that there's no search for r1, which is lost.
+fn busy_voyage() -> Voyage {
+  var voyage = Voyage.new([(20s, 1000), (5m, 2000), (1h, 100)])
+  for edit swimmer in voyage.sea.swimmers { swimmer.is_still = true }
+  _ = voyage.sail(1m)
+  voyage.sea.swimmers[1].is_deaf = true
+  while not voyage.ship.robots[1].is_lost { _ = voyage.sail(1s) }
+  voyage
+}
+
+test "a requested call needn't leave room for a retry, and doesn't use up the last call" {
+  var voyage = busy_voyage()
+  expect not voyage.sail(30s).contains("1")
+  voyage.request(1)
+  expect voyage.sail(12s).count("1") == 1 and not voyage.ship.robots[1].has_had_last_call
+  expect voyage.calls_in_final(12s, 1) == 1 and voyage.surfaced() == []
+}
+
+test "a request doesn't bring a last call forward" {
+  var voyage = busy_voyage()
+  _ = voyage.sail(voyage.ship.robots[1].deadline - voyage.now - 12s - 1s * each(0..25))
+  voyage.request(1)
+  expect voyage.calls_in_final(12s, 1) == 1 and voyage.surfaced() == []
+}
+
+test "a request that fits in no gap stands, and holds up no other call" {
+  var plain = Voyage.new([(15s, 100), (1h, 100), (12m, 100)])
+  for edit swimmer in plain.sea.swimmers[1..] { swimmer.is_still = true }
+  _ = plain.sail(5m)
+
+  // r0 stops where it leaves no time for a call to the edge of the modem's range.
+  plain.sea.swimmers[0].start_range = 1000
+  plain.sea.swimmers[0].is_still = true
+  plain.sea.swimmers[2].is_deaf = true
+  _ = plain.sail(20m)
+  var requested = copy plain
+  requested.request(2)
+  expect requested.sail(10m) == plain.sail(10m) and requested.ship.robots[2].request_line == 1
+}
+
+test "a request for an overdue robot doesn't wait for a lost one that fits in no gap" {
+  var voyage = Voyage.new([(17s, 100), (4m, 100), (1h, 1550)])
+  for edit swimmer in voyage.sea.swimmers[1..] { swimmer.is_still = true }
+  _ = voyage.sail(5m)
+
+  // r0 stops where it leaves time for a call out to 3,600 m. r2's go farther, and r1's don't.
+  voyage.sea.swimmers[0].start_range = 1000
+  voyage.sea.swimmers[0].is_still = true
+  for edit swimmer in voyage.sea.swimmers[1..] { swimmer.is_deaf = true }
+  for _ in 0..3 {
+    voyage.request(2)
+    _ = voyage.sail(20s)
+  }
+
+  _ = voyage.sail(4m)
+  expect voyage.ship.robots[2].is_lost and not voyage.ship.robots[2].has_had_last_call
+  expect voyage.ship.robots[1].deadline < voyage.now
+  for index in [2, 1] { voyage.request(index) }
+  calls = voyage.sail(15s)
+  expect calls.contains("1") and not calls.contains("2")
+}
+
+// Lets the time pass while a call to each of these robots is requested again and again.
+fn Voyage.sail_requesting(edit self, time: Duration, indexes: [Int]) -> Text {
+  end = @now + time
+  while @now < end {
+    for index in indexes { @request(index) }
+    @step(end)
+  }
+
+  replace(edit @calls, "")
+}
+
+test "no flood of requests makes anyone surface, even if it's for robots that are dead" (
+  robots: Robots,
+  dead: List<Bool>,
+  targets: [(u8, u8); 4],
+  wakes_late: Bool,
+) {
+  var voyage = fleet_that_fits(robots)
+  if wakes_late { voyage.oversleep = 20ms }
+  _ = voyage.sail(5m)
+  for i, edit swimmer in voyage.sea.swimmers { swimmer.is_deaf = dead.get(i) == true }
+  for (a, b) in targets {
+    _ = voyage.sail_requesting(8m, [Int(a) % robots.size, Int(b) % robots.size])
+  }
+
+  expect voyage.sea.swimmers.all(swimmer => swimmer.is_deaf or not swimmer.has_surfaced(voyage.now))
+}
+
+test "a request is met within a round, if a round has time for one search" (
+  crew: Crew,
+  slack: Slack,
+  is_lost: Bool,
+  after: Timeout,
+) {
+  round = 10s * (crew.size + 1)
+  var voyage = Voyage.new(crew.map(range => (round + 5s + 100ms * slack, range)) + [(10h, 100)])
+  voyage.sea.swimmers[crew.size].is_deaf = is_lost
+  for _ in 0..200 { _ = voyage.ship.add_command("r0", "goto 12 70") }
+  _ = voyage.sail(5m + 1s * after)
+  voyage.request(crew.size)
+  expect voyage.sail(round + 1s).contains("{crew.size}")
 }

@@ -38,11 +38,7 @@ fn risks_a_last_call(slots: [Slot], robots: [Robot], modem: Modem) -> Bool {
   var hurried = List<Need>()
   for Slot { need, .. } in slots {
     if hurried.any(earlier => earlier.address == need.address) { continue }
-    hurried.push(Need {
-      ..need,
-      deadline: need.deadline - lateness,
-      surfaces_after: need.surfaces_after - lateness,
-    })
+    hurried.push(hurry(need))
   }
 
   plan.follow(slots.map(slot => slot.need.address), hurried, modem, slots[0].start) is none

@@ -1,0 +1,51 @@
+// A robot that the operator has asked for gets the next call, if nobody needs that time.
+part of planner
+
+// Returns what a lost robot will need, supposing that it misses one more call.
+fn need_after_miss(robot: Robot) -> Need {
+  var need = robot.need()
+  need.track.misses += 1
+  need
+}
+
+// Returns a plan for `others` after a call that's made now. Requests use up the time that would
+// usually be left over, so the plan keeps some to spare. It also keeps the called robot's last
+// call.
+fn careful_plan(
+  want: Want,
+  others: [Need],
+  robots: [Robot],
+  modem: Modem,
+  cutoff: Cutoff,
+  now: MonotonicTime,
+) -> List<Slot>? {
+  robot = robots[want.robot]
+  end = now + robot.track.window(modem, now)
+  var needs = copy others
+  if is_owed_last_call(robot, modem, now) and is_planned_for(robot, cutoff) {
+    needs.push(need_after_miss(robot))
+  }
+
+  hurried = try plan.find(needs.map(need => hurry(need)), modem, end)
+  plan.follow(hurried.map(slot => slot.need.address), needs, modem, end)
+}
+
+// Returns a call for the earliest request whose call leaves a plan. Urgent commands come first.
+fn requested_call(robots: [Robot], modem: Modem, cutoff: Cutoff, now: MonotonicTime) -> Choice? {
+  proved require have_distinct_addresses(robots)
+
+  waiting =
+    positions(robots).filter_map(i => (try robots[i].request_line, i)).sorted_by(each => each.0)
+  if waiting.is_empty() or is_any_urgent(robots) { return none }
+  owed = cutoff.for_urgent_call(robots, modem, now)
+  for (_, index) in waiting {
+    // As any search does, this leaves time for every other lost robot, if there was time for all.
+    planned_for = if robots[index].is_lost and cutoff == everyone(now) { cutoff } else { owed }
+    want = Want { robot: index, purpose: :request, since: now }
+    if plan_after(want, robots, modem, planned_for, now) is some(slots) {
+      return Choice { action: :call(index), plan: slots }
+    }
+  }
+
+  none
+}
