@@ -195,7 +195,9 @@ fn plan_after(
     if in_contact == needs { return with_retry }
   }
 
-  slots = if want.purpose is :request {
+  needs_care = want.purpose is :request
+    or (want.purpose is not :last_call and has_put_off_a_search(robots, modem, cutoff, now))
+  slots = if needs_care {
     try careful_plan(want, needs, robots, modem, cutoff, now)
   } else {
     try plan.find(needs, modem, end)

@@ -8,6 +8,17 @@ fn need_after_miss(robot: Robot) -> Need {
   need
 }
 
+// Whether a request has been met since the latest call to a robot whose last call is being planned.
+// That one may have had no search for minutes, so other calls have to take the same care.
+fn has_put_off_a_search(robots: [Robot], modem: Modem, cutoff: Cutoff, now: MonotonicTime) -> Bool {
+  met_at = robots.filter_map(robot => robot.request_met_at).max() else return false
+  robots.any(
+    robot => is_owed_last_call(robot, modem, now)
+      and is_planned_for(robot, cutoff)
+      and (robot.called_at else met_at) <= met_at
+  )
+}
+
 // Returns a plan for `others` after a call that's made now. Requests use up the time that would
 // usually be left over, so the plan keeps some to spare. It also keeps the called robot's last
 // call.
@@ -22,7 +33,10 @@ fn careful_plan(
   robot = robots[want.robot]
   end = now + robot.track.window(modem, now)
   var needs = copy others
-  if is_owed_last_call(robot, modem, now) and is_planned_for(robot, cutoff) {
+
+  // A search that's too late for another call to follow it serves as the last. A request waits.
+  owed_at = if want.purpose is :request { now } else { end }
+  if is_owed_last_call(robot, modem, owed_at) and is_planned_for(robot, cutoff) {
     needs.push(need_after_miss(robot))
   }
 

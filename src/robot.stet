@@ -41,6 +41,7 @@ pub type Robot {
   pub readonly request_line: Int? = none,
   // Whether the latest call met a request, and its outcome has yet to be reported.
   pub readonly owes_outcome: Bool = false,
+  pub readonly request_met_at: MonotonicTime? = none,  // When the latest such call began.
 }
   claim if @outbox.carried is not none { @called_at is not none }
 
@@ -102,6 +103,7 @@ pub fn Robot.call(edit self, now: MonotonicTime) -> List<u8> {
 
   @called_at = now
   @owes_outcome = @request_line.take() is not none
+  if @owes_outcome { @request_met_at = now }
   @outbox.next_packet()
 }
 

@@ -821,3 +821,57 @@ test "a request is met within a round, if a round has time for one search" (
   voyage.request(crew.size)
   expect voyage.sail(round + 1s).contains("{crew.size}")
 }
+
+// The strays never hear. Once they're lost, calls to `target` are requested again and again.
+fn check_last_calls_among_requests(
+  crew: Crew,
+  slack: Slack,
+  staggers: [Stagger],
+  target: Int,
+  wakes_late: Bool,
+) {
+  round = 10s * (crew.size + 1)
+  var voyage = Voyage.new(
+    crew.map(range => (round + 5s + 100ms * slack, range))
+      + staggers.map(stagger => (15m + 20s * stagger, 0))
+  )
+  if wakes_late { voyage.oversleep = 20ms }
+  for edit swimmer in voyage.sea.swimmers[crew.size..] { swimmer.is_deaf = true }
+  _ = voyage.sail(10m)
+
+  // Each has to be called in time, once there's just a round left for each of them, and one more.
+  var owed = voyage.ship.robots.filter(robot => robot.is_lost and not robot.has_had_last_call)
+  end = voyage.now + 7m
+  while voyage.now < end {
+    time = voyage.now
+    voyage.request(target % voyage.ship.robots.size)
+    voyage.step(end)
+    called = replace(edit voyage.calls, "")
+    owed.retain(robot => {
+      is_near = 4.5s <= robot.deadline - time <= round * (staggers.size + 1)
+      not (is_near and called == "{robot.vehicle.address}")
+    })
+  }
+
+  expect owed.map(robot => robot.vehicle.name) == [] and voyage.surfaced().size == staggers.size
+}
+
+test "no flood of requests takes a last call, or makes it early" (
+  crew: Crew,
+  slack: Slack,
+  strays: Strays,
+  target: u8,
+  wakes_late: Bool,
+) {
+  check_last_calls_among_requests(crew, slack, strays.map(stray => stray.0), target, wakes_late)
+}
+
+test "after requests have put off the searches, none takes the place of a last call" {
+  check_last_calls_among_requests([2316], 230, [1, 3, 3, 2], 1, wakes_late: false)
+  check_last_calls_among_requests([0, 524, 0], 32, [0, 1, 1], 4, wakes_late: false)
+}
+
+test "after requests have put off the searches, plans have time for a late wake-up" {
+  check_last_calls_among_requests([3395], 57, [1, 1, 2], 3, wakes_late: true)
+  check_last_calls_among_requests([206, 3618, 2650], 29, [1, 0], 1, wakes_late: true)
+}
