@@ -26,6 +26,8 @@ pub shared port Ship = RollCall {
   add_command,
   cancel,
   request_call,
+  window_end,
+  miss_request,
   expire,
   next_expiry,
   snapshot,
@@ -117,6 +119,13 @@ fn make_calls(edit link: Link) {
   }
 }
 
+// Runs while the modem is down, so that the outcome of a requested call doesn't wait for it.
+fn watch_window() {
+  if tasks.sleep(Ship.window_end() - Clock.monotonic()) is not :woke { return }
+  log_events(Ship.miss_request(Clock.monotonic()))
+  _ = tasks.sleep(forever)
+}
+
 // Runs until it's canceled, and reconnects whenever the modem fails.
 pub fn keep_contact(address: settings.Peer) {
   // The calls never wait for the operator's input, or for anyone to read the output.
@@ -127,7 +136,7 @@ pub fn keep_contact(address: settings.Peer) {
   var last_problem = ""
   loop {
     {
-      var link = Link.open(address)
+      var link = tasks.cancel_when(() => Link.open(address), watch_window)
       output.log("modem: connected")
       last_problem = ""
       make_calls(edit link)
@@ -137,6 +146,6 @@ pub fn keep_contact(address: settings.Peer) {
       last_problem = problem
     }
 
-    if tasks.sleep(reconnect_delay) is not :woke { return }
+    if tasks.cancel_when(() => tasks.sleep(reconnect_delay), watch_window) is not :woke { return }
   }
 }

@@ -38,6 +38,7 @@ claim never uses modem.Link.send except [caller.make_calls]
 claim never uses Ship.next_step except [caller.make_calls]
 claim never uses Ship.hear except [caller.make_calls]
 claim never uses Ship.advance except [caller.make_calls]
+claim never uses Ship.miss_request except [caller.keep_contact]
 
 // A print blocks every task while nobody is reading.
 claim never uses Stdout except [io.write_stdout, cli.read, cli.report]

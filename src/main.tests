@@ -598,6 +598,67 @@ test "a request has one outcome, from a call that's made after it" with scenario
   })
 }
 
+test "a requested call's window closes on time, even if the modem has gone for good"
+    with scenarios {
+  scenarios.run(
+    main,
+    autostart: false,
+    files: [("fleet.json", example)],
+    beside: () => {
+      listener = net.listen("127.0.0.1", 7000) catch e { panic("can't listen: {e}") }
+      :ok(connection) = listener.next_client() else return
+      var lines = streams.LineReader.new(1000)
+      _ = connection.next_line(edit lines) catch _ { false }
+      connection.add("SENDING\n") catch _ {}
+    },
+    () => {
+      ship = start_command(arguments)
+      ship.type_text("/call squid\n")
+      expect becomes_true(1m, () => ship.stdout().contains("it closed the connection"))
+      wait(8.9s)  // The window is 9.2 s.
+      expect logged(ship, "squid: ") == ["call requested"]
+      wait(400ms)
+      expect logged(ship, "squid: ") == ["call requested", "no reply to the requested call"]
+      wait(1m)
+      expect logged(ship, "squid: ").size == 2
+    },
+  )
+}
+
+test "every request has one outcome, amid commands, a search and a modem that fails"
+    with scenarios {
+  mood = each(Mood.slow, :silent, :hangs_up, :cut_off)
+  at_sea(ship => {
+    _ = tasks.all(
+      () => for i in 0..100 {
+        ship.type_text("/call {["orca", "manta", "squid"][i % 3]}\n")
+        wait(3s)
+      },
+      () => for i in 0..10 {
+        ship.type_text("/urgent squid goto {i}\nstatus\n")
+        wait(29s)
+      },
+      () => {
+        wait(40s)
+        Ocean.set_hearing(1, false)
+        wait(80s)
+        Ocean.set_mood(mood)
+        wait(12s)
+        Ocean.set_mood(:prompt)
+      },
+    )
+
+    wait(2m)
+    for name in ["orca", "manta", "squid"] {
+      news = logged(ship, "{name}: ")
+      requests = news.count(line => line == "call requested")
+      expect requests > 3 and news.count(line => line.contains("the requested call")) == requests
+    }
+
+    expect Ocean.swimmers()[2].obeyed == List.filled_by(10, i => "goto {i}")
+  })
+}
+
 test "calls go on when the output is closed" with scenarios {
   at_sea(ship => {
     ship.close_output()

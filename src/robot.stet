@@ -120,8 +120,12 @@ pub fn Robot.close_window(edit self) -> List<News> {
     if @is_lost { news.push(:lost) }
   }
 
-  if replace(edit @owes_outcome, false) { news.push(:request_missed) }
-  news
+  news + @miss_request()
+}
+
+// Reports that the latest call went unanswered, if it met a request that has had no outcome.
+pub fn Robot.miss_request(edit self) -> List<News> {
+  if replace(edit @owes_outcome, false) { [:request_missed] } else { [] }
 }
 
 // A robot whose deadline has passed is lost too, so that chasing it can't make the others late.

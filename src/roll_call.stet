@@ -198,6 +198,16 @@ pub fn RollCall.advance(edit self, now: MonotonicTime) -> List<Event> {
   events + @check_deadlines(now) + @expire(now)
 }
 
+pub fn RollCall.window_end(self) -> MonotonicTime { @reserved_until }
+
+// Reports a requested call whose window has closed, as `advance` would, but counts no miss yet.
+pub fn RollCall.miss_request(edit self, now: MonotonicTime) -> List<Event> {
+  if now < @reserved_until { return [] }
+  index = @awaited else return []
+  news = @robots[index].miss_request()
+  events_of(@robots[index], news)
+}
+
 // Takes the plan's next call to a robot that isn't lost, and returns that robot's position.
 fn take_planned(edit plan: List<Slot>, robots: [Robot]) -> Size? {
   while not plan.is_empty() {
