@@ -173,12 +173,24 @@ fn plan_after(
       }
   }
 
-  claim if result is some(slots) and want.purpose is :urgent {
+  claim if result is some(slots) and want.purpose is :urgent | :request {
     spares_the_others(slots, want.robot, robots, modem, now) and every robot in robots {
       if not robots[want.robot].is_lost and robot.is_lost and is_planned_for(robot, cutoff) {
         slots.any(slot => slot.need == robot.need())
       }
     }
+  }
+
+  claim if result is some(slots)
+      and want.purpose is :request
+      and is_owed_last_call(robots[want.robot], modem, now)
+      and is_planned_for(robots[want.robot], cutoff) {
+    slots.any(slot => slot.need == need_after_miss(robots[want.robot]))
+  }
+
+  // Until a request has been met, every other call is planned as if there were no such thing.
+  claim if want.purpose is not :request and robots.all(robot => robot.request_met_at is none) {
+    careful_plan never called
   }
 
   claim if result is some(slots) { plan.is_workable(slots, modem, now) }
@@ -498,10 +510,12 @@ pub fn choose(
   }
 
   // That plan is for the other lost robots too, until their deadlines. One is left out only if
-  // there wasn't time for everyone anyway, and never for a robot whose own deadline has passed.
+  // there wasn't time for everyone anyway, and never for a robot whose own deadline has passed,
+  // unless its call was requested.
   claim if result.action is :call(index)
       and robots[index].is_lost
-      and (robots[index].deadline < now or has_time_for_everyone(robots, modem, now)) {
+      and ((robots[index].deadline < now and robots[index].request_line is none)
+        or has_time_for_everyone(robots, modem, now)) {
     result.plan is some(slots) and calls_the_others(slots, robots, index, now)
   }
 
@@ -521,20 +535,22 @@ pub fn choose(
     }
   }
 
-  // Only a last call goes without room for a retry. It's in time, and the robot hasn't had one.
+  // Only a requested call or a last call goes without room for a retry. A last call is in time, and
+  // the robot hasn't had one.
   claim if result.action is :call(index) {
     robot = robots[index]
     if result.is_last_call {
       robot.is_lost
         and not robot.has_had_last_call
         and robot.track.arrival(modem, now) <= robot.deadline
-    } else if robot.is_lost {
+    } else if robot.is_lost and robot.request_line is none {
       has_room_for_retry(robots, modem, now + robot.track.window(modem, now))
     }
   }
 
-  // No call goes ahead of the usual one, whether it's urgent or a last call, without a plan for the
-  // robots that aren't lost. If there was time for everyone, that has the other last calls too.
+  // No call goes ahead of the usual one, whether it's urgent, requested or a last call, without a
+  // plan for the robots that aren't lost. If there was time for everyone, that has the other last
+  // calls too.
   claim if result.action
       != usual_choice(
         robots,

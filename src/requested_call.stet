@@ -30,6 +30,17 @@ fn careful_plan(
   cutoff: Cutoff,
   now: MonotonicTime,
 ) -> List<Slot>? {
+  claim if result is some(slots) {
+    robot = robots[want.robot]
+    plan.is_workable(slots, modem, now + robot.track.window(modem, now))
+      and every need in others { slots.any(slot => slot.need == need) }
+      and if want.purpose is :request
+          and is_owed_last_call(robot, modem, now)
+          and is_planned_for(robot, cutoff) {
+            slots.any(slot => slot.need == need_after_miss(robot))
+          }
+  }
+
   robot = robots[want.robot]
   end = now + robot.track.window(modem, now)
   var needs = copy others
@@ -47,6 +58,26 @@ fn careful_plan(
 // Returns a call for the earliest request whose call leaves a plan. Urgent commands come first.
 fn requested_call(robots: [Robot], modem: Modem, cutoff: Cutoff, now: MonotonicTime) -> Choice? {
   proved require have_distinct_addresses(robots)
+  claim if result is some(choice) {
+    not choice.is_last_call
+      and not is_any_urgent(robots)
+      and choice.action is :call(index)
+      and index < robots.size
+      and robots[index].request_line is not none
+      and choice.plan is some(slots)
+      and spares_the_others(slots, index, robots, modem, now)
+      and (if robots[index].is_lost and cutoff == everyone(now) {
+        calls_the_others(slots, robots, index, now)
+      })
+      and every i, robot in robots {
+        if is_owed_last_call(robot, modem, now)
+            and not cutoff.passed_over.has(robot.vehicle.address) {
+          slots.any(
+            slot => slot.need == if i == index { need_after_miss(robot) } else { robot.need() }
+          )
+        }
+      }
+  }
 
   waiting =
     positions(robots).filter_map(i => (try robots[i].request_line, i)).sorted_by(each => each.0)

@@ -100,6 +100,15 @@ pub type RollCall {
     }
   }
 
+  // A request stands until a call meets it, and only that gives it an outcome to report.
+  claim every method except [request_call, next_step] {
+    every i in 0..@robots.size { @robots[i].request_line == (old @robots)[i].request_line }
+  }
+
+  claim every method except [next_step] {
+    every i in 0..@robots.size { (old @robots)[i].owes_outcome or not @robots[i].owes_outcome }
+  }
+
   claim every method except [advance, next_step] { @awaited == old @awaited }
 
 // An earlier run may have made a call just before it ended, so this one begins by listening.
@@ -236,9 +245,10 @@ pub fn RollCall.next_step(edit self, now: MonotonicTime) -> Step {
         and call.packet.size <= @modem.packet_bytes
         and if robot.is_lost {
           planner.keeps_contact(@plan, old @robots, @modem, @reserved_until)
-            and if robot.deadline < now or planner.has_time_for_everyone(old @robots, @modem, now) {
-              planner.calls_the_others(@plan, old @robots, i, now)
-            }
+            and if (robot.deadline < now and robot.request_line is none)
+                or planner.has_time_for_everyone(old @robots, @modem, now) {
+                  planner.calls_the_others(@plan, old @robots, i, now)
+                }
         }
     }
   }
@@ -273,15 +283,24 @@ pub fn RollCall.next_step(edit self, now: MonotonicTime) -> Step {
     }
   }
 
-  // A search with no room for a retry uses up that robot's one last call, and reaches it in time.
+  // Unless it was requested, a search with no room for a retry uses up that robot's one last call,
+  // and reaches it in time.
   claim every i, was in old @robots {
     if result is :transmit(call)
         and call.address == was.vehicle.address
         and was.is_lost
+        and was.request_line is none
         and not planner.has_room_for_retry(old @robots, @modem, @reserved_until) {
       not was.has_had_last_call
         and @robots[i].has_had_last_call
         and was.track.arrival(@modem, now) <= was.deadline
+    }
+  }
+
+  // The call meets a request that was standing when it was chosen, and no other.
+  claim every i, was in old @robots {
+    if result is :transmit(call) and call.address == was.vehicle.address {
+      @robots[i].request_line is none and @robots[i].owes_outcome == (was.request_line is not none)
     }
   }
 
@@ -400,6 +419,25 @@ pub fn RollCall.hear(edit self, reply: Reply, now: MonotonicTime) -> List<Event>
     }
   }
 
+  // A range is reported for a request only from the answer to the call that met it, and only once.
+  claim every event in result {
+    if event.news is :request_answered(range) {
+      any i, was in old @robots {
+        event.robot == was.vehicle.name
+          and answers(reply, was)
+          and was.owes_outcome
+          and not @robots[i].owes_outcome
+          and range == @robots[i].track.fix?.range
+      }
+    }
+  }
+
+  claim every was in old @robots {
+    if answers(reply, was) and was.owes_outcome {
+      result.any(event => event.news is :request_answered(_))
+    }
+  }
+
   // It confirms just the commands that its call carried.
   claim every i, was in old @robots {
     if answers(reply, was) {
@@ -461,6 +499,17 @@ pub fn RollCall.cancel(edit self, name: Str, selection: Selection) -> List<Event
 
 // Asks for a call to the robot with this name. `line` settles which request goes first.
 pub fn RollCall.request_call(edit self, name: Str, line: Int) -> Event fails NoSuchRobot {
+  claim succeeds == (old @robots).any(robot => robot.vehicle.name == name)
+
+  // A request that's standing keeps its place, and nothing else changes.
+  claim every i, was in old @robots {
+    if was.vehicle.name == name and was.request_line is none {
+      @robots[i].request_line == line and identical(@robots[i].outbox, was.outbox)
+    } else {
+      identical(@robots[i], was)
+    }
+  }
+
   index = @robots.find_where(robot => robot.vehicle.name == name) else fail NoSuchRobot {}
   Event { robot: name, news: @robots[index].request_call(line) }
 }
