@@ -875,3 +875,29 @@ test "after requests have put off the searches, plans have time for a late wake-
   check_last_calls_among_requests([3395], 57, [1, 1, 2], 3, wakes_late: true)
   check_last_calls_among_requests([206, 3618, 2650], 29, [1, 0], 1, wakes_late: true)
 }
+
+// The checksum covers whom each call is to, and when. It was recorded before there was `/call`.
+test "with no request, every call is as it was before there were requests" {
+  var rng = random.new(1), checksum: u64 = 0
+  for _ in 0..100 {
+    timeouts = List.filled_by(1 + rng.below(7), _ => 15s + 1s * rng.below(60 << rng.below(5)))
+    var voyage = Voyage.new(timeouts.map(timeout => (timeout, rng.below(4201))))
+    voyage.oversleep = 20ms * rng.below(2)
+    for _ in 0..30 {
+      index = rng.below(timeouts.size)
+      voyage.sea.swimmers[index].is_deaf = rng.chance(0.4)
+      if rng.chance(0.2) { _ = voyage.ship.add_command("r{index}", "goto 12 70") }
+      if rng.chance(0.2) { voyage.add_urgent(index) }
+      end = voyage.now + 1s * rng.below(100)
+      while voyage.now < end {
+        time = u64((voyage.now - voyage.sea.began).micros())
+        voyage.step(end)
+        for address in replace(edit voyage.calls, "").bytes {
+          checksum = checksum *% 1_000_003 +% time *% 256 +% u64(address)
+        }
+      }
+    }
+  }
+
+  expect checksum == 5_420_961_075_896_358_821
+}
