@@ -122,12 +122,34 @@ def the_largest_fleet_with_every_command_withdrawn():
     assert "r254: expired #999 x" in output
 
 
+def the_largest_fleet_with_a_flood_of_requests():
+    fleet = fleet_of([12] + [600] * 255, 32)
+    with open("requests.log", "w") as log:
+        with voyage("requests", fleet, silent=["r254"], stdout=log) as (ship, sea):
+            deadline = time.monotonic() + 45
+            while len(sea.calls) < 14:
+                assert time.monotonic() < deadline, "gave up waiting"
+                ship.stdin.write("".join(f"/call r{i}\n" for i in reversed(range(1, 256))))
+                ship.stdin.flush()
+                time.sleep(0.02)
+            assert not sea.robots[0].has_surfaced()
+            stop(ship)
+    called = [name for _, name in sea.calls if name != "r0"]
+    assert len(called) > 8 and called == [f"r{255 - i}" for i in range(len(called))], called
+    with open("requests.log") as log:
+        output = log.read()
+    assert output.count("r255: answered the requested call at 199 m\n") == 1
+    assert output.count("r254: no reply to the requested call\n") == 1
+    assert output.count("r1: call requested\n") == 1 and "r1: call already requested\n" in output
+
+
 with ThreadPoolExecutor() as pool:
     tests = [
         commands_and_a_lost_robot,
         a_flood_of_commands_with_output_that_nobody_reads,
         the_largest_fleet_with_every_queue_full,
         the_largest_fleet_with_every_command_withdrawn,
+        the_largest_fleet_with_a_flood_of_requests,
     ]
     for result in [pool.submit(test) for test in tests]:
         result.result()
