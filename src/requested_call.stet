@@ -82,7 +82,7 @@ fn requested_call(robots: [Robot], modem: Modem, cutoff: Cutoff, now: MonotonicT
   waiting =
     positions(robots).filter_map(i => (try robots[i].request_line, i)).sorted_by(each => each.0)
   if waiting.is_empty() or is_any_urgent(robots) { return none }
-  owed = cutoff.for_urgent_call(robots, modem, now)
+  owed = cutoff.for_last_calls(robots, modem, now)
   for (_, index) in waiting {
     // As any search does, this leaves time for every other lost robot, if there was time for all.
     planned_for = if robots[index].is_lost and cutoff == everyone(now) { cutoff } else { owed }

@@ -12,8 +12,9 @@ fn urgent_line(robot: Robot) -> Int? {
 
 fn is_any_urgent(robots: [Robot]) -> Bool { robots.any(robot => urgent_line(robot) is not none) }
 
-// No lost robot gives way to an urgent call, unless it's owed no last call or fits in no gap.
-fn Cutoff.for_urgent_call(self, robots: [Robot], modem: Modem, now: MonotonicTime) -> Cutoff {
+// No lost robot gives way to an urgent or a requested call, unless it's owed no last call or fits
+// in no gap.
+fn Cutoff.for_last_calls(self, robots: [Robot], modem: Modem, now: MonotonicTime) -> Cutoff {
   proved require have_distinct_addresses(robots)
   claim every robot in robots {
     if is_owed_last_call(robot, modem, now) and not @passed_over.has(robot.vehicle.address) {
@@ -64,7 +65,7 @@ fn urgent_call(robots: [Robot], modem: Modem, cutoff: Cutoff, now: MonotonicTime
 
   waiting =
     positions(robots).filter_map(i => (try urgent_line(robots[i]), i)).sorted_by(each => each.0)
-  planned_for = cutoff.for_urgent_call(robots, modem, now)
+  planned_for = cutoff.for_last_calls(robots, modem, now)
   for (_, index) in waiting {
     want = Want { robot: index, purpose: :urgent, since: now }
     if plan_after(want, robots, modem, planned_for, now) is some(slots) {
