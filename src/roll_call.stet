@@ -127,6 +127,8 @@ pub fn RollCall.new(fleet: Fleet, now: MonotonicTime) -> RollCall {
       and robot.deadline == now + vehicle.surfaces_after
       and not robot.is_lost
       and not robot.has_had_last_call
+      and robot.request_line is none
+      and not robot.owes_outcome
       and identical(robot.outbox, Outbox.new(fleet.modem.packet_bytes))
   }
 
