@@ -5,6 +5,9 @@
   call that a robot needs, since rules 3 and 6 outrank it. That includes any lost robot's last call, even
   the requested robot's own. So a request for a lost robot whose window fits in no gap stands, with
   nothing more in the log, until there is one.
+- **Should a requested call leave room to retry another robot's call?** It needn't, as an urgent one
+  needn't, or a busy fleet would never have time for it. So a script that requests calls without a pause
+  puts off the others' calls and retries until their last moments, when one lost call can surface them.
 
 ## Rules that must always hold
 1. The ship never transmits during a window reserved for a reply.
@@ -59,15 +62,20 @@
   has had its last call, or whose window is too long for any gap.
 - A call that's made just for commands needs spare time, as a search does, unless one is urgent and
   unsent. But every call carries them.
-- No lost robot gives way to an urgent call, unless it has had its last call, can't be reached in time,
-  or fits in no gap. If the earliest urgent command's call doesn't fit, a later one's may go first.
+- No lost robot gives way to an urgent or a requested call, unless it has had its last call, can't be
+  reached in time, or fits in no gap. If the earliest urgent command's call doesn't fit, a later one's
+  may go first.
 - While a robot that isn't lost has an unsent urgent command, no time is spare. So the only searches
   are last calls, and the ship looks for plans that keep 0.5 s to spare around those.
 - A retry carries all that it safely can, even if an urgent command then has to wait for an answer.
-- `/call` gives any robot the next call, and the earliest request goes first. If its call doesn't fit, a
-  later one's may. Requests wait while a robot that isn't lost has an unsent urgent command.
-- A request is met by the next call that the ship chooses for that robot, for whatever reason. Exactly
-  one outcome is logged for it, after the usual lines, unless the program stops first.
+- If the earliest request's call doesn't fit, a later one's may go first. All of them wait while a robot
+  that isn't lost has an unsent urgent command. Searches don't pause for a request.
+- A requested call has to leave a plan with 0.5 s to spare, and time for the robot's own last call. So
+  do the calls after it, apart from last calls, until each robot whose last call is planned has been
+  called again. A search that's too late for another call to follow it needn't leave time for one.
+- A request is met by the next call that the ship chooses for that robot, for whatever reason, even if
+  the modem then fails. Its outcome is logged after the usual lines. But if the modem is down when the
+  window closes, the outcome is logged then, and the miss once it's back. A stop forgets requests.
 - Commands wait for a robot's first answer in this run, since it might take them for an earlier run's
   and skip them. So after a restart, a robot that hears but can't reply gets no `abort`.
 - A lost robot gets its commands that have no time limit whenever it's found, however old they are.

@@ -59,6 +59,23 @@ a new command, even an urgent one, is held back wherever the robot could otherwi
 
 An answer ends the wait. In the first two cases, so does `/cancel orca all`, for what you type after it.
 
+## Calling a robot now
+`/call squid` logs `squid: call requested`, and gives squid the next call, whether it's unheard, in
+contact, retrying or lost. That's an ordinary call, which carries its commands and counts as an answer
+or a miss. One of these is logged for it, the last when its window closes unanswered:
+
+    squid: answered the requested call at 3000 m
+    squid: answered the requested call, range unknown
+    squid: no reply to the requested call
+
+A request stands until the next call to that robot, even while the modem is down. A call that's under
+way doesn't meet it, and asking again adds nothing. It isn't a command, so the table doesn't show it and
+`/cancel` leaves it alone. Urgent commands go first, and then the earliest request.
+
+A request waits while its call would make another robot's late, or cost a lost robot its last call. In
+a fleet that never has a long enough gap, it goes on waiting. It needn't leave room for a retry, so
+don't have a script request calls without a pause.
+
 ## The fleet file
 See fleet.example.json. Every field is required. Speeds are in m/s, with up to two decimal places.
 
@@ -109,18 +126,24 @@ addressed to it, with a packet whose first byte is the call's number.
   after that window, in which every robot that isn't lost hears its next call by its deadline. The
   plan does the same for every other lost robot whose deadline is still ahead, unless the planner
   found no plan for everyone even without the search. Even then, an overdue robot is never searched
-  for without a plan for them all. This goes for a last call too. It's only tested that the planner
-  finds plans, that the ship then meets those deadlines and later ones, and that other searches happen.
-- **Only a last call goes without room for a retry.** After any other search, there's time to waste a
-  call on any robot that isn't lost, and still call them all by their deadlines. A robot gets at most
-  one search without that room until it next answers, and only if the call can reach it by its deadline.
+  for without a plan for them all, unless you requested the call. This goes for a last call too. It's
+  only tested that the planner finds plans, that the ship then meets those deadlines and later ones, and
+  that other searches happen.
+- **Only a last call or a requested one goes without room for a retry.** After any other search, there's
+  time to waste a call on any robot that isn't lost, and still call them all by their deadlines. Unless
+  you request more, a robot gets at most one search without that room until it next answers, and only if
+  the call can reach it by its deadline.
 - **A last call isn't given up** while the planner finds a plan for everyone. If it could be made now,
   with a plan for the others after it, then either it's made or the ship's plan still has it in time.
   That it's made late is only tested, and so is what happens when there's no plan for everyone.
-- **An urgent call leaves time for the others.** It's made only if there's then a plan in which every
-  other robot that isn't lost hears its next call by its deadline. If the planner found a plan for
-  everyone beforehand, this one has every last call that's still owed too. What happens to last calls
-  otherwise is only tested. So is that urgent calls are made, and in the order typed.
+- **An urgent or a requested call leaves time for the others.** It goes out of turn only if there's then
+  a plan in which every other robot that isn't lost hears its next call by its deadline. If the planner
+  found a plan for everyone beforehand, this one has every last call that the others are still owed too.
+  What happens to last calls otherwise is only tested. So is that these calls are made, and their order.
+- **A request's range comes from a call that was chosen after it.** A request stands until the next call
+  to its robot. An answer reports its range for the request only if it's the first with that call's
+  number. This supposes that such an answer is to that call. That each request has exactly one outcome
+  is only tested, and so are the log's words and timing.
 - **A retry leaves time for the robots that answer.** A robot that missed its latest call is called only
   if there's then a plan for all those that didn't miss theirs and aren't lost, unless the planner
   found none for them anyway.
@@ -150,10 +173,14 @@ The rest is tested against a simulated sea, which checks every call for its size
 for starting in a reserved window, whose length it works out for itself. That covers generated fleets,
 lost calls and replies, robots that hear again just before their deadlines or can't reply, last calls in
 busy fleets, the table, restarts, and a modem that's slow, hangs up, sends noise, overstates ranges or
-can't measure them. It also covers floods of urgent commands, which must make nobody surface and cost
-no last call. test/voyages.py runs the built program in real time, with 256 robots whose queues are
-full, or are filled and then withdrawn, and with a constant flood of commands and output that nobody
-reads. It has never been tried with a real modem.
+can't measure them. It also covers floods of urgent commands or requests, which must make nobody surface
+and cost no last call, and checks that with no request, the calls match those from before there was
+`/call`. test/voyages.py runs the built program in real time, with 256 robots whose queues are full, are
+filled and then withdrawn, or have a flood of requests, and with a constant flood of commands and output
+that nobody reads. It has never been tried with a real modem.
+
+When several lost robots' deadlines nearly coincide in a tight fleet, one can still go without its last
+call, with or without requests. Under floods of requests, that happened in 8 of 400,000 such voyages.
 
 The proofs don't rule out a crash. Indexes and arithmetic are checked as the program runs, and the
 fleet file's limits as it's read.
