@@ -72,9 +72,9 @@ A request stands until the next call to that robot, even while the modem is down
 way doesn't meet it, and asking again adds nothing. It isn't a command, so the table doesn't show it and
 `/cancel` leaves it alone. Urgent commands go first, and then the earliest request.
 
-A request waits while its call would make another robot's late, or cost a lost robot its last call. In
-a fleet that never has a long enough gap, it goes on waiting. It needn't leave room for a retry, so
-don't have a script request calls without a pause.
+A request waits while its call would make another robot's next call late, or cost a lost robot its last
+call. In a fleet that never has a long enough gap, it goes on waiting. It needn't leave room for a retry,
+so don't have a script request calls without a pause.
 
 ## The fleet file
 See fleet.example.json. Every field is required. Speeds are in m/s, with up to two decimal places.
@@ -110,6 +110,13 @@ obeys each command whose number wasn't in the previous call that it heard. It an
 addressed to it, with a packet whose first byte is the call's number.
 
 ## What's proved
+**It isn't proved that the robots stay down.** Several rules below say that a call leaves a *plan* for
+some robots: an order of calls in which each hears its next call by its deadline. It's only tested that
+the ship finds plans and then meets those deadlines, and a plan promises nothing about later ones. In a
+busy fleet, one `/call` or `/urgent` can make another robot surface later on. REVIEWS.md has an example.
+
+Reading the fleet file and what you type is only tested, and so is what the log and the table say.
+
 - **No call in a reserved window.** The modem gets only calls that the channel has been reserved for.
   None is granted before the last reservation ends by the clock, and no reservation is ever shortened.
   If the modem begins a call late, the window is counted again from then. If it fails without saying
@@ -120,45 +127,41 @@ addressed to it, with a packet whose first byte is the call's number.
   robot can have got to. That starts from the range in its latest answer, at the time when that call
   began, and allows for its top speed plus the ship's. More misses never shorten the window. After
   a range of 0, it covers all of `max_range`. Every range from 1 to `max_range` is believed, and the
-  proof supposes that it's true. Reading the fleet file and cutting the modem's bytes into lines are
-  only tested. So is that a window isn't too long.
-- **A search leaves time for the others.** A lost robot is called only if there's then a plan, starting
-  after that window, in which every robot that isn't lost hears its next call by its deadline. The
-  plan does the same for every other lost robot whose deadline is still ahead, unless the planner
-  found no plan for everyone even without the search. Even then, an overdue robot is never searched
-  for without a plan for them all, unless you requested the call. This goes for a last call too. It's
-  only tested that the planner finds plans, that the ship then meets those deadlines and later ones, and
-  that other searches happen.
-- **Only a last call or a requested one goes without room for a retry.** After any other search, there's
-  time to waste a call on any robot that isn't lost, and still call them all by their deadlines. Unless
-  you request more, a robot gets at most one search without that room until it next answers, and only if
-  the call can reach it by its deadline.
-- **A last call isn't given up** while the planner finds a plan for everyone. If it could be made now,
-  with a plan for the others after it, then either it's made or the ship's plan still has it in time.
-  That it's made late is only tested, and so is what happens when there's no plan for everyone.
-- **An urgent or a requested call leaves time for the others.** It goes out of turn only if there's then
-  a plan in which every other robot that isn't lost hears its next call by its deadline. If the planner
-  found a plan for everyone beforehand, this one has every last call that the others are still owed too.
-  What happens to last calls otherwise is only tested. So is that these calls are made, and their order.
+  proof supposes that it's true. Cutting the modem's bytes into lines is only tested. So is that a
+  window isn't too long.
+- **A search leaves time for the others' next calls.** Any call to a lost robot, even a last call,
+  leaves a plan for every robot that isn't lost. The plan also covers the other lost robots whose
+  deadlines are still ahead, if the ship could find a plan for everyone before the search. A search for
+  an overdue robot always leaves a plan for those too, unless you requested it.
+- **A search leaves room for a retry, unless it's a last call or requested.** There's then time to waste
+  a call on any robot that isn't lost, and still call them all by their deadlines. A robot gets at most
+  one last call until it next answers, and only if the call can reach it by its deadline.
+- **A last call that's still owed isn't given up** while the ship can find a plan for everyone. If it
+  could be made now and leave a plan for the others, then either it's made or it stays in the plan.
+  It's only tested that it counts as owed until it's made, that it's made late, and what happens when
+  there's no plan for everyone.
+- **An urgent or a requested call leaves time for the others' next calls.** It goes out of turn only if
+  it leaves a plan for every other robot that isn't lost. If the ship could find a plan for everyone
+  beforehand, this one also has the last calls that the others are owed. What happens to last calls
+  otherwise is only tested. So is that urgent and requested calls are made, and their order.
 - **A request's range comes from a call that was chosen after it.** A request stands until the next call
   to its robot. An answer reports its range for the request only if it's the first with that call's
   number. This supposes that such an answer is to that call. That each request has exactly one outcome
-  is only tested, and so are the log's words and timing.
-- **A retry leaves time for the robots that answer.** A robot that missed its latest call is called only
-  if there's then a plan for all those that didn't miss theirs and aren't lost, unless the planner
-  found none for them anyway.
-- **A robot is lost only for good reason:** at its third miss in a row, or once its deadline has
-  passed. A miss is counted only when the window of a call to it has closed with no answer taken, and
-  at most once for each call.
+  is only tested.
+- **A retry leaves a plan for the robots that answer,** meaning those that aren't lost and didn't miss
+  their latest call. That holds only if the ship could find a plan for them beforehand. If it couldn't,
+  a retry can take a call that one of them needs.
+- **A robot is lost only at its third miss in a row, or once its deadline has passed,** which can be
+  because the ship didn't call it in time. A miss is counted only when the window of a call to it has
+  closed with no answer taken, and at most once for each call.
 - **Commands are packed whole,** in the queue's order, and no packet exceeds `packet_bytes`. A command
   joins the queue of the robot that it names: at the end, or if it's urgent, just behind the sent and
   urgent ones. The `CALL` line that's written to the modem has that robot's address, a packet from that
   queue, and the right number for its first command. Apart from withdrawals, a queue gives up just the
   commands that its latest call carried, and only at that robot's answer with that call's number.
-  Reading what you type is only tested.
 - **No call carries a command that was withdrawn, or whose time had passed, when the call was chosen.**
   A withdrawal takes no other command with it, and one that counts as unsent is never obeyed. Working
-  out a command's time from its line or the option, and the log's words and timing, are only tested.
+  out a command's time from its line or the option is only tested.
 - **No robot has more than 1,000 unconfirmed commands.** A command is refused for want of room only if
   that robot has 1,000, and its name and length are right. A refusal changes no queue and uses no number.
 - **The remaining commands are obeyed once each and in the queue's order,** whichever calls and replies
@@ -174,10 +177,10 @@ for starting in a reserved window, whose length it works out for itself. That co
 lost calls and replies, robots that hear again just before their deadlines or can't reply, last calls in
 busy fleets, the table, restarts, and a modem that's slow, hangs up, sends noise, overstates ranges or
 can't measure them. It also covers floods of urgent commands or requests, which must make nobody surface
-and cost no last call, and checks that with no request, the calls match those from before there was
-`/call`. test/voyages.py runs the built program in real time, with 256 robots whose queues are full, are
-filled and then withdrawn, or have a flood of requests, and with a constant flood of commands and output
-that nobody reads. It has never been tried with a real modem.
+and cost no last call in the fleets that are tried, and checks that with no request, the calls match those
+from before there was `/call`. test/voyages.py runs the built program in real time, with 256 robots whose
+queues are full, are filled and then withdrawn, or have a flood of requests, and with a constant flood of
+commands and output that nobody reads. It has never been tried with a real modem.
 
 When several lost robots' deadlines nearly coincide in a tight fleet, one can still go without its last
 call, with or without requests. Under floods of requests, that happened in 8 of 400,000 such voyages.
