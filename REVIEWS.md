@@ -68,3 +68,73 @@ README.md or NOTES.md allows each of these, but they could hurt.
    `in contact  1000 m`.
 
 I didn't try to reproduce the rare loss of a last call that README.md reports.
+
+## 2027-01-07, a second look at the same code
+I looked where the review above didn't: long modem outages, a restart while busy, a process that's stopped
+and resumed, and one silent robot among good ones with long timeouts. I tried a modem that's slow, replies
+late, repeats or echoes lines, floods noise or says nothing. I also tried `nohup`, a background job, closed
+and full streams, the program piped into itself, and overloaded fleets of 256, where calls went out up to
+about 1 s late. That found two more bugs. Every case below was seen in the built program, in real time,
+with sound at 1,500 m/s. The modem and speeds are those in the fleet file above, unless I say otherwise.
+
+### Bug: one robot's missed call holds up another's `/urgent` or `/call` for minutes
+| Robot | Timeout | Range |
+|-|-|-|
+| orca | 20 s | 3,000 m |
+| manta | 600 s | 3,000 m |
+| squid | 600 s | 500 m |
+
+**Input.** Lose just one call, the one to manta at 148.4 s. At 220 s, type `/urgent squid abort`. In
+another run, type `/call squid` in its place.
+
+**Right answer.** squid gets the next call, at 227.6 s, as the abort does if no call is lost. That
+displaces nothing. squid's window of under 5 s fits between orca's calls, and manta gets no call either
+way. TICKET.md promises a request the next call, and README.md and NOTES.md let it wait only while it would
+make another call late or cost a last call. README.md's proviso for urgent commands can be read to allow
+the wait, but no owner would want an abort held back when that helps nobody.
+
+**What it did.** It called orca 51 times in a row, every 7.9 s. squid was "in contact", and the table
+warned only about deadlines. squid got its abort at 628.7 s, **409 s after it was typed**, once manta's
+deadline had passed. The requested call waited just as long. A plain `squid abort` was still unsent when I
+stopped that run at 560 s.
+
+In simulation, one robot that was deaf for four minutes held up another's urgent command for over two
+minutes in 62 of about 98,000 fleets, with timeouts from 30 s to 20 minutes.
+
+### Bug: a lost robot isn't searched for while another, which fits in no gap, has time left
+`max_range` is 10,000 here.
+
+| Robot | Timeout | Range |
+|-|-|-|
+| orca | 30 s | 3,000 m. From 120 s, it draws away at 3 m/s, as far as 3,700 m |
+| manta | 3,600 s | It never answers |
+| squid | 90 s | 500 m |
+
+**Input.** Type nothing. The modem hangs up at 325 s, and refuses connections until 425 s.
+
+**Right answer.** squid is searched for and found soon after the modem is back. NOTES.md says that no lost
+robot gives way to one "whose window is too long for any gap", as manta's is by then. There's spare time,
+even with room for a retry: if manta's timeout is 400 s, squid is called at 452.1 s and answers.
+
+**What it did.** It called manta once, and then orca 52 times in a row, until I stopped it at 900 s. squid
+had missed no call and would have answered, but it stayed LOST, with a LAST CALL of 579 s and no warning.
+The wait follows manta's timeout: with 600 s, squid was called at 603.5 s. `/call squid` finds it at once.
+
+README.md's "A search for an overdue robot always leaves a plan for those too" conflicts with that line of
+NOTES.md here. I count it as a bug because the wait gets manta no call.
+
+### For the owner to decide
+README.md or NOTES.md allows the first three, and the last is the shell's usual way, but they could hurt.
+
+1. **One lost call can surface a robot that has nearly eight minutes left.** In this review's first fleet,
+   with nothing typed, manta's second call waits until 148.4 s, when its window barely fits between orca's
+   calls. The miss widens it, so it's never retried, and it surfaces at 626 s.
+2. **A restart can surface most of a fleet that was being kept down.** Eight robots have 60 s each, at 300
+   to 650 m, and were each called about every 35 s. After an immediate restart, five surfaced. Two of those
+   were never logged as LOST, so the operator wouldn't know. Three surfaced at the first start, too.
+3. **After an outage, the first robot that's found can shut out the other for good.** With a `max_range`
+   of 2,000, orca has 20 s at 1,600 m and manta 35 s at 1,300 m, and both stay down with no warning. After
+   an outage from 130 to 180 s, orca got all 72 calls up to 600 s, still with no warning. After one from
+   143 to 187 s, manta was tried first, and both were found within 11 s.
+4. **A run that's started with `&` is stopped when you next type at that terminal,** since it reads its
+   input. The shell says "Stopped", and no more calls are made.
