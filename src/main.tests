@@ -5,6 +5,7 @@ import net
 import queue
 import streams
 import server/scenarios { HostProcess, becomes_true, run_command, start_command, wait }
+import ./fleet { Vehicle }
 import ./sea { Echo, Sea, Swimmer }
 
 const example: [u8] = embed "../fleet.example.json"
@@ -656,6 +657,44 @@ test "every request has one outcome, amid commands, a search and a modem that fa
     }
 
     expect Ocean.swimmers()[2].obeyed == List.filled_by(10, i => "goto {i}")
+  })
+}
+
+// Returns a fleet file with the example's ship and modem, for up to four robots.
+fn fleet_with(timeouts: [Duration]) -> Text {
+  var fleet = json.try_decode<Fleet>(example.utf8_lossy()) else panic("the example is valid")
+  fleet.robots = List.filled_by(timeouts.size, i => Vehicle {
+    name: ["orca", "manta", "squid", "eel"][i],
+    address: u8(i),
+    top_speed: 1.5,
+    surfaces_after: timeouts[i],
+  })
+
+  json.encode(fleet)
+}
+
+test "one lost call to manta doesn't hold up squid's abort or request" with scenarios {
+  (line, outcome) = each(
+    ("/urgent squid abort", "confirmed #1 abort"),
+    ("/call squid", "answered the requested call at 500 m"),
+  )
+  sail(fleet_with([20s, 600s, 600s]), [3000, 3000, 500], are_still: true, ship => {
+    wait(148s)
+    Ocean.set_hearing(1, false)
+    wait(1s)
+    Ocean.set_hearing(1, true)
+    wait(71s)
+    calls = Ocean.call_count()
+    ship.type_text("{line}\n")
+    wait(12s)
+    expect Ocean.call_count() == calls + 1 and logged(ship, "squid: ").last() == outcome
+    ship.type_text("status\n")
+    wait(1ms)
+    expect last_row(ship, "manta") is some(row) and row.starts_with("manta retrying")
+    expect ship.stdout()
+      .ends_with("warning: there may not be time to call every robot by its deadline\n")
+    wait(10m)
+    expect surfaced() == ["manta"]
   })
 }
 
