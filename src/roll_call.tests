@@ -876,6 +876,68 @@ test "after requests have put off the searches, plans have time for a late wake-
   check_last_calls_among_requests([206, 3618, 2650], 29, [1, 0], 1, wakes_late: true)
 }
 
+type Line = plain | urgent | request
+type Lines = List<(Line, u8)> where it.size <= 8
+type Few = Int where 1 <= it <= 3
+
+fn Voyage.type_line(edit self, line: Line, index: Int) {
+  match line {
+    :plain => _ = @ship.add_command("r{index}", "up")
+    :urgent => @add_urgent(index)
+    :request => @request(index)
+  }
+}
+
+// Returns the ship as it would be with only the first `count` robots in its fleet.
+fn RollCall.with_only(self, count: Size) -> RollCall {
+  RollCall {
+    ..self,
+    robots: copy @robots[..count],
+    plan: @plan.filter(slot => slot.need.address < count),
+  }
+}
+
+test "silent robots that fit in no gap hold up no call to the others, whatever is typed" (
+  crew: Crew,
+  silent: Few,
+  are_lost: Bool,
+  lines: Lines,
+) {
+  // r0 leaves time for the longest window as far out as 2,500 m, and it ends up at 3,000 m.
+  var voyage = Voyage.new(
+    [(21s, if are_lost { 1200 } else { 3000 })]
+      + crew.map(range => (10m, range))
+      + List.filled(silent, (1h, 2000))
+  )
+  count = 1 + crew.size
+  for i, edit swimmer in voyage.sea.swimmers {
+    swimmer.is_still = i > 0 or not are_lost
+    swimmer.is_deaf = i >= count
+  }
+
+  _ = voyage.sail(10m)
+  voyage.sea.swimmers[0].start_range = 3000
+  voyage.sea.swimmers[0].is_still = true
+  expect voyage.ship.robots[count..].all(
+    robot => robot.track.misses > 0 and (robot.is_lost or not are_lost)
+  )
+
+  for (line, target) in lines + [(:urgent, 1)] {
+    voyage.type_line(line, Int(target) % (count + silent))
+    end = voyage.now + 2m
+    while voyage.now < end {
+      _ = voyage.ship.advance(voyage.now)
+      var alone = voyage.ship.with_only(count)
+      expected = alone.next_step(voyage.now)
+      voyage.calls = ""
+      voyage.step(end)
+      if expected is :transmit(call) { expect voyage.calls == "{call.address}" }
+    }
+
+    expect voyage.ship.is_overloaded or are_lost
+  }
+}
+
 // The checksum covers whom each call is to, and when. It was recorded before there was `/call`.
 test "with no request, every call is as it was before there were requests" {
   var rng = random.new(1), checksum: u64 = 0
