@@ -1,13 +1,8 @@
 # Notes
 
 ## Open questions
-- **May a requested call wait, though `/call` promises the next one?** It does, while it would displace a
-  call that a robot needs, since rules 3 and 6 outrank it. That includes any lost robot's last call, even
-  the requested robot's own. So a request for a lost robot whose window fits in no gap stands, with
-  nothing more in the log, until there is one.
-- **Should a requested call leave room to retry another robot's call?** It needn't, as an urgent one
-  needn't, or a busy fleet would never have time for it. So a script that requests calls without a pause
-  puts off the others' calls and retries until their last moments, when one lost call can surface them.
+- **Should a robot that still answers be shut out too, if it fits in no gap?** It isn't, since rules 6
+  and 9 protect its call. So there's no plan until it's called, and urgent and requested calls wait.
 
 ## Rules that must always hold
 1. The ship never transmits during a window reserved for a reply.
@@ -28,6 +23,7 @@
 9. An urgent command never displaces a call that another robot needs to meet its deadline.
 10. The range that's reported for a request comes from a call made after I typed it.
 11. If I never type `/call`, every call is as it would be if there were no such line.
+12. A silent robot that fits in no gap never holds up a call to one that answers.
 
 ## Other rules
 - The program speaks README.md's line protocol, so a real modem needs an adapter, and the robots have
@@ -48,6 +44,11 @@
 - A robot is called halfway to its deadline, and sooner if it has commands or the channel is busy.
 - A missed call is retried as soon as the others' deadlines allow. A robot is lost after three misses
   in a row, or once its deadline has passed. Any answer to its latest call, even a late one, finds it.
+- A robot that's being retried is shut out while its window fits in no gap between the calls to those
+  that answer. The rules below then apply as if it weren't in the fleet, even if it has an urgent command
+  or a request, and the table warns. If there's no plan even for those that answer, it's shut out only if
+  its window is too long to go between two calls to one of them.
+- While a lost robot's search doesn't fit, the ship calls the others early instead of idling.
 - Lost robots are searched for in turn. An overdue one lets the others go first, until half its timeout
   has passed since its last call. One that isn't overdue yet has time for one more call set aside,
   however many it has missed.
@@ -70,6 +71,8 @@
 - A retry carries all that it safely can, even if an urgent command then has to wait for an answer.
 - If the earliest request's call doesn't fit, a later one's may go first. All of them wait while a robot
   that isn't lost has an unsent urgent command. Searches don't pause for a request.
+- A request waits while it would displace any lost robot's last call, even the requested robot's own. One
+  for a silent robot that fits in no gap stands, with nothing more in the log, until there is a gap.
 - A requested call has to leave a plan with 0.5 s to spare, and time for the robot's own last call. So
   do the calls after it, apart from last calls, until each robot whose last call is planned has been
   called again. A search that's too late for another call to follow it needn't leave time for one.

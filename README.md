@@ -7,6 +7,9 @@ A lost robot also gets a last call before its deadline, as late as the other cal
 the others' next calls can still meet their deadlines. Unlike other searches, it needn't leave room to
 retry one of those. A busy fleet may have time for no other search.
 
+Each miss widens a robot's window. One that's being retried is *shut out* while its window fits in no gap
+between the calls to those that answer. It gets no call and holds up none, and the table has a warning.
+
 ## Try it
 Build tmp/main with `stet build`. With no modem at hand, start the practice one in another terminal:
 
@@ -115,6 +118,10 @@ some robots: an order of calls in which each hears its next call by its deadline
 the ship finds plans and then meets those deadlines, and a plan promises nothing about later ones. In a
 busy fleet, one `/call` or `/urgent` can make another robot surface later on. REVIEWS.md has an example.
 
+Those plans leave out any robot that's shut out. It's proved that such a robot missed its latest call, and
+that the ship found no plan for everyone, nor one for those that answer after retrying it at once. It's
+only tested that it fits in no later gap, and that it holds up no call.
+
 Reading the fleet file and what you type is only tested, and so is what the log and the table say.
 
 - **No call in a reserved window.** The modem gets only calls that the channel has been reserved for.
@@ -177,8 +184,8 @@ for starting in a reserved window, whose length it works out for itself. That co
 lost calls and replies, robots that hear again just before their deadlines or can't reply, last calls in
 busy fleets, the table, restarts, and a modem that's slow, hangs up, sends noise, overstates ranges or
 can't measure them. It also covers floods of urgent commands or requests, which must make nobody surface
-and cost no last call in the fleets that are tried, and checks that with no request, the calls match those
-from before there was `/call`. test/voyages.py runs the built program in real time, with 256 robots whose
+and cost no last call in the fleets that are tried, and checks that with no request, the calls match a
+recording of them. test/voyages.py runs the built program in real time, with 256 robots whose
 queues are full, are filled and then withdrawn, or have a flood of requests, and with a constant flood of
 commands and output that nobody reads. It has never been tried with a real modem.
 

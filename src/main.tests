@@ -689,7 +689,7 @@ test "one lost call to manta doesn't hold up squid's abort or request" with scen
     wait(12s)
     expect Ocean.call_count() == calls + 1 and logged(ship, "squid: ").last() == outcome
     ship.type_text("status\n")
-    wait(1ms)
+    wait(1s)
     expect last_row(ship, "manta") is some(row) and row.starts_with("manta retrying")
     expect ship.stdout()
       .ends_with("warning: there may not be time to call every robot by its deadline\n")

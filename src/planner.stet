@@ -1,6 +1,6 @@
 // Chooses what to do with a free channel. A call is made when it's wanted, provided that there's
 // then still a plan for calling everyone in time. That includes a lost robot, until its deadline.
-part last_call, requested_call, urgent_call
+part last_call, requested_call, shut_out, urgent_call
 
 import ./fleet { Modem }
 import ./plan { Need, Slot }
@@ -104,10 +104,7 @@ fn passed_over_among(
   now: MonotonicTime,
 ) -> List<u8> {
   by_window = lost.sorted_by(robot => robot.track.window(modem, now))
-  fitting = by_window.partition_point(robot => {
-    any_time = Need { ..robot.need(), deadline: MonotonicTime.distant_future() }
-    plan.find(in_contact + [any_time], modem, now) is not none
-  })
+  fitting = by_window.partition_point(robot => has_gap_for(robot, in_contact, modem, now))
 
   passed_over = lost.filter(robot => robot.has_had_last_call) + by_window[fitting..]
   passed_over.map(robot => robot.vehicle.address)
@@ -128,7 +125,7 @@ fn find_cutoff(robots: [Robot], modem: Modem, now: MonotonicTime) -> Cutoff {
     lost.map(robot => robot.deadline).sorted().map(deadline => Cutoff { deadline, passed_over })
   left_out =
     cutoffs.partition_point(cutoff => plan.find(needs_of(robots, cutoff), modem, now) is none)
-  cutoffs.get(left_out) else no_lost_robots
+  cutoffs.get(left_out) else Cutoff { ..no_lost_robots, passed_over }
 }
 
 // Returns what's needed after a call that's made now. It isn't expected to find a lost robot.
@@ -261,6 +258,8 @@ fn early_call(
 }
 
 fn is_answering(robot: Robot) -> Bool { not robot.is_lost and robot.track.misses == 0 }
+
+fn is_retrying(robot: Robot) -> Bool { not robot.is_lost and robot.track.misses > 0 }
 
 fn answering_needs(robots: [Robot]) -> List<Need> {
   claim every robot in robots { not is_answering(robot) or result.has(robot.need()) }
@@ -434,6 +433,13 @@ pub spec fn calls_the_others(
   }
 }
 
+// The plan has a call for each robot whose deadline is still ahead.
+pub spec fn calls_those_with_time_left(slots: [Slot], robots: [Robot], now: MonotonicTime) -> Bool {
+  every robot in robots {
+    robot.deadline < now or slots.any(slot => slot.need == robot.need())
+  }
+}
+
 // Whether a plan can be found, starting now, for every robot but the lost ones that are overdue.
 pub spec fn has_time_for_everyone(robots: [Robot], modem: Modem, now: MonotonicTime) -> Bool {
   still_down = robots.filter(robot => not (robot.is_lost and robot.deadline < now))
@@ -491,9 +497,8 @@ pub spec fn can_have_last_call(
     and plan.find(others, modem, now + robot.track.window(modem, now)) is not none
 }
 
-// `order` has the addresses that are left in the latest plan, and `planned` is the first of those
-// robots that isn't lost. `searched_at` is when the latest search began.
-pub fn choose(
+// Chooses among robots of which none is shut out.
+fn choose_among(
   robots: [Robot],
   modem: Modem,
   order: [u8],
@@ -503,49 +508,11 @@ pub fn choose(
 ) -> Choice {
   proved require have_distinct_addresses(robots)
 
-  // A lost robot is called only if, once that window closes, there's a plan for all the others.
-  claim if result.action is :call(index) and robots[index].is_lost {
-    result.plan is some(slots)
-      and keeps_contact(slots, robots, modem, now + robots[index].track.window(modem, now))
-  }
-
-  // That plan is for the other lost robots too, until their deadlines. One is left out only if
-  // there wasn't time for everyone anyway, and never for a robot whose own deadline has passed,
-  // unless its call was requested.
-  claim if result.action is :call(index)
-      and robots[index].is_lost
-      and ((robots[index].deadline < now and robots[index].request_line is none)
-        or has_time_for_everyone(robots, modem, now)) {
-    result.plan is some(slots) and calls_the_others(slots, robots, index, now)
-  }
-
-  // From its first miss, a silent robot gives way to those that answer, if there's time for them.
   claim if result.action is :call(index)
       and robots[index].track.misses > 0
       and has_time_for_the_answering(robots, modem, now) {
     result.plan is some(slots)
       and keeps_the_answering(slots, robots, modem, now + robots[index].track.window(modem, now))
-  }
-
-  // A last call that could be made now is made, or else put off to a plan that has it in time.
-  claim every i in 0..robots.size {
-    if can_have_last_call(i, robots, modem, now) and has_time_for_everyone(robots, modem, now) {
-      result.action == :call(i)
-        or (result.plan is some(slots) and calls_in_time(slots, robots[i], modem, now))
-    }
-  }
-
-  // Only a requested call or a last call goes without room for a retry. A last call is in time, and
-  // the robot hasn't had one.
-  claim if result.action is :call(index) {
-    robot = robots[index]
-    if result.is_last_call {
-      robot.is_lost
-        and not robot.has_had_last_call
-        and robot.track.arrival(modem, now) <= robot.deadline
-    } else if robot.is_lost and robot.request_line is none {
-      has_room_for_retry(robots, modem, now + robot.track.window(modem, now))
-    }
   }
 
   // No call goes ahead of the usual one, whether it's urgent, requested or a last call, without a
@@ -578,4 +545,96 @@ pub fn choose(
     else usual_choice(robots, modem, cutoff, planned, searched_at, now)
   choice = last_call(usual, robots, modem, cutoff, now) else usual
   keep_to_plan(choice, order, robots, modem, cutoff, now) else choice
+}
+
+// `order` has the addresses that are left in the latest plan, and `planned` is the first of those
+// robots that isn't lost. `searched_at` is when the latest search began.
+pub fn choose(
+  robots: [Robot],
+  modem: Modem,
+  order: [u8],
+  planned: Size?,
+  searched_at: MonotonicTime,
+  now: MonotonicTime,
+) -> Choice {
+  proved require have_distinct_addresses(robots)
+
+  // A lost robot is called only if, once that window closes, there's a plan for all the others
+  // that aren't shut out.
+  claim if result.action is :call(index) and robots[index].is_lost {
+    result.plan is some(slots)
+      and keeps_contact(
+        slots,
+        callable(robots, modem, now),
+        modem,
+        now + robots[index].track.window(modem, now),
+      )
+  }
+
+  // That plan is for the other lost robots too, until their deadlines. One is left out only if
+  // there wasn't time for everyone anyway, and never for a robot whose own deadline has passed,
+  // unless its call was requested.
+  claim if result.action is :call(index) and robots[index].is_lost {
+    result.plan is some(slots)
+      and (if has_time_for_everyone(robots, modem, now) {
+        calls_the_others(slots, robots, index, now)
+      })
+      and if robots[index].deadline < now and robots[index].request_line is none {
+        calls_those_with_time_left(slots, callable(robots, modem, now), now)
+      }
+  }
+
+  // From its first miss, a silent robot gives way to those that answer, if there's time for them.
+  claim if result.action is :call(index)
+      and robots[index].track.misses > 0
+      and has_time_for_the_answering(robots, modem, now) {
+    result.plan is some(slots)
+      and keeps_the_answering(slots, robots, modem, now + robots[index].track.window(modem, now))
+  }
+
+  // A last call that could be made now is made, or else put off to a plan that has it in time.
+  claim every i in 0..robots.size {
+    if can_have_last_call(i, robots, modem, now) and has_time_for_everyone(robots, modem, now) {
+      result.action == :call(i)
+        or (result.plan is some(slots) and calls_in_time(slots, robots[i], modem, now))
+    }
+  }
+
+  // Only a requested call or a last call goes without room for a retry. A last call is in time, and
+  // the robot hasn't had one.
+  claim if result.action is :call(index) {
+    robot = robots[index]
+    if result.is_last_call {
+      robot.is_lost
+        and not robot.has_had_last_call
+        and robot.track.arrival(modem, now) <= robot.deadline
+    } else if robot.is_lost and robot.request_line is none {
+      has_room_for_retry(callable(robots, modem, now), modem, now + robot.track.window(modem, now))
+    }
+  }
+
+  // This saves copying every robot's queue.
+  if not robots.any(robot => is_retrying(robot)) {
+    return choose_among(robots, modem, order, planned, searched_at, now)
+  }
+
+  present = callable(robots, modem, now)
+  choice = choose_among(
+    present,
+    modem,
+    order.filter(address => present.any(robot => robot.vehicle.address == address)),
+    if planned is some(index) { position_in(present, robots[index]) } else { none },
+    searched_at,
+    now,
+  )
+  action: Action = match choice.action {
+    :call(index) => :call(position_in(robots, present[index]) else panic("it's in the fleet"))
+    :rest(until) => :rest(until)
+  }
+
+  Choice { ..choice, action, is_overloaded: choice.is_overloaded or present.size < robots.size }
+}
+
+fn position_in(robots: [Robot], wanted: Robot) -> Size? {
+  robots.find_where(robot => robot.vehicle.address == wanted.vehicle.address)
 }

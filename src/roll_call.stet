@@ -237,7 +237,9 @@ pub fn RollCall.next_step(edit self, now: MonotonicTime) -> Step {
     @awaited == old @awaited
   }
 
-  // The window is the one for that robot. If it's lost, the ship now has a plan for all the others.
+  spec callable = planner.callable(old @robots, old @modem, now)
+
+  // The window is the one for that robot.
   claim if result is :transmit(call) {
     any i in 0..old @robots.size {
       robot = (old @robots)[i]
@@ -245,12 +247,18 @@ pub fn RollCall.next_step(edit self, now: MonotonicTime) -> Step {
         and @awaited == i
         and call.window == robot.track.window(@modem, now)
         and call.packet.size <= @modem.packet_bytes
-        and if robot.is_lost {
-          planner.keeps_contact(@plan, old @robots, @modem, @reserved_until)
-            and if (robot.deadline < now and robot.request_line is none)
-                or planner.has_time_for_everyone(old @robots, @modem, now) {
-                  planner.calls_the_others(@plan, old @robots, i, now)
-                }
+    }
+  }
+
+  // If it's lost, the ship now has a plan for all the others that aren't shut out.
+  claim every i, robot in old @robots {
+    if result is :transmit(call) and call.address == robot.vehicle.address and robot.is_lost {
+      planner.keeps_contact(@plan, callable, @modem, @reserved_until)
+        and (if planner.has_time_for_everyone(old @robots, @modem, now) {
+          planner.calls_the_others(@plan, old @robots, i, now)
+        })
+        and if robot.deadline < now and robot.request_line is none {
+          planner.calls_those_with_time_left(@plan, callable, now)
         }
     }
   }
@@ -292,7 +300,7 @@ pub fn RollCall.next_step(edit self, now: MonotonicTime) -> Step {
         and call.address == was.vehicle.address
         and was.is_lost
         and was.request_line is none
-        and not planner.has_room_for_retry(old @robots, @modem, @reserved_until) {
+        and not planner.has_room_for_retry(callable, @modem, @reserved_until) {
       not was.has_had_last_call
         and @robots[i].has_had_last_call
         and was.track.arrival(@modem, now) <= was.deadline

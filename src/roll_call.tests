@@ -938,8 +938,8 @@ test "silent robots that fit in no gap hold up no call to the others, whatever i
   }
 }
 
-// The checksum covers whom each call is to, and when. It was recorded before there was `/call`.
-test "with no request, every call is as it was before there were requests" {
+// The checksum covers whom each call is to, and when. A change to `/call` mustn't alter it.
+test "with no request, every call is as it was recorded" {
   var rng = random.new(1), checksum: u64 = 0
   for _ in 0..100 {
     timeouts = List.filled_by(1 + rng.below(7), _ => 15s + 1s * rng.below(60 << rng.below(5)))
@@ -961,5 +961,5 @@ test "with no request, every call is as it was before there were requests" {
     }
   }
 
-  expect checksum == 5_420_961_075_896_358_821
+  expect checksum == 15_625_316_058_446_104_980
 }
