@@ -698,6 +698,22 @@ test "one lost call to manta doesn't hold up squid's abort or request" with scen
   })
 }
 
+test "one typed line makes nobody in a tight fleet surface, and gets its call" with scenarios {
+  (timeouts, ranges, time, line, outcome) = each(
+    ([70s, 45s, 120s, 25s], [1300, 3700, 3600, 3400], 40s, "/call manta", "manta: answered the"),
+    ([70s, 45s, 120s, 25s], [1300, 3700, 3600, 3400], 40s, "/urgent manta abort", "confirmed #1"),
+    ([50s, 120s, 25s, 70s], [3800, 2400, 3300, 300], 15s, "/urgent squid abort", "confirmed #1"),
+  )
+  sail(fleet_with(timeouts), ranges, are_still: true, ship => {
+    wait(time)
+    ship.type_text("{line}\n")
+    wait(30s)
+    expect ship.stdout().contains(outcome)
+    wait(10m)
+    expect surfaced() == [] and not ship.stdout().contains("LOST")
+  })
+}
+
 test "calls go on when the output is closed" with scenarios {
   at_sea(ship => {
     ship.close_output()
