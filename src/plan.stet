@@ -27,6 +27,13 @@ pub spec fn is_workable(slots: [Slot], modem: Modem, from: MonotonicTime) -> Boo
     }
 }
 
+// The plan has a call for this need, and another for the one that follows from that call.
+pub spec fn meets_twice(slots: [Slot], need: Need) -> Bool {
+  any first in slots {
+    first.need == need and slots.any(second => second.need == need.renewed(first.start))
+  }
+}
+
 fn can_call_in_order(needs: [Need], modem: Modem, from: MonotonicTime) -> Bool {
   var start = from
   for need in needs {

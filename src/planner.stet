@@ -178,6 +178,10 @@ fn plan_after(
     }
   }
 
+  claim if result is not none and want.purpose is :urgent | :request {
+    may_go_out_of_turn(want.robot, robots, modem, now)
+  }
+
   claim if result is some(slots)
       and want.purpose is :request
       and is_owed_last_call(robots[want.robot], modem, now)

@@ -66,6 +66,7 @@ fn requested_call(robots: [Robot], modem: Modem, cutoff: Cutoff, now: MonotonicT
       and robots[index].request_line is not none
       and choice.plan is some(slots)
       and spares_the_others(slots, index, robots, modem, now)
+      and may_go_out_of_turn(index, robots, modem, now)
       and (if robots[index].is_lost and cutoff == everyone(now) {
         calls_the_others(slots, robots, index, now)
       })

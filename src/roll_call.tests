@@ -938,6 +938,31 @@ test "silent robots that fit in no gap hold up no call to the others, whatever i
   }
 }
 
+// Each fleet has one robot that needs every other call, and three that share the rest.
+test "a tight fleet that stays down still does after one line, which gets its call" {
+  var rng = random.new(1), fleets = 0
+  while fleets < 200 {
+    var untyped = Voyage.new(
+      [27s, 47s, 74s, 125s].map(timeout => (timeout + 1s * rng.below(5), 1 + rng.below(4200)))
+    )
+    for edit swimmer in untyped.sea.swimmers { swimmer.is_still = true }
+    var whole = copy untyped
+    _ = whole.sail(7m)
+    if whole.surfaced() != [] { continue }
+    fleets += 1
+    for _ in 0..12 {
+      _ = untyped.sail(10s)
+      for index in 0..4 {
+        var voyage = copy untyped
+        voyage.type_line(if rng.chance(0.5) { :urgent } else { :request }, index)
+        expect voyage.sail(2m).contains("{index}")
+        _ = voyage.sail(3m)
+        expect voyage.surfaced() == []
+      }
+    }
+  }
+}
+
 // The checksum covers whom each call is to, and when. A change to `/call` mustn't alter it.
 test "with no request, every call is as it was recorded" {
   var rng = random.new(1), checksum: u64 = 0

@@ -55,6 +55,7 @@ fn urgent_call(robots: [Robot], modem: Modem, cutoff: Cutoff, now: MonotonicTime
       and not robots[index].is_lost
       and choice.plan is some(slots)
       and spares_the_others(slots, index, robots, modem, now)
+      and may_go_out_of_turn(index, robots, modem, now)
       and every robot in robots {
         if is_owed_last_call(robot, modem, now)
             and not cutoff.passed_over.has(robot.vehicle.address) {
@@ -88,6 +89,26 @@ spec fn spares_the_others(
     and plan.is_workable(slots, modem, now + robots[called].track.window(modem, now))
     and every i, robot in robots {
       i == called or robot.is_lost or slots.any(slot => slot.need == robot.need())
+    }
+}
+
+// A call to `called` now overtakes no due robot that has waited longer, or else there's then time
+// for the next two calls to every other robot that isn't lost.
+spec fn may_go_out_of_turn(
+  called: Size,
+  robots: [Robot],
+  modem: Modem,
+  now: MonotonicTime,
+) -> Bool {
+  latest = robots.get(called)?.called_at else return true
+  end = now + robots[called].track.window(modem, now)
+  (every robot in robots {
+    robot.is_lost or now < robot.due_at() or (robot.called_at is some(time) and time >= latest)
+  })
+    or any slots: List<Slot> {
+      plan.is_workable(slots, modem, end) and every i, robot in robots {
+        i == called or robot.is_lost or plan.meets_twice(slots, robot.need())
+      }
     }
 }
 
