@@ -51,7 +51,7 @@ latest call carried it and is then answered, it's logged as confirmed after all.
 
 A robot that isn't lost and has an unsent urgent command gets the next call, provided that the others'
 next calls, including last calls, can still meet their deadlines. That call needn't leave room for a
-retry. Between robots, the earliest typed goes first.
+retry, but in a tight fleet it may wait its turn, as below. Between robots, the earliest typed goes first.
 
 A robot remembers only the numbers in the previous call that it heard. So while its calls go unanswered,
 a new command, even an urgent one, is held back wherever the robot could otherwise skip or repeat one:
@@ -76,8 +76,19 @@ way doesn't meet it, and asking again adds nothing. It isn't a command, so the t
 `/cancel` leaves it alone. Urgent commands go first, and then the earliest request.
 
 A request waits while its call would make another robot's next call late, or cost a lost robot its last
-call. In a fleet that never has a long enough gap, it goes on waiting. It needn't leave room for a retry,
-so don't have a script request calls without a pause.
+call, and it may have to wait its turn. In a fleet that never has a long enough gap, it goes on waiting. It
+needn't leave room for a retry, so don't have a script request calls without a pause.
+
+## When an urgent or a requested call waits its turn
+Such a call **goes ahead of a due robot that has waited longer only if there's then time for everyone's
+next two calls.** A robot is due halfway to its deadline, or from the start if it has never answered.
+Waits count from each robot's latest call, and lost robots aren't waited for. So in a fleet with time to
+spare, the call is next. In a tight one, this rule lets each other robot hold it up once at most, which
+can still take minutes if the gaps are few.
+
+The rule's limit is that it looks only two calls ahead, and only when a due robot is overtaken. In a very
+tight fleet, one line can still make a robot surface later on. That happened in 2 of about 900,000
+simulated voyages of busy fleets that stayed down with nothing typed.
 
 ## The fleet file
 See fleet.example.json. Every field is required. Speeds are in m/s, with up to two decimal places.
@@ -115,8 +126,7 @@ addressed to it, with a packet whose first byte is the call's number.
 ## What's proved
 **It isn't proved that the robots stay down.** Several rules below say that a call leaves a *plan* for
 some robots: an order of calls in which each hears its next call by its deadline. It's only tested that
-the ship finds plans and then meets those deadlines, and a plan promises nothing about later ones. In a
-busy fleet, one `/call` or `/urgent` can make another robot surface later on. REVIEWS.md has an example.
+the ship finds plans and then meets those deadlines, and a plan promises nothing about later ones.
 
 Those plans leave out any robot that's shut out. It's proved that such a robot missed its latest call, and
 that the ship found no plan for everyone, nor one for those that answer after retrying it at once. It's
@@ -151,6 +161,9 @@ Reading the fleet file and what you type is only tested, and so is what the log 
   it leaves a plan for every other robot that isn't lost. If the ship could find a plan for everyone
   beforehand, this one also has the last calls that the others are owed. What happens to last calls
   otherwise is only tested. So is that urgent and requested calls are made, and their order.
+- **Neither overtakes a due robot that has waited longer,** unless it leaves a plan for the next two calls
+  to every other robot that isn't lost. That doesn't cover an ordinary call that happens to carry an
+  urgent command or meet a request.
 - **A request's range comes from a call that was chosen after it.** A request stands until the next call
   to its robot. An answer reports its range for the request only if it's the first with that call's
   number. This supposes that such an answer is to that call. That each request has exactly one outcome

@@ -86,6 +86,20 @@ pub fn find(needs: [Need], modem: Modem, from: MonotonicTime) -> List<Slot>? {
   if can_call_in_order(called, modem, start) { slots } else { none }
 }
 
+// Returns calls that meet every need, and then each robot's next one too.
+pub fn find_twice(needs: [Need], modem: Modem, from: MonotonicTime) -> List<Slot>? {
+  claim if result is some(slots) {
+    is_workable(slots, modem, from) and every need in needs { meets_twice(slots, need) }
+  }
+
+  first = try find(needs, modem, from)
+  last = first.last() else return first
+  next_needs = first
+    .map(slot => slot.need.renewed(slot.start))
+    .filter(need => not first.any(slot => slot.need == need))
+  first + (try find(next_needs, modem, last.end(modem)))
+}
+
 // Returns calls that meet every need, to these addresses in order and then to any others, or none
 // if that order doesn't work.
 pub fn follow(order: [u8], needs: [Need], modem: Modem, from: MonotonicTime) -> List<Slot>? {

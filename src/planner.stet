@@ -199,6 +199,10 @@ fn plan_after(
     has_room_for_retry(robots, modem, now + robots[want.robot].track.window(modem, now))
   }
 
+  if want.purpose is :urgent | :request and must_wait_its_turn(want.robot, robots, modem, now) {
+    return none
+  }
+
   end = now + robots[want.robot].track.window(modem, now)
   needs = needs_after(want.robot, robots, cutoff, now)
   if want.purpose is :commands | :search {

@@ -963,6 +963,20 @@ test "a tight fleet that stays down still does after one line, which gets its ca
   }
 }
 
+test "with time to spare, an urgent or a requested call is next, even if others are due" (
+  robots: Robots,
+  after: Timeout,
+  target: u8,
+  is_urgent: Bool,
+) {
+  var voyage =
+    Voyage.new(robots.map(((extra, range)) => (20s * robots.size + 30s + 1s * extra, range)))
+  _ = voyage.sail(1s * after)
+  index = Int(target) % robots.size
+  voyage.type_line(if is_urgent { :urgent } else { :request }, index)
+  expect voyage.sail(11s).starts_with("{index}")
+}
+
 // The checksum covers whom each call is to, and when. A change to `/call` mustn't alter it.
 test "with no request, every call is as it was recorded" {
   var rng = random.new(1), checksum: u64 = 0
@@ -986,5 +1000,5 @@ test "with no request, every call is as it was recorded" {
     }
   }
 
-  expect checksum == 15_625_316_058_446_104_980
+  expect checksum == 9_954_318_750_719_544_855
 }

@@ -45,6 +45,22 @@ fn risks_a_last_call(slots: [Slot], robots: [Robot], modem: Modem) -> Bool {
   plan.follow(slots.map(slot => slot.need.address), hurried, modem, slots[0].start) is none
 }
 
+// Whether an urgent or a requested call has to let a due robot that has waited longer go first. In
+// a tight fleet, overtaking it can leave time for everyone's next call, but not for the one after.
+fn must_wait_its_turn(called: Size, robots: [Robot], modem: Modem, now: MonotonicTime) -> Bool {
+  claim result or may_go_out_of_turn(called, robots, modem, now)
+
+  latest = robots[called].called_at else return false
+  overtakes = robots.any(
+    robot => not robot.is_lost
+      and robot.due_at() <= now
+      and not (robot.called_at is some(time) and time >= latest)
+  )
+  if not overtakes { return false }
+  end = now + robots[called].track.window(modem, now)
+  plan.find_twice(needs_after(called, robots, no_lost_robots, now), modem, end) is none
+}
+
 // Returns a call for the earliest urgent command whose call leaves a plan for the others.
 fn urgent_call(robots: [Robot], modem: Modem, cutoff: Cutoff, now: MonotonicTime) -> Choice? {
   proved require have_distinct_addresses(robots)
