@@ -714,6 +714,19 @@ test "one typed line makes nobody in a tight fleet surface, and gets its call" w
   })
 }
 
+test "a retry that's too late for orca doesn't take the call that squid needs" with scenarios {
+  sail(fleet_with([25s, 50s, 35s]), [3100, 3600, 3400], are_still: true, _ => {
+    wait(110s)
+    Ocean.set_hearing(0, false)
+    wait(14s)
+    calls = Ocean.swimmers()[2].calls
+    wait(1s)
+    expect Ocean.swimmers()[2].calls == calls + 1
+    wait(5m)
+    expect surfaced() == ["orca"]
+  })
+}
+
 test "calls go on when the output is closed" with scenarios {
   at_sea(ship => {
     ship.close_output()
