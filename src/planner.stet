@@ -336,7 +336,7 @@ fn choose_without_time_for_all(
 ) -> Choice {
   claim result.action is :call(index)
     and candidates.has(index)
-    and if robots[index].track.misses > 0 and has_time_for_the_answering(robots, modem, now) {
+    and if must_give_way(robots[index], robots, modem, now) {
       result.plan is some(slots)
         and keeps_the_answering(slots, robots, modem, now + robots[index].track.window(modem, now))
     }
@@ -375,9 +375,7 @@ fn usual_choice(
       }
   }
 
-  claim if result.action is :call(index)
-      and robots[index].track.misses > 0
-      and has_time_for_the_answering(robots, modem, now) {
+  claim if result.action is :call(index) and must_give_way(robots[index], robots, modem, now) {
     result.plan is some(slots)
       and keeps_the_answering(slots, robots, modem, now + robots[index].track.window(modem, now))
   }
@@ -472,6 +470,21 @@ pub spec fn has_time_for_the_answering(robots: [Robot], modem: Modem, now: Monot
   plan.find(answering.map(robot => robot.need()), modem, now) is not none
 }
 
+// From its first miss, a silent robot gives way to those that answer, if there's time for them.
+// Even if there isn't, it does when one of them is due and its own call may arrive too late.
+pub spec fn must_give_way(
+  silent: Robot,
+  robots: [Robot],
+  modem: Modem,
+  now: MonotonicTime,
+) -> Bool {
+  is_too_late = silent.track.arrival(modem, now) > silent.deadline
+  is_one_due =
+    robots.any(robot => not robot.is_lost and robot.track.misses == 0 and robot.due_at() <= now)
+  silent.track.misses > 0
+    and (has_time_for_the_answering(robots, modem, now) or (is_too_late and is_one_due))
+}
+
 // Whether there's a plan for the robots that aren't lost, even if a call to any of them is wasted
 // at `from`.
 pub spec fn has_room_for_retry(robots: [Robot], modem: Modem, from: MonotonicTime) -> Bool {
@@ -516,9 +529,7 @@ fn choose_among(
 ) -> Choice {
   proved require have_distinct_addresses(robots)
 
-  claim if result.action is :call(index)
-      and robots[index].track.misses > 0
-      and has_time_for_the_answering(robots, modem, now) {
+  claim if result.action is :call(index) and must_give_way(robots[index], robots, modem, now) {
     result.plan is some(slots)
       and keeps_the_answering(slots, robots, modem, now + robots[index].track.window(modem, now))
   }
@@ -592,10 +603,8 @@ pub fn choose(
       }
   }
 
-  // From its first miss, a silent robot gives way to those that answer, if there's time for them.
-  claim if result.action is :call(index)
-      and robots[index].track.misses > 0
-      and has_time_for_the_answering(robots, modem, now) {
+  // A robot that must give way to those that answer is called only if that leaves a plan for them.
+  claim if result.action is :call(index) and must_give_way(robots[index], robots, modem, now) {
     result.plan is some(slots)
       and keeps_the_answering(slots, robots, modem, now + robots[index].track.window(modem, now))
   }

@@ -267,8 +267,7 @@ pub fn RollCall.next_step(edit self, now: MonotonicTime) -> Step {
   claim every robot in old @robots {
     if result is :transmit(call)
         and call.address == robot.vehicle.address
-        and robot.track.misses > 0
-        and planner.has_time_for_the_answering(old @robots, @modem, now) {
+        and planner.must_give_way(robot, old @robots, @modem, now) {
       planner.keeps_the_answering(@plan, old @robots, @modem, @reserved_until)
     }
   }
