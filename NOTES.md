@@ -3,6 +3,10 @@
 ## Open questions
 - **Should a robot that still answers be shut out too, if it fits in no gap?** It isn't, since rules 6
   and 9 protect its call. So there's no plan until it's called, and urgent and requested calls wait.
+- **With no plan even for the robots that answer, should a retry that can arrive in time give way too?**
+  It doesn't, unless it's shut out, so it can still make one of them surface. In 58,000 simulated voyages
+  with lost calls, making every retry give way saved such a robot in about 220, and surfaced one that had
+  lost only a call or two in about 550.
 
 ## Rules that must always hold
 1. The ship never transmits during a window reserved for a reply.
@@ -95,7 +99,9 @@
 - A line is refused for a full queue only if there's no other reason to. A refused line uses no number.
 - If there's no plan even for the robots that aren't lost, the table says so, and searches stop. Those
   that didn't miss their latest calls then come before retries. If there's no plan even for those, the
-  due robot with the earliest deadline is called, whether it missed or not.
+  due robot with the earliest deadline is called, whether it missed or not. But while a robot that
+  answers is due, a retry that can't arrive by its deadline is made only if it leaves a plan for those
+  that answer. Its arrival is worked out as its window is, for the farthest that the robot can be.
 - If the modem fails, the program says so and tries again every second. It ignores, and reports, lines
   that it can't read. It ignores replies from addresses that aren't in the fleet.
 - The end of the input doesn't stop the program, and nor does closed output. Once a megabyte of output

@@ -169,8 +169,9 @@ Reading the fleet file and what you type is only tested, and so is what the log 
   number. This supposes that such an answer is to that call. That each request has exactly one outcome
   is only tested.
 - **A retry leaves a plan for the robots that answer,** meaning those that aren't lost and didn't miss
-  their latest call. That holds only if the ship could find a plan for them beforehand. If it couldn't,
-  a retry can take a call that one of them needs.
+  their latest call. That holds if the ship could find a plan for them beforehand, or if one of them is
+  due and the retry can't be sure to arrive by its deadline. Any other retry can take a call that one of
+  them needs.
 - **A robot is lost only at its third miss in a row, or once its deadline has passed,** which can be
   because the ship didn't call it in time. A miss is counted only when the window of a call to it has
   closed with no answer taken, and at most once for each call.

@@ -325,8 +325,13 @@ fn last_resort(candidates: [Size], planned: Size?, robots: [Robot], now: Monoton
   Choice { action: :call(index), plan: none, is_overloaded: true }
 }
 
+fn is_too_late_to_retry(robot: Robot, modem: Modem, now: MonotonicTime) -> Bool {
+  robot.track.misses > 0 and robot.track.arrival(modem, now) > robot.deadline
+}
+
 // Chooses among the `candidates` when no call leaves a plan for them all. Those that answer come
-// before those that are being retried, unless there's no plan for them either.
+// before those that are being retried. If there's no plan for them either, only a retry that's too
+// late gives way, and only if one of them is due.
 fn choose_without_time_for_all(
   candidates: [Size],
   planned: Size?,
@@ -343,7 +348,11 @@ fn choose_without_time_for_all(
 
   retried = candidates.filter(index => not is_answering(robots[index]))
   if retried.is_empty() or plan.find(answering_needs(robots), modem, now) is none {
-    return last_resort(candidates, planned, robots, now)
+    is_one_due = robots.any(robot => is_answering(robot) and robot.due_at() <= now)
+    worth_calling = candidates.filter(
+      index => not (is_one_due and is_too_late_to_retry(robots[index], modem, now))
+    )
+    return last_resort(worth_calling, planned, robots, now)
   }
 
   answering = candidates.filter(index => is_answering(robots[index]))

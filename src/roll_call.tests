@@ -1000,5 +1000,5 @@ test "with no request, every call is as it was recorded" {
     }
   }
 
-  expect checksum == 9_954_318_750_719_544_855
+  expect checksum == 8_008_686_026_639_987_570
 }
