@@ -977,6 +977,28 @@ test "with time to spare, an urgent or a requested call is next, even if others 
   expect voyage.sail(11s).starts_with("{index}")
 }
 
+test "after an outage, squid is found within a minute, however long silent manta has left" {
+  vehicles: List<Vehicle> = [
+    Vehicle { name: "orca", address: 0, top_speed: 1.5, surfaces_after: 30s },
+    Vehicle { name: "manta", address: 1, top_speed: 1.5, surfaces_after: each(400s, 3600s) },
+    Vehicle { name: "squid", address: 2, top_speed: 1.5, surfaces_after: 90s },
+  ]
+  far = Modem { packet_bytes: 32, call_time: 1s, reply_time: 1.5s, max_range: 10_000 }
+  var voyage = Voyage.of(Fleet { ship_speed: 1.5, modem: far, robots: vehicles }, [3000, 3000, 500])
+  for edit swimmer in voyage.sea.swimmers { swimmer.is_still = true }
+  voyage.sea.swimmers[1].is_deaf = true
+  voyage.ship.note_connection(voyage.now + 5s)
+  _ = voyage.sail(120s)
+  for _ in 120..325 {
+    _ = voyage.sail(1s)
+    voyage.sea.swimmers[0].start_range += 3
+  }
+
+  voyage.now += 100s  // The modem is down.
+  voyage.sea.swimmers[0].start_range = 3700
+  expect voyage.sail(1m).contains("2") and not voyage.ship.robots[2].is_lost
+}
+
 // The checksum covers whom each call is to, and when. A change to `/call` mustn't alter it.
 test "with no request, every call is as it was recorded" {
   var rng = random.new(1), checksum: u64 = 0
