@@ -18,13 +18,14 @@ type Voyage {
 }
 
 // Each robot is its timeout and its first range. They're named r0, r1 and so on.
-fn Voyage.new(robots: [(Duration, Int)]) -> Voyage {
+fn Voyage.new(robots: [(Duration, Int)], max_range: Meters = modem.max_range) -> Voyage {
   var vehicles = List<Vehicle>()
   for i, (surfaces_after, _) in robots {
     vehicles.push(Vehicle { name: "r{i}", address: u8(i), top_speed: 2, surfaces_after })
   }
 
-  Voyage.of(Fleet { ship_speed: 1, modem, robots: vehicles }, robots.map(robot => robot.1))
+  fleet = Fleet { ship_speed: 1, modem: Modem { ..modem, max_range }, robots: vehicles }
+  Voyage.of(fleet, robots.map(robot => robot.1))
 }
 
 fn Voyage.of(fleet: Fleet, ranges: [Int]) -> Voyage {
@@ -897,6 +898,16 @@ fn RollCall.with_only(self, count: Size) -> RollCall {
   }
 }
 
+// Takes a step, which has to make any call that such a ship would.
+fn Voyage.step_as_if_only(edit self, count: Size, end: MonotonicTime) {
+  _ = @ship.advance(@now)
+  var alone = @ship.with_only(count)
+  expected = alone.next_step(@now)
+  @calls = ""
+  @step(end)
+  if expected is :transmit(call) { expect @calls == "{call.address}" }
+}
+
 test "silent robots that fit in no gap hold up no call to the others, whatever is typed" (
   crew: Crew,
   silent: Few,
@@ -925,15 +936,7 @@ test "silent robots that fit in no gap hold up no call to the others, whatever i
   for (line, target) in lines + [(:urgent, 1)] {
     voyage.type_line(line, Int(target) % (count + silent))
     end = voyage.now + 2m
-    while voyage.now < end {
-      _ = voyage.ship.advance(voyage.now)
-      var alone = voyage.ship.with_only(count)
-      expected = alone.next_step(voyage.now)
-      voyage.calls = ""
-      voyage.step(end)
-      if expected is :transmit(call) { expect voyage.calls == "{call.address}" }
-    }
-
+    while voyage.now < end { voyage.step_as_if_only(count, end) }
     expect voyage.ship.is_overloaded or are_lost
   }
 }
@@ -997,6 +1000,37 @@ test "after an outage, squid is found within a minute, however long silent manta
   voyage.now += 100s  // The modem is down.
   voyage.sea.swimmers[0].start_range = 3700
   expect voyage.sail(1m).contains("2") and not voyage.ship.robots[2].is_lost
+}
+
+type Outages = List<Timeout> where it.size <= 5
+
+test "silent robots that fit in no gap hold up no search" (
+  crew: Crew,
+  silent: Few,
+  outages: Outages,
+) {
+  var voyage = Voyage.new(
+    [(25s, 1000)] + crew.map(range => (3m, range)) + List.filled(silent, (10h, 2000)),
+    max_range: 10_000,
+  )
+  count = 1 + crew.size
+  for i, edit swimmer in voyage.sea.swimmers {
+    swimmer.is_still = true
+    swimmer.is_deaf = i >= count
+  }
+
+  _ = voyage.sail(5m)
+  for outage in outages {
+    voyage.now += 1s * outage
+    end = voyage.now + 5m
+
+    // While r0 answers, it leaves no time for the longest window.
+    while voyage.now < end {
+      is_tight = voyage.now <= voyage.ship.robots[0].deadline
+      have_missed = voyage.ship.robots[count..].all(robot => robot.track.misses > 0)
+      if is_tight and have_missed { voyage.step_as_if_only(count, end) } else { voyage.step(end) }
+    }
+  }
 }
 
 // The checksum covers whom each call is to, and when. A change to `/call` mustn't alter it.
