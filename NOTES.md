@@ -14,7 +14,8 @@
    ship never calls over the reply of a robot whose range is unknown.
 3. Searching for a lost robot never displaces a call that another needs to meet its deadline.
    That goes for a last call too. The other robot may also be lost, as long as its deadline is still
-   ahead. Nor does a retry displace a call to a robot that answers, if there's time for all of those.
+   ahead, it fits in a gap and it hasn't had its last call. Nor does a retry displace a call to a robot
+   that answers, if there's time for all of those.
 4. Commands are packed whole, and never exceed the packet's byte limit.
 5. A robot obeys the commands that aren't withdrawn once each, in the queue's order. Each shows as
    unconfirmed until the robot has answered a call that carried it, and none is confirmed unless it was

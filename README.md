@@ -148,8 +148,10 @@ Reading the fleet file and what you type is only tested, and so is what the log 
   window isn't too long.
 - **A search leaves time for the others' next calls.** Any call to a lost robot, even a last call,
   leaves a plan for every robot that isn't lost. The plan also covers the other lost robots whose
-  deadlines are still ahead, if the ship could find a plan for everyone before the search. A search for
-  an overdue robot always leaves a plan for those too, unless you requested it.
+  deadlines are still ahead, if the ship could find a plan for everyone before the search. Even if it
+  couldn't, an unrequested search for an overdue robot leaves a plan for those too, apart from any that
+  the ship has passed over. It's only tested that those have had their last calls or fit in no gap, and
+  that no search waits for one that fits in no gap.
 - **A search leaves room for a retry, unless it's a last call or requested.** There's then time to waste
   a call on any robot that isn't lost, and still call them all by their deadlines. A robot gets at most
   one last call until it next answers, and only if the call can reach it by its deadline.

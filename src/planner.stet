@@ -379,9 +379,8 @@ fn usual_choice(
     result.plan is some(slots)
       and keeps_contact(slots, robots, modem, end)
       and has_room_for_retry(robots, modem, end)
-      and if cutoff == everyone(now) or robots[index].deadline < now {
-        calls_the_others(slots, robots, index, now)
-      }
+      and (if cutoff == everyone(now) { calls_the_others(slots, robots, index, now) })
+      and if robots[index].deadline < now { calls_all_but(cutoff.passed_over, slots, robots, now) }
   }
 
   claim if result.action is :call(index) and must_give_way(robots[index], robots, modem, now) {
@@ -397,9 +396,16 @@ fn usual_choice(
   // No time is spare while an urgent command has to wait. If it's waiting for last calls, a search
   // would leave its robot still owed one, which could then take the place of another's.
   has_spare_time = not is_any_urgent(robots)
+
+  // An overdue robot waits for a lost one with time left, unless that one has been passed over.
+  is_one_left_out = robots.any(
+    robot => robot.deadline >= now
+      and not is_planned_for(robot, cutoff)
+      and not cutoff.passed_over.has(robot.vehicle.address)
+  )
   for want in wants {
     if want.purpose is :search and not has_spare_time { continue }
-    if cutoff != everyone(now) and robots[want.robot].deadline < now { continue }
+    if is_one_left_out and robots[want.robot].deadline < now { continue }
     if plan_after(want, robots, modem, cutoff, now) is some(slots) {
       return Choice { action: :call(want.robot), plan: slots }
     }
@@ -448,10 +454,21 @@ pub spec fn calls_the_others(
   }
 }
 
-// The plan has a call for each robot whose deadline is still ahead.
-pub spec fn calls_those_with_time_left(slots: [Slot], robots: [Robot], now: MonotonicTime) -> Bool {
+// The plan has a call for each robot whose deadline is still ahead, unless it's passed over.
+pub spec fn calls_those_with_time_left(
+  slots: [Slot],
+  robots: [Robot],
+  modem: Modem,
+  now: MonotonicTime,
+) -> Bool {
+  calls_all_but(find_cutoff(robots, modem, now).passed_over, slots, robots, now)
+}
+
+spec fn calls_all_but(addresses: [u8], slots: [Slot], robots: [Robot], now: MonotonicTime) -> Bool {
   every robot in robots {
-    robot.deadline < now or slots.any(slot => slot.need == robot.need())
+    robot.deadline < now
+      or addresses.has(robot.vehicle.address)
+      or slots.any(slot => slot.need == robot.need())
   }
 }
 
@@ -600,15 +617,15 @@ pub fn choose(
   }
 
   // That plan is for the other lost robots too, until their deadlines. One is left out only if
-  // there wasn't time for everyone anyway, and never for a robot whose own deadline has passed,
-  // unless its call was requested.
+  // there wasn't time for everyone anyway. An unrequested search for an overdue robot leaves out
+  // only those that are passed over.
   claim if result.action is :call(index) and robots[index].is_lost {
     result.plan is some(slots)
       and (if has_time_for_everyone(robots, modem, now) {
         calls_the_others(slots, robots, index, now)
       })
       and if robots[index].deadline < now and robots[index].request_line is none {
-        calls_those_with_time_left(slots, callable(robots, modem, now), now)
+        calls_those_with_time_left(slots, callable(robots, modem, now), modem, now)
       }
   }
 

@@ -258,7 +258,7 @@ pub fn RollCall.next_step(edit self, now: MonotonicTime) -> Step {
           planner.calls_the_others(@plan, old @robots, i, now)
         })
         and if robot.deadline < now and robot.request_line is none {
-          planner.calls_those_with_time_left(@plan, callable, now)
+          planner.calls_those_with_time_left(@plan, callable, @modem, now)
         }
     }
   }
