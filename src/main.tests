@@ -23,6 +23,7 @@ shared port Ocean = World {
   carry,
   swimmers,
   set_hearing,
+  mute,
   set_measured,
   take_call,
   call_count,
@@ -42,6 +43,10 @@ fn World.swimmers(self) -> List<Swimmer> { @sea?.swimmers else [] }
 
 fn World.set_hearing(edit self, index: Size, can_hear: Bool) {
   if edit @sea is some(sea) { sea.swimmers[index].is_deaf = not can_hear }
+}
+
+fn World.mute(edit self, index: Size) {
+  if edit @sea is some(sea) { sea.swimmers[index].is_mute = true }
 }
 
 fn World.set_measured(edit self, index: Size, is_measured: Bool) {
@@ -724,6 +729,23 @@ test "a retry that's too late for orca doesn't take the call that squid needs" w
     expect Ocean.swimmers()[2].calls == calls + 1
     wait(5m)
     expect surfaced() == ["orca"]
+  })
+}
+
+test "the log and the table say when an abort is held back from a robot that can't reply"
+    with scenarios {
+  warning = "\nwarning: orca's urgent #1 is held back, and hasn't been sent\n"
+  sail(fleet_with([60s]), [1000], are_still: true, ship => {
+    Ocean.mute(0)
+    wait(20s)
+    ship.type_text("/urgent orca abort\n")
+    wait(105s)
+    expect ship.stdout().contains("\n09:00:32 orca: held back #1 abort\n")
+    expect ship.stdout().count(warning) == 3 and Ocean.swimmers()[0].obeyed == []
+    ship.type_text("/cancel orca 1\n")
+    wait(1m)
+    expect ship.stdout().count(warning) == 3 and logged(ship, "orca: held back ").size == 1
+    expect surfaced() == []
   })
 }
 
