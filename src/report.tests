@@ -63,3 +63,62 @@ test "an impossible range is reported, and the robot counts as anywhere in range
   expect status_table(ship, ship.reserved_until).lines()[1].words().list().join(" ")
     == "orca in contact - 9 s 50 s 9 s 9.2 s -"
 }
+
+type Padding = Int where 0 <= it <= 22
+type Move = urgent(Padding) | plain(Padding) | brief | cancel(u8) | cancel_all | call | answer
+type Moves = List<Move> where it.size <= 60
+
+// The model knows which commands were sent only by reading the packets.
+test "whenever an unanswered call leaves out an urgent command, the operator is told" (
+  moves: Moves,
+) {
+  whole = json.decode<Fleet>(example)
+  var ship = RollCall.new(Fleet { ..whole, robots: [whole.robots[0]] }, Clock.monotonic())
+  var unsent = List<(Int, Text)>(), left_out = List<Int>(), told = List<Int>()
+  var latest_call: u8? = none
+  for line, move in moves {
+    now = ship.reserved_until
+    match move {
+      :urgent(padding) => {
+        text = "<{line}>{"x".repeat(padding)}"
+        unsent.push((ship.add_command("orca", text, :urgent(line)), text))
+      }
+      :plain(padding) => _ = ship.add_command("orca", "up{"x".repeat(padding)}")
+      :brief => _ = ship.add_command("orca", "left", :until(now + 1s))
+      :cancel(choice) => if not unsent.is_empty() {
+        _ = ship.cancel("orca", :one(unsent.remove(Int(choice) % unsent.size).0))
+      }
+      :cancel_all => {
+        _ = ship.cancel("orca", :all)
+        unsent.clear()
+      }
+      :answer => if latest_call is some(call) {
+        _ = ship.hear(Reply { address: 1, range: 1000, call }, now)
+        left_out.clear()
+      }
+      :call => {
+        var expected = List<Text>()
+        if unsent.first_where(each => left_out.has(each.0)) is some((number, text))
+            and not told.has(number) {
+          told.push(number)
+          expected.push("orca: held back #{number} {text}")
+        }
+
+        log = ship.advance(now).map(event => event_line(event))
+        expect log.filter(text => text.contains("held back")) == expected
+        left_out.clear()
+        _ = ship.request_call("orca", line)
+        :transmit(call) = ship.next_step(now) else continue
+        latest_call = call.packet[0]
+        unsent.retain(each => not call.packet.contains(each.1))
+        left_out = unsent.map(each => each.0)
+      }
+    }
+
+    expect status_table(ship, now).lines().filter(text => text.contains("held back")).join("")
+      == unsent
+        .filter(each => told.has(each.0))
+        .map(each => "warning: orca's urgent #{each.0} is held back, and hasn't been sent")
+        .join("")
+  }
+}
