@@ -29,6 +29,7 @@
 10. The range that's reported for a request comes from a call made after I typed it.
 11. If I never type `/call`, every call is as it would be if there were no such line.
 12. A silent robot that fits in no gap never holds up a call to one that answers.
+13. I'm told whenever an unanswered call leaves out an urgent command.
 
 ## Other rules
 - The program speaks README.md's line protocol, so a real modem needs an adapter, and the robots have
@@ -74,6 +75,9 @@
 - While a robot that isn't lost has an unsent urgent command, no time is spare. So the only searches
   are last calls, and the ship looks for plans that keep 0.5 s to spare around those.
 - A retry carries all that it safely can, even if an urgent command then has to wait for an answer.
+- `held back` is logged after the lines for the miss, even for a lost robot. A command that's withdrawn
+  before the miss isn't named, but the next that the call left out is. Nothing is held back from a robot
+  that gets no call, so its urgent command shows only in its row of the table.
 - If the earliest request's call doesn't fit, a later one's may go first. All of them wait while a robot
   that isn't lost has an unsent urgent command. Searches don't pause for a request.
 - A request waits while it would displace any lost robot's last call, even the requested robot's own. One

@@ -62,6 +62,13 @@ a new command, even an urgent one, is held back wherever the robot could otherwi
 
 An answer ends the wait. In the first two cases, so does `/cancel orca all`, for what you type after it.
 
+A command also waits for its robot's first answer, and for room in the packet. Whatever the reason, if a
+call leaves out an urgent command that was already queued, and then counts as a miss, the log names the
+first that it left out, once for each command. The table then warns until that one is sent or withdrawn:
+
+    orca: held back #1 abort
+    warning: orca's urgent #1 is held back, and hasn't been sent
+
 ## Calling a robot now
 `/call squid` logs `squid: call requested`, and gives squid the next call, whether it's unheard, in
 contact, retrying or lost. That's an ordinary call, which carries its commands and counts as an answer

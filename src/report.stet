@@ -21,6 +21,7 @@ pub fn event_line(event: Event) -> Text {
     :impossible_range(range) =>
       "ignored a range of {range} m, which is too far for so quick an answer"
     :confirmed(number, command) => "confirmed #{number} {command}"
+    :held_back(number, command) => "held back #{number} {command}"
     :withdrawn(withdrawal) => "withdrawn {describe(withdrawal)}"
     :expired(withdrawal) => "expired {describe(withdrawal)}"
     :nothing_to_withdraw => "nothing to withdraw"
@@ -93,6 +94,12 @@ pub fn status_table(ship: RollCall, now: MonotonicTime) -> Text {
     if robot.track.fix?.range is some(range) and range > ship.modem.max_range {
       text.add(
         "warning: {robot.vehicle.name} is beyond max_range, so its windows may be too short\n"
+      )
+    }
+
+    if robot.held_back() is some(number) {
+      text.add(
+        "warning: {robot.vehicle.name}'s urgent #{number} is held back, and hasn't been sent\n"
       )
     }
   }

@@ -18,6 +18,7 @@ pub type News =
   | found(range: Meters?)
   | impossible_range(range: Meters)
   | confirmed(number: Int, command: Command)
+  | held_back(number: Int, command: Command)
   | withdrawn(Withdrawal)
   | expired(Withdrawal)
   | nothing_to_withdraw
@@ -42,6 +43,10 @@ pub type Robot {
   // Whether the latest call met a request, and its outcome has yet to be reported.
   pub readonly owes_outcome: Bool = false,
   pub readonly request_met_at: MonotonicTime? = none,  // When the latest such call began.
+  // The number of the last command that was queued before the latest call.
+  queued_before_call: Size = 0,
+  // The number of the last command that was reported as held back.
+  last_held_back: Int? = none,
 }
   claim if @outbox.carried is not none { @called_at is not none }
 
@@ -102,6 +107,7 @@ pub fn Robot.call(edit self, now: MonotonicTime) -> List<u8> {
   claim @deadline == old @deadline
 
   @called_at = now
+  @queued_before_call = @outbox.last_number
   @owes_outcome = @request_line.take() is not none
   if @owes_outcome { @request_met_at = now }
   @outbox.next_packet()
@@ -120,7 +126,22 @@ pub fn Robot.close_window(edit self) -> List<News> {
     if @is_lost { news.push(:lost) }
   }
 
-  news + @miss_request()
+  news + @report_held_back() + @miss_request()
+}
+
+// Reports the first urgent command that the latest call left out, unless that's been done before.
+fn Robot.report_held_back(edit self) -> List<News> {
+  entry = @outbox.unsent.first() else return []
+  was_left_out = entry.terms is :urgent(_) and entry.number <= @queued_before_call
+  if not was_left_out or @last_held_back == entry.number { return [] }
+  @last_held_back = entry.number
+  [:held_back(entry.number, entry.text)]
+}
+
+// Returns the number of the command that was reported as held back, until it's sent or withdrawn.
+// It stays the first of the unsent, since nothing is queued ahead of an urgent command.
+pub fn Robot.held_back(self) -> Int? {
+  if @outbox.unsent.first()?.number == @last_held_back { @last_held_back } else { none }
 }
 
 // Reports that the latest call went unanswered, if it met a request that has had no outcome.
