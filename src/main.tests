@@ -807,6 +807,11 @@ test "a bad start is refused before any command is taken, and names what's wrong
     (busy_fleet.replace("orca", "/call"), arguments, "name"),
     (busy_fleet.replace("orca", "manta"), arguments, "same name"),
     (busy_fleet.replace("orca", "call").replace(": 2,", ": 1,"), arguments, "same address"),
+    (fleet_with([20s, 600s, 600s]), "{arguments} --status-every 0s", "--status-every"),
+    (fleet_with([70s, 45s, 120s, 25s]).replace(":3,", ":256,"), arguments, "address"),
+    (busy_fleet.replace("2.5", "100.01"), arguments, "top_speed"),
+    (fleet_with([30s, 3600s, 90s]).replace("4000", "10000001"), arguments, "max_range"),
+    (fleet_with([60s]).replace(":32", ":4"), arguments, "packet_bytes"),
   )
   scenarios.run(main, autostart: false, files: [("fleet.json", fleet)], () => {
     refused = run_command(
