@@ -170,6 +170,10 @@ fn plan_after(
       }
   }
 
+  claim if result is some(slots) and robots[want.robot].track.misses > 0 {
+    keeps_the_answering(slots, robots, modem, now + robots[want.robot].track.window(modem, now))
+  }
+
   claim if result is some(slots) and want.purpose is :urgent | :request {
     spares_the_others(slots, want.robot, robots, modem, now) and every robot in robots {
       if not robots[want.robot].is_lost and robot.is_lost and is_planned_for(robot, cutoff) {
