@@ -206,11 +206,13 @@ The rest is tested against a simulated sea, which checks every call for its size
 for starting in a reserved window, whose length it works out for itself. That covers generated fleets,
 lost calls and replies, robots that hear again just before their deadlines or can't reply, last calls in
 busy fleets, the table, restarts, and a modem that's slow, hangs up, sends noise, overstates ranges or
-can't measure them. It also covers floods of urgent commands or requests, which must make nobody surface
-and cost no last call in the fleets that are tried, and checks that with no request, the calls match a
-recording of them. test/voyages.py runs the built program in real time, with 256 robots whose
-queues are full, are filled and then withdrawn, or have a flood of requests, and with a constant flood of
-commands and output that nobody reads. It has never been tried with a real modem.
+can't measure them. With silent robots that fit in no gap, the ship has to make every call that it would
+make without them, and what's reported as held back is checked against the packets. It also covers floods
+of urgent commands or requests, which must make nobody surface and cost no last call in the fleets that
+are tried, and checks that with no request, the calls match a recording of them. test/voyages.py runs the
+built program in real time, with 256 robots whose queues are full, are filled and then withdrawn, or have
+a flood of requests, and with a constant flood of commands and output that nobody reads. It has never
+been tried with a real modem.
 
 When several lost robots' deadlines nearly coincide in a tight fleet, one can still go without its last
 call, with or without requests. Under floods of requests, that happened in 8 of 400,000 such voyages.
