@@ -1,35 +1,25 @@
 # Notes
 
-## Open questions
-- **Should a robot that still answers be shut out too, if it fits in no gap?** It isn't, since rules 6
-  and 9 protect its call. So there's no plan until it's called, and urgent and requested calls wait.
-- **With no plan even for the robots that answer, should a retry that can arrive in time give way too?**
-  It doesn't, unless it's shut out, so it can still make one of them surface. In 58,000 simulated voyages
-  with lost calls, making every retry give way saved such a robot in about 220, and surfaced one that had
-  lost only a call or two in about 550.
-
 ## Rules that must always hold
-1. The ship never transmits during a window reserved for a reply.
-2. The window is long enough for the reply, wherever the robot can have got to at its top speed. So the
-   ship never calls over the reply of a robot whose range is unknown.
-3. Searching for a lost robot never displaces a call that another needs to meet its deadline.
-   That goes for a last call too. The other robot may also be lost, as long as its deadline is still
-   ahead, it fits in a gap and it hasn't had its last call. Nor does a retry displace a call to a robot
-   that answers, if there's time for all of those.
+1. The ship never transmits during a window reserved for a reply. The window is long enough for the
+   reply, wherever the robot can have got to at its top speed, and even if its range is unknown.
+2. A silent robot never takes a call that another needs to meet its deadline:
+   - No search does, even if it's a last call. The other robot may also be lost, as long as its deadline
+     is still ahead, it fits in a gap and it hasn't had its last call.
+   - No retry takes one from a robot that answers, if there's time for all of those.
+   - One that fits in no gap never even holds up a call to a robot that answers.
+3. Nothing that I type, even an urgent command or a request, and no output that I leave unread, holds
+   up or displaces a call that a robot needs.
 4. Commands are packed whole, and never exceed the packet's byte limit.
 5. A robot obeys the commands that aren't withdrawn once each, in the queue's order. Each shows as
    unconfirmed until the robot has answered a call that carried it, and none is confirmed unless it was
    obeyed.
-6. Nothing that I type, and no output that I leave unread, holds up a call that a robot needs.
+6. No call that's made after a command is withdrawn or its time has passed carries it. One that's
+   reported without "may have been obeyed" is never obeyed.
 7. No robot ever has more than 1,000 unconfirmed commands, and none is refused for want of room while
    it has fewer.
-8. No call that's made after a command is withdrawn or its time has passed carries it. One that's
-   reported without "may have been obeyed" is never obeyed.
-9. An urgent command never displaces a call that another robot needs to meet its deadline.
-10. The range that's reported for a request comes from a call made after I typed it.
-11. If I never type `/call`, every call is as it would be if there were no such line.
-12. A silent robot that fits in no gap never holds up a call to one that answers.
-13. I'm told whenever an unanswered call leaves out an urgent command.
+8. The range that's reported for a request comes from a call made after I typed it.
+9. I'm told whenever an unanswered call leaves out an urgent command.
 
 ## Other rules
 - The program speaks README.md's line protocol, so a real modem needs an adapter, and the robots have
@@ -54,6 +44,8 @@
   that answer. The rules below then apply as if it weren't in the fleet, even if it has an urgent command
   or a request, and the table warns. If there's no plan even for those that answer, it's shut out only if
   its window is too long to go between two calls to one of them.
+- A robot that still answers is never shut out. If it fits in no gap, there's no plan until it's called,
+  and urgent and requested calls wait.
 - While a lost robot's search doesn't fit, the ship calls the others early instead of idling.
 - Lost robots are searched for in turn. An overdue one lets the others go first, until half its timeout
   has passed since its last call. One that isn't overdue yet has time for one more call set aside,
@@ -106,7 +98,8 @@
   that didn't miss their latest calls then come before retries. If there's no plan even for those, the
   due robot with the earliest deadline is called, whether it missed or not. But while a robot that
   answers is due, a retry that can't arrive by its deadline is made only if it leaves a plan for those
-  that answer. Its arrival is worked out as its window is, for the farthest that the robot can be.
+  that answer. Its arrival is worked out as its window is, for the farthest that the robot can be. A
+  retry that can arrive in time doesn't give way.
 - If the modem fails, the program says so and tries again every second. It ignores, and reports, lines
   that it can't read. It ignores replies from addresses that aren't in the fleet.
 - The end of the input doesn't stop the program, and nor does closed output. Once a megabyte of output
