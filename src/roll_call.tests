@@ -1033,7 +1033,19 @@ test "silent robots that fit in no gap hold up no search" (
   }
 }
 
-// The checksum covers whom each call is to, and when. A change to `/call` mustn't alter it.
+// Lets the time pass, and adds whom each call is to, and when, to the checksum.
+fn Voyage.record(edit self, time: Duration, edit checksum: u64) {
+  end = @now + time
+  while @now < end {
+    began = u64((@now - @sea.began).micros())
+    @step(end)
+    for address in replace(edit @calls, "").bytes {
+      checksum = checksum *% 1_000_003 +% began *% 256 +% u64(address)
+    }
+  }
+}
+
+// A change to `/call` mustn't alter this checksum.
 test "with no request, every call is as it was recorded" {
   var rng = random.new(1), checksum: u64 = 0
   for _ in 0..100 {
@@ -1045,16 +1057,29 @@ test "with no request, every call is as it was recorded" {
       voyage.sea.swimmers[index].is_deaf = rng.chance(0.4)
       if rng.chance(0.2) { _ = voyage.ship.add_command("r{index}", "goto 12 70") }
       if rng.chance(0.2) { voyage.add_urgent(index) }
-      end = voyage.now + 1s * rng.below(100)
-      while voyage.now < end {
-        time = u64((voyage.now - voyage.sea.began).micros())
-        voyage.step(end)
-        for address in replace(edit voyage.calls, "").bytes {
-          checksum = checksum *% 1_000_003 +% time *% 256 +% u64(address)
-        }
-      }
+      voyage.record(1s * rng.below(100), edit checksum)
     }
   }
 
   expect checksum == 8_008_686_026_639_987_570
+}
+
+// r0 leaves narrow gaps, so robots are often shut out or lost, and their last calls compete.
+// Voyage 139 changes if a request that was met for a shut-out robot affects the others' calls.
+test "with requests in tight fleets, every call is as it was recorded" {
+  var checksum: u64 = 0
+  for seed in 0..200 {
+    var rng = random.new(u64(seed))
+    others = List.filled_by(2 + rng.below(5), _ => (4m + 5s * rng.below(8), rng.below(4201)))
+    var voyage = Voyage.new([(17s + 100ms * rng.below(120), rng.below(4201))] + others)
+    voyage.oversleep = 20ms * rng.below(2)
+    for _ in 0..40 {
+      voyage.sea.swimmers[1 + rng.below(others.size)].is_deaf = rng.chance(0.6)
+      if rng.chance(0.5) { voyage.request(rng.below(1 + others.size)) }
+      if rng.chance(0.1) { voyage.add_urgent(rng.below(1 + others.size)) }
+      voyage.record(1s * rng.below(40), edit checksum)
+    }
+  }
+
+  expect checksum == 6_326_635_798_735_807_790
 }
