@@ -2,17 +2,6 @@
 // those that answer. No plan could have it, so the calls are chosen as if it weren't there.
 part of planner
 
-// Whether a plan for the `others` has a gap that's long enough for this robot's window.
-fn has_gap_for(robot: Robot, others: [Need], modem: Modem, now: MonotonicTime) -> Bool {
-  any_time = Need {
-    ..robot.need(),
-    deadline: MonotonicTime.distant_future(),
-    surfaces_after: forever,
-  }
-
-  plan.find(others + [any_time], modem, now) is not none
-}
-
 // Whether this robot's window fits between two calls to the other, even with nobody else to call.
 fn fits_between_calls(robot: Robot, other: Need, modem: Modem, now: MonotonicTime) -> Bool {
   next_call = now + other.track.window(modem, now) + robot.track.window(modem, now)

@@ -1,5 +1,36 @@
-// A robot that the operator has asked for gets the next call, if nobody needs that time.
+// Urgent and requested calls use up the time that would usually be left over in a plan. These keep
+// enough of it that a slight delay doesn't cost a last call.
 part of planner
+
+// The ship may act this much later than it planned to.
+const lateness = 500ms
+
+// Brings a robot's deadlines forward, to allow for that.
+fn hurry(need: Need) -> Need {
+  Need {
+    ..need,
+    deadline: need.deadline - lateness,
+    surfaces_after: need.surfaces_after - lateness,
+  }
+}
+
+// Whether a slight delay would break a plan that has a last call. That's asked only while an urgent
+// command is waiting, since urgent calls use up the time that would usually be left over.
+fn risks_a_last_call(slots: [Slot], robots: [Robot], modem: Modem) -> Bool {
+  if not is_any_urgent(robots) { return false }
+  if not robots.any(robot => robot.is_lost and slots.any(slot => slot.need == robot.need())) {
+    return false
+  }
+
+  // A delay may come between any two calls, so it counts against every deadline.
+  var hurried = List<Need>()
+  for Slot { need, .. } in slots {
+    if hurried.any(earlier => earlier.address == need.address) { continue }
+    hurried.push(hurry(need))
+  }
+
+  plan.follow(slots.map(slot => slot.need.address), hurried, modem, slots[0].start) is none
+}
 
 // Returns what a lost robot will need, supposing that it misses one more call.
 fn need_after_miss(robot: Robot) -> Need {
@@ -53,45 +84,4 @@ fn careful_plan(
 
   hurried = try plan.find(needs.map(need => hurry(need)), modem, end)
   plan.follow(hurried.map(slot => slot.need.address), needs, modem, end)
-}
-
-// Returns a call for the earliest request whose call leaves a plan. Urgent commands come first.
-fn requested_call(robots: [Robot], modem: Modem, cutoff: Cutoff, now: MonotonicTime) -> Choice? {
-  proved require have_distinct_addresses(robots)
-  claim if result is some(choice) {
-    not choice.is_last_call
-      and not is_any_urgent(robots)
-      and choice.action is :call(index)
-      and index < robots.size
-      and robots[index].request_line is not none
-      and choice.plan is some(slots)
-      and spares_the_others(slots, index, robots, modem, now)
-      and may_go_out_of_turn(index, robots, modem, now)
-      and (if robots[index].is_lost and cutoff == everyone(now) {
-        calls_the_others(slots, robots, index, now)
-      })
-      and every i, robot in robots {
-        if is_owed_last_call(robot, modem, now)
-            and not cutoff.passed_over.has(robot.vehicle.address) {
-          slots.any(
-            slot => slot.need == if i == index { need_after_miss(robot) } else { robot.need() }
-          )
-        }
-      }
-  }
-
-  waiting =
-    positions(robots).filter_map(i => (try robots[i].request_line, i)).sorted_by(each => each.0)
-  if waiting.is_empty() or is_any_urgent(robots) { return none }
-  owed = cutoff.for_last_calls(robots, modem, now)
-  for (_, index) in waiting {
-    // As any search does, this leaves time for every other lost robot, if there was time for all.
-    planned_for = if robots[index].is_lost and cutoff == everyone(now) { cutoff } else { owed }
-    want = Want { robot: index, purpose: :request, since: now }
-    if plan_after(want, robots, modem, planned_for, now) is some(slots) {
-      return Choice { action: :call(index), plan: slots }
-    }
-  }
-
-  none
 }

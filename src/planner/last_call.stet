@@ -2,26 +2,6 @@
 // robot's last call, which needn't leave room for a retry as other searches must.
 part of planner
 
-// The ship may act this much later than it planned to.
-const lateness = 500ms
-
-// Brings a robot's deadlines forward, to allow for that.
-fn hurry(need: Need) -> Need {
-  Need {
-    ..need,
-    deadline: need.deadline - lateness,
-    surfaces_after: need.surfaces_after - lateness,
-  }
-}
-
-fn positions(robots: [Robot]) -> List<Size> { List.filled_by(robots.size, i => i) }
-
-fn is_owed_last_call(robot: Robot, modem: Modem, now: MonotonicTime) -> Bool {
-  robot.is_lost
-    and not robot.has_had_last_call
-    and robot.track.arrival(modem, now) <= robot.deadline
-}
-
 // Whether the robot is called now, or else in the plan.
 fn Choice.has_call_for(self, index: Size, robots: [Robot]) -> Bool {
   @action == :call(index)
