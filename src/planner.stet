@@ -1,7 +1,7 @@
 // Chooses what to do with a free channel. A call is made when it's wanted, provided that there's
 // then still a plan for calling everyone in time. That includes a lost robot, until its deadline.
-part planner/cutoff, planner/shut_out, planner/shared, planner/leeway, planner/rules
-part planner/usual_call, planner/overload, planner/out_of_turn, planner/last_call
+part planner/situation, planner/shut_out, planner/cutoff, planner/call_plan, planner/leeway
+part planner/usual_call, planner/overload, planner/out_of_turn, planner/last_call, planner/rules
 
 import ./fleet { Modem }
 import ./plan { Need, Slot }
@@ -39,32 +39,25 @@ fn choose_among(
   // plan for the robots that aren't lost. If there was time for everyone, that has the other last
   // calls too.
   claim if result.action
-      != usual_choice(
-        robots,
-        modem,
-        find_cutoff(robots, modem, now),
-        planned,
-        searched_at,
-        now,
-      ).action {
+      != Situation.new(robots, modem, now).usual_choice(planned, searched_at).action {
     result.action is :call(index)
       and result.plan is some(slots)
-      and spares_the_others(slots, index, robots, modem, now)
+      and spares_the_others(slots, index, Situation.new(robots, modem, now))
       and every i, robot in robots {
         if i != index
-            and is_owed_last_call(robot, modem, now)
+            and robot.is_owed_last_call(modem, now)
             and has_time_for_everyone(robots, modem, now) {
           slots.any(slot => slot.need == robot.need())
         }
       }
   }
 
-  cutoff = find_cutoff(robots, modem, now)
-  usual = urgent_call(robots, modem, cutoff, now)
-    else requested_call(robots, modem, cutoff, now)
-    else usual_choice(robots, modem, cutoff, planned, searched_at, now)
-  choice = last_call(usual, robots, modem, cutoff, now) else usual
-  keep_to_plan(choice, order, robots, modem, cutoff, now) else choice
+  situation = Situation.new(robots, modem, now)
+  usual = situation.urgent_call()
+    else situation.requested_call()
+    else situation.usual_choice(planned, searched_at)
+  choice = situation.last_call(usual) else usual
+  situation.keep_to_plan(choice, order) else choice
 }
 
 // `order` has the addresses that are left in the latest plan, and `planned` is the first of those
@@ -79,16 +72,13 @@ pub fn choose(
 ) -> Choice {
   proved require have_distinct_addresses(robots)
 
+  spec situation = Situation.new(callable(robots, modem, now), modem, now)
+
   // A lost robot is called only if, once that window closes, there's a plan for all the others
   // that aren't shut out.
   claim if result.action is :call(index) and robots[index].is_lost {
     result.plan is some(slots)
-      and keeps_contact(
-        slots,
-        callable(robots, modem, now),
-        modem,
-        now + robots[index].track.window(modem, now),
-      )
+      and keeps_contact(slots, situation, now + robots[index].track.window(modem, now))
   }
 
   // That plan is for the other lost robots too, until their deadlines. One is left out only if
@@ -100,7 +90,7 @@ pub fn choose(
         calls_the_others(slots, robots, index, now)
       })
       and if robots[index].deadline < now and robots[index].request_line is none {
-        calls_those_with_time_left(slots, callable(robots, modem, now), modem, now)
+        calls_those_with_time_left(slots, situation)
       }
   }
 
@@ -127,12 +117,12 @@ pub fn choose(
         and not robot.has_had_last_call
         and robot.track.arrival(modem, now) <= robot.deadline
     } else if robot.is_lost and robot.request_line is none {
-      has_room_for_retry(callable(robots, modem, now), modem, now + robot.track.window(modem, now))
+      has_room_for_retry(situation, now + robot.track.window(modem, now))
     }
   }
 
   // This saves copying every robot's queue.
-  if not robots.any(robot => is_retrying(robot)) {
+  if not robots.any(robot => robot.is_retrying()) {
     return choose_among(robots, modem, order, planned, searched_at, now)
   }
 

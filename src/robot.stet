@@ -78,6 +78,20 @@ pub fn Robot.due_at(self) -> MonotonicTime {
   @deadline - if @track.fix is none { @vehicle.surfaces_after } else { @vehicle.surfaces_after / 2 }
 }
 
+pub fn Robot.is_answering(self) -> Bool { not @is_lost and @track.misses == 0 }
+
+pub fn Robot.is_retrying(self) -> Bool { not @is_lost and @track.misses > 0 }
+
+// Whether it's lost and has yet to have its last call, and one at `start` would reach it in time.
+pub fn Robot.is_owed_last_call(self, modem: Modem, start: MonotonicTime) -> Bool {
+  @is_lost and not @has_had_last_call and @track.arrival(modem, start) <= @deadline
+}
+
+// Returns the line that its earliest unsent urgent command was typed on.
+pub fn Robot.urgent_line(self) -> Int? {
+  if @outbox.unsent.first()?.terms is some(:urgent(line)) { line } else { none }
+}
+
 pub fn Robot.add_command(edit self, text: Str, terms: Terms = :lasting) -> Int {
   @outbox.add(text, terms)
 }

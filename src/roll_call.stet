@@ -238,6 +238,7 @@ pub fn RollCall.next_step(edit self, now: MonotonicTime) -> Step {
   }
 
   spec callable = planner.callable(old @robots, old @modem, now)
+  spec situation = planner.Situation.new(callable, old @modem, now)
 
   // The window is the one for that robot.
   claim if result is :transmit(call) {
@@ -253,12 +254,12 @@ pub fn RollCall.next_step(edit self, now: MonotonicTime) -> Step {
   // If it's lost, the ship now has a plan for all the others that aren't shut out.
   claim every i, robot in old @robots {
     if result is :transmit(call) and call.address == robot.vehicle.address and robot.is_lost {
-      planner.keeps_contact(@plan, callable, @modem, @reserved_until)
+      planner.keeps_contact(@plan, situation, @reserved_until)
         and (if planner.has_time_for_everyone(old @robots, @modem, now) {
           planner.calls_the_others(@plan, old @robots, i, now)
         })
         and if robot.deadline < now and robot.request_line is none {
-          planner.calls_those_with_time_left(@plan, callable, @modem, now)
+          planner.calls_those_with_time_left(@plan, situation)
         }
     }
   }
@@ -299,7 +300,7 @@ pub fn RollCall.next_step(edit self, now: MonotonicTime) -> Step {
         and call.address == was.vehicle.address
         and was.is_lost
         and was.request_line is none
-        and not planner.has_room_for_retry(callable, @modem, @reserved_until) {
+        and not planner.has_room_for_retry(situation, @reserved_until) {
       not was.has_had_last_call
         and @robots[i].has_had_last_call
         and was.track.arrival(@modem, now) <= was.deadline

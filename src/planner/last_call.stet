@@ -20,54 +20,46 @@ fn Choice.cuts_it_fine(self, index: Size, robots: [Robot], modem: Modem) -> Bool
 
 // Returns a call to a lost robot that the `usual` choice would leave without one, if there's then a
 // plan for the others.
-fn last_call(
-  usual: Choice,
-  robots: [Robot],
-  modem: Modem,
-  cutoff: Cutoff,
-  now: MonotonicTime,
-) -> Choice? {
+fn Situation.last_call(self, usual: Choice) -> Choice? {
   claim if result is some(choice) {
     choice.is_last_call
       and choice.action is :call(index)
-      and index < robots.size
-      and is_owed_last_call(robots[index], modem, now)
+      and index < @robots.size
+      and @is_owed_last_call(index)
       and choice.plan is some(slots)
-      and keeps_contact(slots, robots, modem, now + robots[index].track.window(modem, now))
-      and if cutoff == everyone(now) { calls_the_others(slots, robots, index, now) }
+      and can_follow(slots, index, :planned, self)
   }
 
-  claim every i in 0..robots.size {
-    if result is none and cutoff == everyone(now) and can_have_last_call(i, robots, modem, now) {
-      usual.has_call_for(i, robots)
+  claim every i in 0..@robots.size {
+    if result is none and is_for_everyone(self) and can_have_last_call(i, @robots, @modem, @now) {
+      usual.has_call_for(i, @robots)
     }
   }
 
   // The same calls would follow one to any robot that plans leave out, so if one such robot's
   // window is too long, it's no use trying a longer one.
   var too_long: Duration = forever
-  earliest_first = positions(robots).sorted_by(i => robots[i].deadline)
-  for done, index in earliest_first {
-    invariant every i in earliest_first[..done] {
-      if cutoff == everyone(now) and can_have_last_call(i, robots, modem, now) {
-        usual.has_call_for(i, robots)
+  owed = @positions_where(i => @is_owed_last_call(i)).sorted_by(i => @robots[i].deadline)
+  for done, index in owed {
+    invariant every i in owed[..done] {
+      if is_for_everyone(self) and can_have_last_call(i, @robots, @modem, @now) {
+        usual.has_call_for(i, @robots)
       }
     }
 
-    robot = robots[index]
-    if not is_owed_last_call(robot, modem, now) { continue }
-    if usual.has_call_for(index, robots) and not usual.cuts_it_fine(index, robots, modem) {
+    if usual.has_call_for(index, @robots) and not usual.cuts_it_fine(index, @robots, @modem) {
       continue
     }
 
-    is_left_out = not is_planned_for(robot, cutoff)
-    if is_left_out and robot.track.window(modem, now) >= too_long { continue }
-    want = Want { robot: index, purpose: :last_call, since: now }
-    if plan_after(want, robots, modem, cutoff, now) is some(slots) {
+    window = @robots[index].track.window(@modem, @now)
+    is_left_out = @standings[index] is not :planned
+    if is_left_out and window >= too_long { continue }
+    want = Want { robot: index, purpose: :last_call, since: @now }
+    if @plan_after(want, :planned) is some(slots) {
       return Choice { action: :call(index), plan: slots, is_last_call: true }
     }
 
-    if is_left_out { too_long = robot.track.window(modem, now) }
+    if is_left_out { too_long = window }
   }
 
   none
@@ -75,37 +67,24 @@ fn last_call(
 
 // `plan.find` can miss even the rest of a plan that it has just found. So if `choice` gives up a
 // last call that was in the latest plan, this returns that plan's next call, if it still works.
-fn keep_to_plan(
-  choice: Choice,
-  order: [u8],
-  robots: [Robot],
-  modem: Modem,
-  cutoff: Cutoff,
-  now: MonotonicTime,
-) -> Choice? {
+fn Situation.keep_to_plan(self, choice: Choice, order: [u8]) -> Choice? {
   claim if result is some(kept) {
     kept.action is :call(index)
-      and index < robots.size
-      and kept.is_last_call == robots[index].is_lost
-      and (not robots[index].is_lost or is_owed_last_call(robots[index], modem, now))
+      and index < @robots.size
+      and kept.is_last_call == @robots[index].is_lost
+      and (not @robots[index].is_lost or @is_owed_last_call(index))
       and kept.plan is some(slots)
-      and plan.is_workable(slots, modem, now + robots[index].track.window(modem, now))
-      and every i in 0..robots.size {
-        if i != index and is_planned_for(robots[i], cutoff) {
-          slots.any(slot => slot.need == robots[i].need())
-        }
-      }
+      and can_follow(slots, index, :planned, self)
   }
 
-  promised = positions(robots)
-    .filter(i => is_owed_last_call(robots[i], modem, now) and order.has(robots[i].vehicle.address))
-  is_risky = choice.plan is some(proposed) and risks_a_last_call(proposed, robots, modem)
-  if promised.all(i => choice.has_call_for(i, robots) and not is_risky) { return none }
-  index = try robots.find_where(robot => robot.vehicle.address == order[0])
-  next = robots[index]
-  if next.is_lost and not is_owed_last_call(next, modem, now) { return none }
-  left_out = promised.filter(i => i != index and not is_planned_for(robots[i], cutoff))
-  needs = needs_after(index, robots, cutoff, now) + left_out.map(i => robots[i].need())
-  slots = try plan.follow(order[1..], needs, modem, now + next.track.window(modem, now))
-  Choice { action: :call(index), plan: slots, is_last_call: next.is_lost }
+  promised = @positions_where(i => @is_owed_last_call(i) and order.has(@robots[i].vehicle.address))
+  is_risky = choice.plan is some(proposed) and @risks_a_last_call(proposed)
+  if promised.all(i => choice.has_call_for(i, @robots) and not is_risky) { return none }
+  index = try @robots.find_where(robot => robot.vehicle.address == order[0])
+  is_lost = @robots[index].is_lost
+  if is_lost and not @is_owed_last_call(index) { return none }
+  left_out = promised.filter(i => i != index and @standings[i] is not :planned)
+  needs = @needs_after(index, :planned) + left_out.map(i => @robots[i].need())
+  slots = try plan.follow(order[1..], needs, @modem, @window_end(index))
+  Choice { action: :call(index), plan: slots, is_last_call: is_lost }
 }

@@ -16,9 +16,9 @@ fn hurry(need: Need) -> Need {
 
 // Whether a slight delay would break a plan that has a last call. That's asked only while an urgent
 // command is waiting, since urgent calls use up the time that would usually be left over.
-fn risks_a_last_call(slots: [Slot], robots: [Robot], modem: Modem) -> Bool {
-  if not is_any_urgent(robots) { return false }
-  if not robots.any(robot => robot.is_lost and slots.any(slot => slot.need == robot.need())) {
+fn Situation.risks_a_last_call(self, slots: [Slot]) -> Bool {
+  if not @is_any_urgent() { return false }
+  if not @robots.any(robot => robot.is_lost and slots.any(slot => slot.need == robot.need())) {
     return false
   }
 
@@ -29,7 +29,7 @@ fn risks_a_last_call(slots: [Slot], robots: [Robot], modem: Modem) -> Bool {
     hurried.push(hurry(need))
   }
 
-  plan.follow(slots.map(slot => slot.need.address), hurried, modem, slots[0].start) is none
+  plan.follow(slots.map(slot => slot.need.address), hurried, @modem, slots[0].start) is none
 }
 
 // Returns what a lost robot will need, supposing that it misses one more call.
@@ -41,47 +41,36 @@ fn need_after_miss(robot: Robot) -> Need {
 
 // Whether a request has been met since the latest call to a robot whose last call is being planned.
 // That one may have had no search for minutes, so other calls have to take the same care.
-fn has_put_off_a_search(robots: [Robot], modem: Modem, cutoff: Cutoff, now: MonotonicTime) -> Bool {
-  met_at = robots.filter_map(robot => robot.request_met_at).max() else return false
-  robots.any(
-    robot => is_owed_last_call(robot, modem, now)
-      and is_planned_for(robot, cutoff)
-      and (robot.called_at else met_at) <= met_at
-  )
+fn Situation.has_put_off_a_search(self, scope: Scope) -> Bool {
+  met_at = @robots.filter_map(robot => robot.request_met_at).max() else return false
+  @positions(scope)
+    .any(index => @is_owed_last_call(index) and (@robots[index].called_at else met_at) <= met_at)
 }
 
 // Returns a plan for `others` after a call that's made now. Requests use up the time that would
 // usually be left over, so the plan keeps some to spare. It also keeps the called robot's last
 // call.
-fn careful_plan(
-  want: Want,
-  others: [Need],
-  robots: [Robot],
-  modem: Modem,
-  cutoff: Cutoff,
-  now: MonotonicTime,
-) -> List<Slot>? {
+fn Situation.careful_plan(self, want: Want, others: [Need], scope: Scope) -> List<Slot>? {
   claim if result is some(slots) {
-    robot = robots[want.robot]
-    plan.is_workable(slots, modem, now + robot.track.window(modem, now))
+    plan.is_workable(slots, @modem, @window_end(want.robot))
       and every need in others { slots.any(slot => slot.need == need) }
       and if want.purpose is :request
-          and is_owed_last_call(robot, modem, now)
-          and is_planned_for(robot, cutoff) {
-            slots.any(slot => slot.need == need_after_miss(robot))
+          and @is_owed_last_call(want.robot)
+          and @includes(want.robot, scope) {
+            slots.any(slot => slot.need == need_after_miss(@robots[want.robot]))
           }
   }
 
-  robot = robots[want.robot]
-  end = now + robot.track.window(modem, now)
+  robot = @robots[want.robot]
+  end = @window_end(want.robot)
   var needs = copy others
 
   // A search that's too late for another call to follow it serves as the last. A request waits.
-  owed_at = if want.purpose is :request { now } else { end }
-  if is_owed_last_call(robot, modem, owed_at) and is_planned_for(robot, cutoff) {
+  owed_at = if want.purpose is :request { @now } else { end }
+  if robot.is_owed_last_call(@modem, owed_at) and @includes(want.robot, scope) {
     needs.push(need_after_miss(robot))
   }
 
-  hurried = try plan.find(needs.map(need => hurry(need)), modem, end)
-  plan.follow(hurried.map(slot => slot.need.address), needs, modem, end)
+  hurried = try plan.find(needs.map(need => hurry(need)), @modem, end)
+  plan.follow(hurried.map(slot => slot.need.address), needs, @modem, end)
 }

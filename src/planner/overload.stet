@@ -2,31 +2,21 @@
 part of planner
 
 // Returns a call to the first of the `candidates` that leaves a plan for those that answer.
-fn call_sparing_the_answering(
-  candidates: [Size],
-  robots: [Robot],
-  modem: Modem,
-  now: MonotonicTime,
-) -> Choice? {
+fn Situation.call_sparing_the_answering(self, candidates: [Size]) -> Choice? {
   claim if result is some(choice) {
     choice.action is :call(index)
       and candidates.has(index)
-      and if robots[index].track.misses > 0 {
+      and if @robots[index].track.misses > 0 {
         choice.plan is some(slots)
-          and keeps_the_answering(
-            slots,
-            robots,
-            modem,
-            now + robots[index].track.window(modem, now),
-          )
+          and keeps_the_answering(slots, @robots, @modem, @window_end(index))
       }
   }
 
-  answering = answering_needs(robots)
+  answering = answering_needs(@robots)
   for index in candidates {
-    called = robots[index].need()
-    needs = answering.map(need => if need == called { need.renewed(now) } else { need })
-    if plan.find(needs, modem, now + called.track.window(modem, now)) is some(slots) {
+    called = @robots[index].need()
+    needs = answering.map(need => if need == called { need.renewed(@now) } else { need })
+    if plan.find(needs, @modem, @window_end(index)) is some(slots) {
       return Choice { action: :call(index), plan: slots, is_overloaded: true }
     }
   }
@@ -35,7 +25,7 @@ fn call_sparing_the_answering(
 }
 
 // Chooses among the `candidates` when no plan is found.
-fn last_resort(candidates: [Size], planned: Size?, robots: [Robot], now: MonotonicTime) -> Choice {
+fn Situation.last_resort(self, candidates: [Size], planned: Size?) -> Choice {
   claim result.action is :call(index) and candidates.has(index)
 
   // `plan.find` can miss a plan that exists, even the rest of one that it has just found.
@@ -45,8 +35,8 @@ fn last_resort(candidates: [Size], planned: Size?, robots: [Robot], now: Monoton
 
   // One with a short timeout nearly always comes first, so it has to be due, or it would
   // take the whole channel.
-  index = candidates.first_where(index => robots[index].due_at() <= now)
-    else candidates.min_by(index => robots[index].called_at else now)
+  index = candidates.first_where(index => @robots[index].due_at() <= @now)
+    else candidates.min_by(index => @robots[index].called_at else @now)
     else panic("there's a robot to choose")
   Choice { action: :call(index), plan: none, is_overloaded: true }
 }
@@ -58,30 +48,22 @@ fn is_too_late_to_retry(robot: Robot, modem: Modem, now: MonotonicTime) -> Bool 
 // Chooses among the `candidates` when no call leaves a plan for them all. Those that answer come
 // before those that are being retried. If there's no plan for them either, only a retry that's too
 // late gives way, and only if one of them is due.
-fn choose_without_time_for_all(
-  candidates: [Size],
-  planned: Size?,
-  robots: [Robot],
-  modem: Modem,
-  now: MonotonicTime,
-) -> Choice {
+fn Situation.choose_without_time_for_all(self, candidates: [Size], planned: Size?) -> Choice {
   claim result.action is :call(index)
     and candidates.has(index)
-    and if must_give_way(robots[index], robots, modem, now) {
-      result.plan is some(slots)
-        and keeps_the_answering(slots, robots, modem, now + robots[index].track.window(modem, now))
+    and if must_give_way(@robots[index], @robots, @modem, @now) {
+      result.plan is some(slots) and keeps_the_answering(slots, @robots, @modem, @window_end(index))
     }
 
-  retried = candidates.filter(index => not is_answering(robots[index]))
-  if retried.is_empty() or plan.find(answering_needs(robots), modem, now) is none {
-    is_one_due = robots.any(robot => is_answering(robot) and robot.due_at() <= now)
+  retried = candidates.filter(index => not @robots[index].is_answering())
+  if retried.is_empty() or plan.find(answering_needs(@robots), @modem, @now) is none {
+    is_one_due = @robots.any(robot => robot.is_answering() and robot.due_at() <= @now)
     worth_calling = candidates.filter(
-      index => not (is_one_due and is_too_late_to_retry(robots[index], modem, now))
+      index => not (is_one_due and is_too_late_to_retry(@robots[index], @modem, @now))
     )
-    return last_resort(worth_calling, planned, robots, now)
+    return @last_resort(worth_calling, planned)
   }
 
-  answering = candidates.filter(index => is_answering(robots[index]))
-  call_sparing_the_answering(retried + answering, robots, modem, now)
-    else last_resort(answering, planned, robots, now)
+  answering = candidates.filter(index => @robots[index].is_answering())
+  @call_sparing_the_answering(retried + answering) else @last_resort(answering, planned)
 }

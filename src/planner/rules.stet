@@ -7,29 +7,47 @@ pub spec fn have_distinct_addresses(robots: [Robot]) -> Bool {
   }
 }
 
+spec fn may_stand(robot: Robot, standing: Standing, now: MonotonicTime) -> Bool {
+  match standing {
+    :planned => not robot.is_lost or robot.deadline >= now
+    :gives_way | :passed_over => robot.is_lost and robot.deadline >= now
+    :overdue => robot.is_lost and robot.deadline < now
+  }
+}
+
+// The plans leave out only the lost robots that are overdue.
+pub spec fn is_for_everyone(situation: Situation) -> Bool {
+  every standing in situation.standings { standing is :planned | :overdue }
+}
+
+// After a call to `called` now, the plan calls every other robot in the `scope` by its deadline.
+spec fn can_follow(slots: [Slot], called: Size, scope: Scope, situation: Situation) -> Bool {
+  called < situation.robots.size
+    and plan.is_workable(slots, situation.modem, end_of_call(called, situation))
+    and every i, robot in situation.robots {
+      i == called
+        or not situation.includes(i, scope)
+        or slots.any(slot => slot.need == robot.need())
+    }
+}
+
+spec fn end_of_call(called: Size, situation: Situation) -> MonotonicTime {
+  robot = situation.robots.get(called) else return situation.now
+  situation.now + robot.track.window(situation.modem, situation.now)
+}
+
 // The plan calls every robot that isn't lost by its deadline, and begins no sooner than `from`.
-pub spec fn keeps_contact(
-  slots: [Slot],
-  robots: [Robot],
-  modem: Modem,
-  from: MonotonicTime,
-) -> Bool {
-  plan.is_workable(slots, modem, from) and every robot in robots {
+pub spec fn keeps_contact(slots: [Slot], situation: Situation, from: MonotonicTime) -> Bool {
+  plan.is_workable(slots, situation.modem, from) and every robot in situation.robots {
     robot.is_lost or slots.any(slot => slot.need == robot.need())
   }
 }
 
 // After a call to `called` now, the plan calls every other robot that isn't lost by its deadline.
-spec fn spares_the_others(
-  slots: [Slot],
-  called: Size,
-  robots: [Robot],
-  modem: Modem,
-  now: MonotonicTime,
-) -> Bool {
-  called < robots.size
-    and plan.is_workable(slots, modem, now + robots[called].track.window(modem, now))
-    and every i, robot in robots {
+spec fn spares_the_others(slots: [Slot], called: Size, situation: Situation) -> Bool {
+  called < situation.robots.size
+    and plan.is_workable(slots, situation.modem, end_of_call(called, situation))
+    and every i, robot in situation.robots {
       i == called or robot.is_lost or slots.any(slot => slot.need == robot.need())
     }
 }
@@ -47,19 +65,10 @@ pub spec fn calls_the_others(
 }
 
 // The plan has a call for each robot whose deadline is still ahead, unless it's passed over.
-pub spec fn calls_those_with_time_left(
-  slots: [Slot],
-  robots: [Robot],
-  modem: Modem,
-  now: MonotonicTime,
-) -> Bool {
-  calls_all_but(find_cutoff(robots, modem, now).passed_over, slots, robots, now)
-}
-
-spec fn calls_all_but(addresses: [u8], slots: [Slot], robots: [Robot], now: MonotonicTime) -> Bool {
-  every robot in robots {
-    robot.deadline < now
-      or addresses.has(robot.vehicle.address)
+pub spec fn calls_those_with_time_left(slots: [Slot], situation: Situation) -> Bool {
+  every i, robot in situation.robots {
+    robot.deadline < situation.now
+      or situation.standings[i] is :passed_over
       or slots.any(slot => slot.need == robot.need())
   }
 }
@@ -110,13 +119,14 @@ pub spec fn must_give_way(
 
 // Whether there's a plan for the robots that aren't lost, even if a call to any of them is wasted
 // at `from`.
-pub spec fn has_room_for_retry(robots: [Robot], modem: Modem, from: MonotonicTime) -> Bool {
-  any slots: List<Slot> { leaves_a_retry(slots, robots, modem, from) }
+pub spec fn has_room_for_retry(situation: Situation, from: MonotonicTime) -> Bool {
+  any slots: List<Slot> { leaves_a_retry(slots, situation, from) }
 }
 
-spec fn leaves_a_retry(slots: [Slot], robots: [Robot], modem: Modem, from: MonotonicTime) -> Bool {
-  every robot in robots {
-    robot.is_lost or keeps_contact(slots, robots, modem, from + robot.track.window(modem, from))
+spec fn leaves_a_retry(slots: [Slot], situation: Situation, from: MonotonicTime) -> Bool {
+  every robot in situation.robots {
+    robot.is_lost
+      or keeps_contact(slots, situation, from + robot.track.window(situation.modem, from))
   }
 }
 
@@ -129,29 +139,27 @@ pub spec fn can_have_last_call(
   now: MonotonicTime,
 ) -> Bool {
   robot = robots.get(index) else return false
-  others = needs_after(index, robots, everyone(now), now)
+  others = robots.without(index).filter(other => not (other.is_lost and other.deadline < now))
   robot.is_lost
     and not robot.has_had_last_call
     and robot.track.arrival(modem, now) <= robot.deadline
-    and plan.find(others, modem, now + robot.track.window(modem, now)) is not none
+    and plan.find(others.map(other => other.need()), modem, now + robot.track.window(modem, now))
+      is not none
 }
 
 // A call to `called` now overtakes no due robot that has waited longer, or else there's then time
 // for the next two calls to every other robot that isn't lost.
-spec fn may_go_out_of_turn(
-  called: Size,
-  robots: [Robot],
-  modem: Modem,
-  now: MonotonicTime,
-) -> Bool {
-  latest = robots.get(called)?.called_at else return true
-  end = now + robots[called].track.window(modem, now)
-  (every robot in robots {
-    robot.is_lost or now < robot.due_at() or (robot.called_at is some(time) and time >= latest)
+spec fn may_go_out_of_turn(called: Size, situation: Situation) -> Bool {
+  latest = situation.robots.get(called)?.called_at else return true
+  (every robot in situation.robots {
+    robot.is_lost
+      or situation.now < robot.due_at()
+      or (robot.called_at is some(time) and time >= latest)
   })
     or any slots: List<Slot> {
-      plan.is_workable(slots, modem, end) and every i, robot in robots {
-        i == called or robot.is_lost or plan.meets_twice(slots, robot.need())
-      }
+      plan.is_workable(slots, situation.modem, end_of_call(called, situation))
+        and every i, robot in situation.robots {
+          i == called or robot.is_lost or plan.meets_twice(slots, robot.need())
+        }
     }
 }

@@ -40,11 +40,10 @@ pub fn callable(robots: [Robot], modem: Modem, now: MonotonicTime) -> List<Robot
         and not has_time_for_the_answering(robots, modem, end))
   }
 
-  prove has_time_for_everyone(robots, modem, now)
-    == (plan.find(needs_of(robots, everyone(now)), modem, now) is not none)
-  if not robots.any(robot => is_retrying(robot))
-      or plan.find(needs_of(robots, no_lost_robots), modem, now) is not none
-      or plan.find(needs_of(robots, everyone(now)), modem, now) is not none {
+  everyone = Situation.of_everyone(robots, modem, now)
+  if not robots.any(robot => robot.is_retrying())
+      or everyone.has_plan(:not_lost)
+      or everyone.has_plan(:planned) {
     return robots
   }
 
@@ -57,11 +56,11 @@ pub fn callable(robots: [Robot], modem: Modem, now: MonotonicTime) -> List<Robot
   has_plan = plan.find(answering, modem, now) is not none
   proof filter_twice(
     robots,
-    robot => not is_retrying(robot) or fits_in_a_gap(robot, answering, has_plan, modem, now),
+    robot => not robot.is_retrying() or fits_in_a_gap(robot, answering, has_plan, modem, now),
     robot => not (robot.is_lost or robot.track.misses > 0),
   )
   robots.filter(
-    robot => not is_retrying(robot) or fits_in_a_gap(robot, answering, has_plan, modem, now)
+    robot => not robot.is_retrying() or fits_in_a_gap(robot, answering, has_plan, modem, now)
   )
 }
 
