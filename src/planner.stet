@@ -19,47 +19,6 @@ pub data Choice {
   is_last_call: Bool = false,
 }
 
-// Chooses among robots of which none is shut out.
-fn choose_among(
-  robots: [Robot],
-  modem: Modem,
-  order: [u8],
-  planned: Size?,
-  searched_at: MonotonicTime,
-  now: MonotonicTime,
-) -> Choice {
-  proved require have_distinct_addresses(robots)
-
-  claim if result.action is :call(index) and must_give_way(robots[index], robots, modem, now) {
-    result.plan is some(slots)
-      and keeps_the_answering(slots, robots, modem, now + robots[index].track.window(modem, now))
-  }
-
-  // No call goes ahead of the usual one, whether it's urgent, requested or a last call, without a
-  // plan for the robots that aren't lost. If there was time for everyone, that has the other last
-  // calls too.
-  claim if result.action
-      != Situation.new(robots, modem, now).usual_choice(planned, searched_at).action {
-    result.action is :call(index)
-      and result.plan is some(slots)
-      and spares_the_others(slots, index, Situation.new(robots, modem, now))
-      and every i, robot in robots {
-        if i != index
-            and robot.is_owed_last_call(modem, now)
-            and has_time_for_everyone(robots, modem, now) {
-          slots.any(slot => slot.need == robot.need())
-        }
-      }
-  }
-
-  situation = Situation.new(robots, modem, now)
-  usual = situation.urgent_call()
-    else situation.requested_call()
-    else situation.usual_choice(planned, searched_at)
-  choice = situation.last_call(usual) else usual
-  situation.keep_to_plan(choice, order) else choice
-}
-
 // `order` has the addresses that are left in the latest plan, and `planned` is the first of those
 // robots that isn't lost. `searched_at` is when the latest search began.
 pub fn choose(
@@ -70,15 +29,13 @@ pub fn choose(
   searched_at: MonotonicTime,
   now: MonotonicTime,
 ) -> Choice {
-  proved require have_distinct_addresses(robots)
-
-  spec situation = Situation.new(callable(robots, modem, now), modem, now)
+  spec before = Situation.new(robots, modem, now)
 
   // A lost robot is called only if, once that window closes, there's a plan for all the others
   // that aren't shut out.
   claim if result.action is :call(index) and robots[index].is_lost {
     result.plan is some(slots)
-      and keeps_contact(slots, situation, now + robots[index].track.window(modem, now))
+      and keeps_contact(slots, before, now + robots[index].track.window(modem, now))
   }
 
   // That plan is for the other lost robots too, until their deadlines. One is left out only if
@@ -90,7 +47,7 @@ pub fn choose(
         calls_the_others(slots, robots, index, now)
       })
       and if robots[index].deadline < now and robots[index].request_line is none {
-        calls_those_with_time_left(slots, situation)
+        calls_those_with_time_left(slots, before)
       }
   }
 
@@ -117,32 +74,31 @@ pub fn choose(
         and not robot.has_had_last_call
         and robot.track.arrival(modem, now) <= robot.deadline
     } else if robot.is_lost and robot.request_line is none {
-      has_room_for_retry(situation, now + robot.track.window(modem, now))
+      has_room_for_retry(before, now + robot.track.window(modem, now))
     }
   }
 
-  // This saves copying every robot's queue.
-  if not robots.any(robot => robot.is_retrying()) {
-    return choose_among(robots, modem, order, planned, searched_at, now)
+  // No call goes ahead of the usual one, whether it's urgent, requested or a last call, without a
+  // plan for the robots that aren't lost or shut out. If there was time for everyone, that has the
+  // other last calls too.
+  claim if result.action != before.usual_choice(planned, searched_at).action {
+    result.action is :call(index)
+      and result.plan is some(slots)
+      and spares_the_others(slots, index, before)
+      and every i, robot in robots {
+        if i != index
+            and robot.is_owed_last_call(modem, now)
+            and has_time_for_everyone(robots, modem, now) {
+          slots.any(slot => slot.need == robot.need())
+        }
+      }
   }
 
-  present = callable(robots, modem, now)
-  choice = choose_among(
-    present,
-    modem,
-    order.filter(address => present.any(robot => robot.vehicle.address == address)),
-    if planned is some(index) { position_in(present, robots[index]) } else { none },
-    searched_at,
-    now,
-  )
-  action: Action = match choice.action {
-    :call(index) => :call(position_in(robots, present[index]) else panic("it's in the fleet"))
-    :rest(until) => :rest(until)
-  }
-
-  Choice { ..choice, action, is_overloaded: choice.is_overloaded or present.size < robots.size }
-}
-
-fn position_in(robots: [Robot], wanted: Robot) -> Size? {
-  robots.find_where(robot => robot.vehicle.address == wanted.vehicle.address)
+  situation = Situation.new(robots, modem, now)
+  usual = situation.urgent_call()
+    else situation.requested_call()
+    else situation.usual_choice(planned, searched_at)
+  proposed = situation.last_call(usual) else usual
+  choice = situation.keep_to_plan(proposed, order) else proposed
+  Choice { ..choice, is_overloaded: choice.is_overloaded or situation.standings.has(:shut_out) }
 }

@@ -237,8 +237,7 @@ pub fn RollCall.next_step(edit self, now: MonotonicTime) -> Step {
     @awaited == old @awaited
   }
 
-  spec callable = planner.callable(old @robots, old @modem, now)
-  spec situation = planner.Situation.new(callable, old @modem, now)
+  spec situation = planner.Situation.new(old @robots, old @modem, now)
 
   // The window is the one for that robot.
   claim if result is :transmit(call) {

@@ -22,6 +22,7 @@ fn Situation.cut_off_at(take self, cutoff: MonotonicTime) -> Situation {
 fn Situation.with_cutoff(take self) -> Situation {
   claim identical(result.robots, @robots) and result.modem == @modem and result.now == @now
   claim if @has_plan(:planned) { result.standings == @standings }
+  claim every i, standing in result.standings { @robots[i].is_lost or standing == @standings[i] }
 
   lost = @lost_in_plans()
   if lost.is_empty() or @has_plan(:planned) { return self }

@@ -80,11 +80,13 @@ fn Situation.keep_to_plan(self, choice: Choice, order: [u8]) -> Choice? {
   promised = @positions_where(i => @is_owed_last_call(i) and order.has(@robots[i].vehicle.address))
   is_risky = choice.plan is some(proposed) and @risks_a_last_call(proposed)
   if promised.all(i => choice.has_call_for(i, @robots) and not is_risky) { return none }
-  index = try @robots.find_where(robot => robot.vehicle.address == order[0])
+  callable = @not_shut_out().map(i => @robots[i].vehicle.address)
+  rest = order.filter(address => callable.has(address))
+  index = try @robots.find_where(robot => robot.vehicle.address == rest[0])
   is_lost = @robots[index].is_lost
   if is_lost and not @is_owed_last_call(index) { return none }
   left_out = promised.filter(i => i != index and @standings[i] is not :planned)
   needs = @needs_after(index, :planned) + left_out.map(i => @robots[i].need())
-  slots = try plan.follow(order[1..], needs, @modem, @window_end(index))
+  slots = try plan.follow(rest[1..], needs, @modem, @window_end(index))
   Choice { action: :call(index), plan: slots, is_last_call: is_lost }
 }

@@ -49,6 +49,7 @@ fn Situation.requested_call(self) -> Choice? {
       and not @is_any_urgent()
       and choice.action is :call(index)
       and index < @robots.size
+      and @standings[index] is not :shut_out
       and @robots[index].request_line is not none
       and choice.plan is some(slots)
       and can_follow(slots, index, :last_calls, self)
@@ -61,9 +62,8 @@ fn Situation.requested_call(self) -> Choice? {
       }
   }
 
-  waiting = @positions_where(_ => true)
-    .filter_map(i => (try @robots[i].request_line, i))
-    .sorted_by(each => each.0)
+  waiting =
+    @not_shut_out().filter_map(i => (try @robots[i].request_line, i)).sorted_by(each => each.0)
   if waiting.is_empty() or @is_any_urgent() { return none }
 
   // As any search does, one leaves time for every other lost robot, if there was time for all.

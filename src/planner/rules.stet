@@ -1,15 +1,10 @@
 // The terms that the planner's claims are written in. None of this runs.
 part of planner
 
-pub spec fn have_distinct_addresses(robots: [Robot]) -> Bool {
-  every i in 0..robots.size {
-    every j in 0..i { robots[i].vehicle.address != robots[j].vehicle.address }
-  }
-}
-
 spec fn may_stand(robot: Robot, standing: Standing, now: MonotonicTime) -> Bool {
   match standing {
     :planned => not robot.is_lost or robot.deadline >= now
+    :shut_out => not robot.is_lost and robot.track.misses > 0
     :gives_way | :passed_over => robot.is_lost and robot.deadline >= now
     :overdue => robot.is_lost and robot.deadline < now
   }
@@ -36,19 +31,27 @@ spec fn end_of_call(called: Size, situation: Situation) -> MonotonicTime {
   situation.now + robot.track.window(situation.modem, situation.now)
 }
 
-// The plan calls every robot that isn't lost by its deadline, and begins no sooner than `from`.
+spec fn is_lost_or_shut_out(index: Int, situation: Situation) -> Bool {
+  situation.robots.get(index)?.is_lost == true or situation.standings.get(index) is some(:shut_out)
+}
+
+// The plan calls every robot that isn't lost or shut out by its deadline, and begins no sooner than
+// `from`.
 pub spec fn keeps_contact(slots: [Slot], situation: Situation, from: MonotonicTime) -> Bool {
-  plan.is_workable(slots, situation.modem, from) and every robot in situation.robots {
-    robot.is_lost or slots.any(slot => slot.need == robot.need())
+  plan.is_workable(slots, situation.modem, from) and every i, robot in situation.robots {
+    is_lost_or_shut_out(i, situation) or slots.any(slot => slot.need == robot.need())
   }
 }
 
-// After a call to `called` now, the plan calls every other robot that isn't lost by its deadline.
+// After a call to `called` now, the plan calls every other robot by its deadline, unless it's lost
+// or shut out.
 spec fn spares_the_others(slots: [Slot], called: Size, situation: Situation) -> Bool {
   called < situation.robots.size
     and plan.is_workable(slots, situation.modem, end_of_call(called, situation))
     and every i, robot in situation.robots {
-      i == called or robot.is_lost or slots.any(slot => slot.need == robot.need())
+      i == called
+        or is_lost_or_shut_out(i, situation)
+        or slots.any(slot => slot.need == robot.need())
     }
 }
 
@@ -64,11 +67,12 @@ pub spec fn calls_the_others(
   }
 }
 
-// The plan has a call for each robot whose deadline is still ahead, unless it's passed over.
+// The plan has a call for each robot whose deadline is still ahead, unless it's passed over or
+// shut out.
 pub spec fn calls_those_with_time_left(slots: [Slot], situation: Situation) -> Bool {
   every i, robot in situation.robots {
     robot.deadline < situation.now
-      or situation.standings[i] is :passed_over
+      or situation.standings[i] is :passed_over | :shut_out
       or slots.any(slot => slot.need == robot.need())
   }
 }
@@ -117,15 +121,15 @@ pub spec fn must_give_way(
     and (has_time_for_the_answering(robots, modem, now) or (is_too_late and is_one_due))
 }
 
-// Whether there's a plan for the robots that aren't lost, even if a call to any of them is wasted
-// at `from`.
+// Whether there's a plan for the robots that aren't lost or shut out, even if a call to any of them
+// is wasted at `from`.
 pub spec fn has_room_for_retry(situation: Situation, from: MonotonicTime) -> Bool {
   any slots: List<Slot> { leaves_a_retry(slots, situation, from) }
 }
 
 spec fn leaves_a_retry(slots: [Slot], situation: Situation, from: MonotonicTime) -> Bool {
-  every robot in situation.robots {
-    robot.is_lost
+  every i, robot in situation.robots {
+    is_lost_or_shut_out(i, situation)
       or keeps_contact(slots, situation, from + robot.track.window(situation.modem, from))
   }
 }
@@ -148,18 +152,18 @@ pub spec fn can_have_last_call(
 }
 
 // A call to `called` now overtakes no due robot that has waited longer, or else there's then time
-// for the next two calls to every other robot that isn't lost.
+// for the next two calls to every other robot that isn't lost or shut out.
 spec fn may_go_out_of_turn(called: Size, situation: Situation) -> Bool {
   latest = situation.robots.get(called)?.called_at else return true
-  (every robot in situation.robots {
-    robot.is_lost
+  (every i, robot in situation.robots {
+    is_lost_or_shut_out(i, situation)
       or situation.now < robot.due_at()
       or (robot.called_at is some(time) and time >= latest)
   })
     or any slots: List<Slot> {
       plan.is_workable(slots, situation.modem, end_of_call(called, situation))
         and every i, robot in situation.robots {
-          i == called or robot.is_lost or plan.meets_twice(slots, robot.need())
+          i == called or is_lost_or_shut_out(i, situation) or plan.meets_twice(slots, robot.need())
         }
     }
 }

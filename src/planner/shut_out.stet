@@ -23,48 +23,26 @@ fn fits_in_a_gap(
   answering.all(other => fits_between_calls(robot, other, modem, now))
 }
 
-// Returns the robots that aren't shut out.
-pub fn callable(robots: [Robot], modem: Modem, now: MonotonicTime) -> List<Robot> {
-  claim every robot in result { robots.has(robot) }
-  claim if have_distinct_addresses(robots) { have_distinct_addresses(result) }
-  claim if has_time_for_everyone(robots, modem, now) { result == robots }
-  claim has_time_for_the_answering(result, modem, now)
-    == has_time_for_the_answering(robots, modem, now)
-
-  // One is shut out only after a miss, and never while it could be retried at once.
-  claim every robot in robots {
-    end = now + robot.track.window(modem, now)
-    result.has(robot)
-      or (robot.track.misses > 0
-        and not robot.is_lost
-        and not has_time_for_the_answering(robots, modem, end))
+fn Situation.with_shut_out(take self) -> Situation {
+  proved require is_for_everyone(self)
+  claim identical(result.robots, @robots) and result.modem == @modem and result.now == @now
+  claim if @has_plan(:planned) { result.standings == @standings }
+  claim every i, standing in result.standings {
+    if standing is :shut_out {
+      not has_time_for_the_answering(@robots, @modem, @window_end(i))
+    }
   }
 
-  everyone = Situation.of_everyone(robots, modem, now)
-  if not robots.any(robot => robot.is_retrying())
-      or everyone.has_plan(:not_lost)
-      or everyone.has_plan(:planned) {
-    return robots
-  }
+  retrying = @positions_where(i => @robots[i].is_retrying())
+  if retrying.is_empty() or @has_plan(:not_lost) or @has_plan(:planned) { return self }
 
-  answering = answering_needs(robots)
+  answering = answering_needs(@robots)
   prove every from: MonotonicTime {
-    has_time_for_the_answering(robots, modem, from)
-      == (plan.find(answering, modem, from) is not none)
+    has_time_for_the_answering(@robots, @modem, from)
+      == (plan.find(answering, @modem, from) is not none)
   }
 
-  has_plan = plan.find(answering, modem, now) is not none
-  proof filter_twice(
-    robots,
-    robot => not robot.is_retrying() or fits_in_a_gap(robot, answering, has_plan, modem, now),
-    robot => not (robot.is_lost or robot.track.misses > 0),
-  )
-  robots.filter(
-    robot => not robot.is_retrying() or fits_in_a_gap(robot, answering, has_plan, modem, now)
-  )
-}
-
-proof fn filter_twice(robots: [Robot], wide: fn(Robot) -> Bool, narrow: fn(Robot) -> Bool) {
-  require every robot in robots { wide(robot) or not narrow(robot) }
-  claim robots.filter(wide).filter(narrow) == robots.filter(narrow)
+  has_plan = plan.find(answering, @modem, @now) is not none
+  too_wide = retrying.filter(i => not fits_in_a_gap(@robots[i], answering, has_plan, @modem, @now))
+  @leaving_out(too_wide, :shut_out)
 }

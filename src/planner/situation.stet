@@ -5,11 +5,12 @@ part of planner
 // Whether the plans are for a robot, or else why they leave it out.
 pub type Standing =
   | planned
+  | shut_out     // It's being retried, but fits in no gap. It gets no call, and holds up none.
   | gives_way    // It's lost, and there's only time for the lost ones that have longer left.
   | passed_over  // It's lost, and has had its last call or fits in no gap. None gives way to it.
   | overdue      // It's lost, and its deadline has passed.
 
-// Which of the lost robots one plan has to have, besides the robots that aren't lost.
+// Which lost robots one plan has to have. Every plan has the rest, unless they're shut out.
 type Scope =
   | not_lost    // None of them.
   | planned     // Those that the plans are for.
@@ -28,7 +29,14 @@ pub fn Situation.new(robots: [Robot], modem: Modem, now: MonotonicTime) -> Situa
   claim identical(result.robots, robots) and result.modem == modem and result.now == now
   claim if has_time_for_everyone(robots, modem, now) { is_for_everyone(result) }
 
-  Situation.of_everyone(robots, modem, now).with_cutoff()
+  // A robot is never shut out while it could be retried at once.
+  claim every i, robot in robots {
+    if result.standings[i] is :shut_out {
+      not has_time_for_the_answering(robots, modem, now + robot.track.window(modem, now))
+    }
+  }
+
+  Situation.of_everyone(robots, modem, now).with_shut_out().with_cutoff()
 }
 
 // Leaves out only the lost robots that are overdue.
@@ -81,6 +89,10 @@ fn Situation.positions(self, scope: Scope) -> List<Size> {
   @positions_where(index => @includes(index, scope))
 }
 
+fn Situation.not_shut_out(self) -> List<Size> {
+  @positions_where(index => @standings[index] is not :shut_out)
+}
+
 fn Situation.lost_in_plans(self) -> List<Size> {
   @positions_where(index => @robots[index].is_lost and @standings[index] is :planned)
 }
@@ -108,7 +120,11 @@ fn Situation.is_owed_last_call(self, index: Size) -> Bool {
 }
 
 fn Situation.is_any_urgent(self) -> Bool {
-  @robots.any(robot => not robot.is_lost and robot.urgent_line() is not none)
+  for index, robot in @robots {
+    if @includes(index, :not_lost) and robot.urgent_line() is not none { return true }
+  }
+
+  false
 }
 
 fn answering_needs(robots: [Robot]) -> List<Need> {
