@@ -1,11 +1,12 @@
 // Chooses what to do with a free channel. A call is made when it's wanted, provided that there's
 // then still a plan for calling everyone in time. That includes a lost robot, until its deadline.
 part planner/situation, planner/shut_out, planner/cutoff, planner/call_plan, planner/leeway
-part planner/usual_call, planner/overload, planner/out_of_turn, planner/last_call, planner/rules
+part planner/usual_call, planner/overload, planner/out_of_turn, planner/last_call
+part planner/latest_plan, planner/rules
 
 import ./fleet { Modem }
 import ./plan { Need, Slot }
-import ./robot { Robot }
+import ./robot { Robot, position_of }
 
 // `robot` is a position in the list of robots.
 pub type Action = call(robot: Size) | rest(until: MonotonicTime)
@@ -19,13 +20,11 @@ pub data Choice {
   is_last_call: Bool = false,
 }
 
-// `order` has the addresses that are left in the latest plan, and `planned` is the first of those
-// robots that isn't lost. `searched_at` is when the latest search began.
+// `latest` is what's left of the latest plan, and `searched_at` is when the latest search began.
 pub fn choose(
   robots: [Robot],
   modem: Modem,
-  order: [u8],
-  planned: Size?,
+  latest: [Slot],
   searched_at: MonotonicTime,
   now: MonotonicTime,
 ) -> Choice {
@@ -81,7 +80,7 @@ pub fn choose(
   // No call goes ahead of the usual one, whether it's urgent, requested or a last call, without a
   // plan for the robots that aren't lost or shut out. If there was time for everyone, that has the
   // other last calls too.
-  claim if result.action != before.usual_choice(planned, searched_at).action {
+  claim if result.action != before.usual_choice(latest, searched_at).action {
     result.action is :call(index)
       and result.plan is some(slots)
       and spares_the_others(slots, index, before)
@@ -97,8 +96,8 @@ pub fn choose(
   situation = Situation.new(robots, modem, now)
   usual = situation.urgent_call()
     else situation.requested_call()
-    else situation.usual_choice(planned, searched_at)
+    else situation.usual_choice(latest, searched_at)
   proposed = situation.last_call(usual) else usual
-  choice = situation.keep_to_plan(proposed, order) else proposed
+  choice = situation.keep_to_plan(proposed, latest) else proposed
   Choice { ..choice, is_overloaded: choice.is_overloaded or situation.standings.has(:shut_out) }
 }

@@ -60,6 +60,10 @@ pub fn Robot.new(fleet: Fleet, vehicle: Vehicle, now: MonotonicTime) -> Robot {
   }
 }
 
+pub fn position_of(robots: [Robot], address: u8) -> Size? {
+  robots.find_where(robot => robot.vehicle.address == address)
+}
+
 pub fn Robot.need(self) -> Need {
   // The planner's claims read a robot's deadline through this.
   claim result.deadline == @deadline and result.track == @track

@@ -6,7 +6,7 @@ import ./outbox {
 }
 import ./plan { Slot }
 import ./planner
-import ./robot { News, Robot, Selection }
+import ./robot { News, Robot, Selection, position_of }
 import ./sound
 
 pub data Call { address: u8, packet: List<u8>, window: Duration }
@@ -219,16 +219,6 @@ pub fn RollCall.miss_request(edit self, now: MonotonicTime) -> List<Event> {
   events_of(@robots[index], news)
 }
 
-// Takes the plan's next call to a robot that isn't lost, and returns that robot's position.
-fn take_planned(edit plan: List<Slot>, robots: [Robot]) -> Size? {
-  while not plan.is_empty() {
-    index = try position_of(robots, plan.remove(0).need.address)
-    if not robots[index].is_lost { return index }
-  }
-
-  none
-}
-
 // Says what to do now. If that's a call, the channel is reserved for it and its reply.
 pub fn RollCall.next_step(edit self, now: MonotonicTime) -> Step {
   claim if result is :transmit(call) {
@@ -327,11 +317,9 @@ pub fn RollCall.next_step(edit self, now: MonotonicTime) -> Step {
   }
 
   if now < @reserved_until { return :wait(@reserved_until) }
-  order = @plan.map(slot => slot.need.address)
-  planned = take_planned(edit @plan, @robots)
-  choice = planner.choose(@robots, @modem, order, planned, @searched_at, now)
+  choice = planner.choose(@robots, @modem, @plan, @searched_at, now)
   @is_overloaded = choice.is_overloaded
-  if choice.plan is some(slots) { @plan = slots }
+  @plan = choice.plan else planner.rest_of(@plan, @robots)
   match choice.action {
     :rest(until) => :wait(until)
     :call(index) => {
@@ -373,10 +361,6 @@ pub fn RollCall.note_connection(edit self, start: MonotonicTime) {
   if @robots.all(robot => robot.called_at is none) {
     @reserved_until = max(@reserved_until, start - sound.handover + sound.longest_window(@modem))
   }
-}
-
-fn position_of(robots: [Robot], address: u8) -> Size? {
-  robots.find_where(robot => robot.vehicle.address == address)
 }
 
 // Whether this is the robot's first answer to its latest call.

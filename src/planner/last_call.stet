@@ -64,29 +64,3 @@ fn Situation.last_call(self, usual: Choice) -> Choice? {
 
   none
 }
-
-// `plan.find` can miss even the rest of a plan that it has just found. So if `choice` gives up a
-// last call that was in the latest plan, this returns that plan's next call, if it still works.
-fn Situation.keep_to_plan(self, choice: Choice, order: [u8]) -> Choice? {
-  claim if result is some(kept) {
-    kept.action is :call(index)
-      and index < @robots.size
-      and kept.is_last_call == @robots[index].is_lost
-      and (not @robots[index].is_lost or @is_owed_last_call(index))
-      and kept.plan is some(slots)
-      and can_follow(slots, index, :planned, self)
-  }
-
-  promised = @positions_where(i => @is_owed_last_call(i) and order.has(@robots[i].vehicle.address))
-  is_risky = choice.plan is some(proposed) and @risks_a_last_call(proposed)
-  if promised.all(i => choice.has_call_for(i, @robots) and not is_risky) { return none }
-  callable = @not_shut_out().map(i => @robots[i].vehicle.address)
-  rest = order.filter(address => callable.has(address))
-  index = try @robots.find_where(robot => robot.vehicle.address == rest[0])
-  is_lost = @robots[index].is_lost
-  if is_lost and not @is_owed_last_call(index) { return none }
-  left_out = promised.filter(i => i != index and @standings[i] is not :planned)
-  needs = @needs_after(index, :planned) + left_out.map(i => @robots[i].need())
-  slots = try plan.follow(rest[1..], needs, @modem, @window_end(index))
-  Choice { action: :call(index), plan: slots, is_last_call: is_lost }
-}

@@ -25,11 +25,10 @@ fn Situation.call_sparing_the_answering(self, candidates: [Size]) -> Choice? {
 }
 
 // Chooses among the `candidates` when no plan is found.
-fn Situation.last_resort(self, candidates: [Size], planned: Size?) -> Choice {
+fn Situation.last_resort(self, candidates: [Size], latest: [Slot]) -> Choice {
   claim result.action is :call(index) and candidates.has(index)
 
-  // `plan.find` can miss a plan that exists, even the rest of one that it has just found.
-  if planned is some(index) and candidates.has(index) {
+  if fallback_in(latest, @robots) is some((index, _)) and candidates.has(index) {
     return Choice { action: :call(index), plan: none }
   }
 
@@ -48,7 +47,7 @@ fn is_too_late_to_retry(robot: Robot, modem: Modem, now: MonotonicTime) -> Bool 
 // Chooses among the `candidates` when no call leaves a plan for them all. Those that answer come
 // before those that are being retried. If there's no plan for them either, only a retry that's too
 // late gives way, and only if one of them is due.
-fn Situation.choose_without_time_for_all(self, candidates: [Size], planned: Size?) -> Choice {
+fn Situation.choose_without_time_for_all(self, candidates: [Size], latest: [Slot]) -> Choice {
   claim result.action is :call(index)
     and candidates.has(index)
     and if must_give_way(@robots[index], @robots, @modem, @now) {
@@ -61,9 +60,9 @@ fn Situation.choose_without_time_for_all(self, candidates: [Size], planned: Size
     worth_calling = candidates.filter(
       index => not (is_one_due and is_too_late_to_retry(@robots[index], @modem, @now))
     )
-    return @last_resort(worth_calling, planned)
+    return @last_resort(worth_calling, latest)
   }
 
   answering = candidates.filter(index => @robots[index].is_answering())
-  @call_sparing_the_answering(retried + answering) else @last_resort(answering, planned)
+  @call_sparing_the_answering(retried + answering) else @last_resort(answering, latest)
 }

@@ -91,7 +91,7 @@ fn Situation.early_call(self, candidates: [Size], scope: Scope) -> Choice? {
 }
 
 // Chooses as if there were no last calls, when no urgent or requested call can be made.
-fn Situation.usual_choice(self, planned: Size?, searched_at: MonotonicTime) -> Choice {
+fn Situation.usual_choice(self, latest: [Slot], searched_at: MonotonicTime) -> Choice {
   claim not result.is_last_call and if result.action is :call(index) { index < @robots.size }
   claim if result.plan is some(slots) and @robots.any(robot => robot.is_lost) {
     plan.is_workable(slots, @modem, @now)
@@ -142,5 +142,5 @@ fn Situation.usual_choice(self, planned: Size?, searched_at: MonotonicTime) -> C
     return choice
   }
 
-  @choose_without_time_for_all(candidates, planned)
+  @choose_without_time_for_all(candidates, latest)
 }
