@@ -93,6 +93,11 @@ pub fn choose(
       }
   }
 
+  // Until there's been a request, every call is planned as if there were no such thing.
+  claim if robots.all(robot => robot.request_line is none and robot.request_met_at is none) {
+    Situation.careful_plan never called
+  }
+
   situation = Situation.new(robots, modem, now)
   usual = situation.urgent_call()
     else situation.requested_call()

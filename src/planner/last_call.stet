@@ -54,8 +54,9 @@ fn Situation.last_call(self, usual: Choice) -> Choice? {
     window = @robots[index].track.window(@modem, @now)
     is_left_out = @standings[index] is not :planned
     if is_left_out and window >= too_long { continue }
-    want = Want { robot: index, purpose: :last_call, since: @now }
-    if @plan_after(want, :planned) is some(slots) {
+
+    // Any plan will do, with no room for a retry and no time to spare.
+    if plan.find(@needs_after(index, :planned), @modem, @now + window) is some(slots) {
       return Choice { action: :call(index), plan: slots, is_last_call: true }
     }
 

@@ -47,30 +47,22 @@ fn Situation.has_put_off_a_search(self, scope: Scope) -> Bool {
     .any(index => @is_owed_last_call(index) and (@robots[index].called_at else met_at) <= met_at)
 }
 
-// Returns a plan for `others` after a call that's made now. Requests use up the time that would
-// usually be left over, so the plan keeps some to spare. It also keeps the called robot's last
-// call.
-fn Situation.careful_plan(self, want: Want, others: [Need], scope: Scope) -> List<Slot>? {
+// Returns a plan with time to spare, for what follows a call that's made now. If the called robot
+// is owed a last call at `owed_at`, the plan has that too.
+fn Situation.careful_plan(self, called: Size, scope: Scope, owed_at: MonotonicTime) -> List<Slot>? {
   claim if result is some(slots) {
-    plan.is_workable(slots, @modem, @window_end(want.robot))
-      and every need in others { slots.any(slot => slot.need == need) }
-      and if want.purpose is :request
-          and @is_owed_last_call(want.robot)
-          and @includes(want.robot, scope) {
-            slots.any(slot => slot.need == need_after_miss(@robots[want.robot]))
-          }
+    can_follow(slots, called, scope, self)
+      and if @robots[called].is_owed_last_call(@modem, owed_at) and @includes(called, scope) {
+        slots.any(slot => slot.need == need_after_miss(@robots[called]))
+      }
   }
 
-  robot = @robots[want.robot]
-  end = @window_end(want.robot)
-  var needs = copy others
-
-  // A search that's too late for another call to follow it serves as the last. A request waits.
-  owed_at = if want.purpose is :request { @now } else { end }
-  if robot.is_owed_last_call(@modem, owed_at) and @includes(want.robot, scope) {
-    needs.push(need_after_miss(robot))
+  var needs = @needs_after(called, scope)
+  if @robots[called].is_owed_last_call(@modem, owed_at) and @includes(called, scope) {
+    needs.push(need_after_miss(@robots[called]))
   }
 
+  end = @window_end(called)
   hurried = try plan.find(needs.map(need => hurry(need)), @modem, end)
   plan.follow(hurried.map(slot => slot.need.address), needs, @modem, end)
 }

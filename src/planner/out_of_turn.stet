@@ -33,8 +33,8 @@ fn Situation.urgent_call(self) -> Choice? {
     .filter_map(i => (try @robots[i].urgent_line(), i))
     .sorted_by(each => each.0)
   for (_, index) in waiting {
-    want = Want { robot: index, purpose: :urgent, since: @now }
-    if @plan_after(want, :last_calls) is some(slots) {
+    if @must_wait_its_turn(index) { continue }
+    if @plan_after(index, :last_calls) is some(slots) {
       return Choice { action: :call(index), plan: slots }
     }
   }
@@ -70,8 +70,8 @@ fn Situation.requested_call(self) -> Choice? {
   has_time_for_all = not @standings.any(standing => standing is :gives_way | :passed_over)
   for (_, index) in waiting {
     scope: Scope = if @robots[index].is_lost and has_time_for_all { :planned } else { :last_calls }
-    want = Want { robot: index, purpose: :request, since: @now }
-    if @plan_after(want, scope) is some(slots) {
+    if @must_wait_its_turn(index) { continue }
+    if @careful_plan(index, scope, owed_at: @now) is some(slots) {
       return Choice { action: :call(index), plan: slots }
     }
   }

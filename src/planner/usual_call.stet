@@ -1,7 +1,7 @@
 // The call that's made when nothing has to go ahead of it: for contact, for commands or to search.
 part of planner
 
-type Purpose = contact | commands | urgent | request | search | last_call
+type Purpose = contact | commands | search
 
 data Want { robot: Size, purpose: Purpose, since: MonotonicTime }
 
@@ -63,6 +63,21 @@ fn retry_time(needs: [Need], modem: Modem, from: MonotonicTime) -> Duration {
   needs.map(need => need.track.window(modem, from)).max() else 0s
 }
 
+// A call that's just for commands, or to search, has to leave room for a retry as well as a plan.
+fn Situation.plan_after_spare_call(self, called: Size) -> List<Slot>? {
+  claim if result is some(slots) {
+    can_follow(slots, called, :planned, self)
+      and if @robots[called].is_lost { has_room_for_retry(self, @window_end(called)) }
+  }
+
+  end = @window_end(called)
+  in_contact = @needs_after(called, :not_lost)
+  with_retry = try plan.find(in_contact, @modem, end + retry_time(in_contact, @modem, end))
+  prove if @robots[called].is_lost { leaves_a_retry(with_retry, self, end) }
+  if in_contact == @needs_after(called, :planned) { return with_retry }
+  @plan_after(called, :planned)
+}
+
 // Returns a plan for the robots that aren't lost, supposing that nobody is called before `end`.
 fn Situation.plan_after_rest(self, end: MonotonicTime) -> List<Slot>? {
   needs = @needs(:not_lost)
@@ -81,8 +96,7 @@ fn Situation.early_call(self, candidates: [Size], scope: Scope) -> Choice? {
   claim if result is some(choice) { choice.action is :call(index) and candidates.has(index) }
 
   for index in candidates {
-    early = Want { robot: index, purpose: :contact, since: @now }
-    if @plan_after(early, scope) is some(slots) {
+    if @plan_after(index, scope) is some(slots) {
       return Choice { action: :call(index), plan: slots }
     }
   }
@@ -122,9 +136,12 @@ fn Situation.usual_choice(self, latest: [Slot], searched_at: MonotonicTime) -> C
   for want in wants {
     if want.purpose is :search and not has_spare_time { continue }
     if is_one_giving_way and @robots[want.robot].deadline < @now { continue }
-    if @plan_after(want, :planned) is some(slots) {
-      return Choice { action: :call(want.robot), plan: slots }
+    slots = match want.purpose {
+      :contact => @plan_after(want.robot, :planned)
+      :commands | :search => @plan_after_spare_call(want.robot)
     }
+
+    if slots is not none { return Choice { action: :call(want.robot), plan: slots } }
   }
 
   candidates = @by_deadline()
