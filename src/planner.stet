@@ -99,9 +99,7 @@ pub fn choose(
   }
 
   situation = Situation.new(robots, modem, now)
-  usual = situation.urgent_call()
-    else situation.requested_call()
-    else situation.usual_choice(latest, searched_at)
+  usual = situation.out_of_turn_call() else situation.usual_choice(latest, searched_at)
   proposed = situation.last_call(usual) else usual
   choice = situation.keep_to_plan(proposed, latest) else proposed
   Choice { ..choice, is_overloaded: choice.is_overloaded or situation.standings.has(:shut_out) }

@@ -91,11 +91,6 @@ pub fn Robot.is_owed_last_call(self, modem: Modem, start: MonotonicTime) -> Bool
   @is_lost and not @has_had_last_call and @track.arrival(modem, start) <= @deadline
 }
 
-// Returns the line that its earliest unsent urgent command was typed on.
-pub fn Robot.urgent_line(self) -> Int? {
-  if @outbox.unsent.first()?.terms is some(:urgent(line)) { line } else { none }
-}
-
 pub fn Robot.add_command(edit self, text: Str, terms: Terms = :lasting) -> Int {
   @outbox.add(text, terms)
 }

@@ -39,3 +39,13 @@ fn Situation.plan_after(self, called: Size, scope: Scope) -> List<Slot>? {
 
   if @risks_a_last_call(slots) { none } else { slots }
 }
+
+// Returns a plan for the `needs` that calls the robots in the same order as another plan does.
+fn Situation.plan_in_order_of(
+  self,
+  other: [Slot],
+  needs: [Need],
+  from: MonotonicTime,
+) -> List<Slot>? {
+  plan.follow(other.map(slot => slot.need.address), needs, @modem, from)
+}

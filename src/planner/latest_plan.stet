@@ -50,6 +50,6 @@ fn Situation.keep_to_plan(self, choice: Choice, latest: [Slot]) -> Choice? {
   if is_lost and not @is_owed_last_call(index) { return none }
   left_out = promised.filter(i => i != index and @standings[i] is not :planned)
   needs = @needs_after(index, :planned) + left_out.map(i => @robots[i].need())
-  slots = try plan.follow(rest.map(slot => slot.need.address), needs, @modem, @window_end(index))
+  slots = try @plan_in_order_of(rest, needs, @window_end(index))
   Choice { action: :call(index), plan: slots, is_last_call: is_lost }
 }

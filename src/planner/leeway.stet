@@ -1,5 +1,14 @@
-// Urgent and requested calls use up the time that would usually be left over in a plan. These keep
-// enough of it that a slight delay doesn't cost a last call.
+// Urgent and requested calls use up the time that a plan would usually have left over, and then a
+// slight delay can cost a last call. So plans keep time to spare, by also meeting hurried needs.
+//
+// - While an urgent command waits, a plan is found as usual, and `risks_a_last_call` may turn it
+//   down. That only judges a plan with a last call, so it holds up no urgent call otherwise. It
+//   ends when the command is sent, since there are no searches until then.
+// - Searches go on among requests, and one could take the place of a last call. So `careful_plan`
+//   adds the called robot's last call, and looks for an order that has time to spare. A request is
+//   gone once it's met, so `has_put_off_a_search` says how long that lasts.
+//
+// The two can settle on different calls, so neither can stand in for the other.
 part of planner
 
 // The ship may act this much later than it planned to.
@@ -14,8 +23,7 @@ fn hurry(need: Need) -> Need {
   }
 }
 
-// Whether a slight delay would break a plan that has a last call. That's asked only while an urgent
-// command is waiting, since urgent calls use up the time that would usually be left over.
+// Whether a slight delay would break a plan that has a last call, while an urgent command waits.
 fn Situation.risks_a_last_call(self, slots: [Slot]) -> Bool {
   if not @is_any_urgent() { return false }
   if not @robots.any(robot => robot.is_lost and slots.any(slot => slot.need == robot.need())) {
@@ -29,7 +37,7 @@ fn Situation.risks_a_last_call(self, slots: [Slot]) -> Bool {
     hurried.push(hurry(need))
   }
 
-  plan.follow(slots.map(slot => slot.need.address), hurried, @modem, slots[0].start) is none
+  @plan_in_order_of(slots, hurried, slots[0].start) is none
 }
 
 // Returns what a lost robot will need, supposing that it misses one more call.
@@ -64,5 +72,5 @@ fn Situation.careful_plan(self, called: Size, scope: Scope, owed_at: MonotonicTi
 
   end = @window_end(called)
   hurried = try plan.find(needs.map(need => hurry(need)), @modem, end)
-  plan.follow(hurried.map(slot => slot.need.address), needs, @modem, end)
+  @plan_in_order_of(hurried, needs, end)
 }

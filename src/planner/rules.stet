@@ -151,6 +151,19 @@ pub spec fn can_have_last_call(
       is not none
 }
 
+// The plan after a requested call has that robot's own last call, unless it's passed over. If the
+// robot is lost and the plans are for everyone, it has the other lost robots too.
+spec fn suits_a_request(slots: [Slot], called: Size, situation: Situation) -> Bool {
+  robot = situation.robots.get(called) else return false
+  (if robot.is_owed_last_call(situation.modem, situation.now)
+      and situation.standings[called] is not :passed_over {
+    slots.any(slot => slot.need == need_after_miss(robot))
+  })
+    and if robot.is_lost and is_for_everyone(situation) {
+      calls_the_others(slots, situation.robots, called, situation.now)
+    }
+}
+
 // A call to `called` now overtakes no due robot that has waited longer, or else there's then time
 // for the next two calls to every other robot that isn't lost or shut out.
 spec fn may_go_out_of_turn(called: Size, situation: Situation) -> Bool {

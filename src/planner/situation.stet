@@ -119,12 +119,15 @@ fn Situation.is_owed_last_call(self, index: Size) -> Bool {
   @robots[index].is_owed_last_call(@modem, @now)
 }
 
-fn Situation.is_any_urgent(self) -> Bool {
-  for index, robot in @robots {
-    if @includes(index, :not_lost) and robot.urgent_line() is not none { return true }
-  }
+// Returns the line that the robot's earliest unsent urgent command was typed on. A lost robot's
+// doesn't count, since it can stay unsent however many calls are made.
+fn Situation.urgent_line(self, index: Size) -> Int? {
+  if not @includes(index, :not_lost) { return none }
+  if @robots[index].outbox.unsent.first()?.terms is some(:urgent(line)) { line } else { none }
+}
 
-  false
+fn Situation.is_any_urgent(self) -> Bool {
+  not @positions_where(index => @urgent_line(index) is not none).is_empty()
 }
 
 fn answering_needs(robots: [Robot]) -> List<Need> {
