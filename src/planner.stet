@@ -45,7 +45,7 @@ pub fn choose(
       and (if has_time_for_everyone(robots, modem, now) {
         calls_the_others(slots, robots, index, now)
       })
-      and if robots[index].deadline < now and robots[index].request_line is none {
+      and if robots[index].deadline < now and robots[index].requests.standing is none {
         calls_those_with_time_left(slots, before)
       }
   }
@@ -72,7 +72,7 @@ pub fn choose(
       robot.is_lost
         and not robot.has_had_last_call
         and robot.track.arrival(modem, now) <= robot.deadline
-    } else if robot.is_lost and robot.request_line is none {
+    } else if robot.is_lost and robot.requests.standing is none {
       has_room_for_retry(before, now + robot.track.window(modem, now))
     }
   }
@@ -94,7 +94,7 @@ pub fn choose(
   }
 
   // Until there's been a request, every call is planned as if there were no such thing.
-  claim if robots.all(robot => robot.request_line is none and robot.request_met_at is none) {
+  claim if robots.all(robot => robot.requests.standing is none and robot.requests.met_at is none) {
     Situation.careful_plan never called
   }
 

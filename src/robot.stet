@@ -4,6 +4,7 @@ import ./fleet { Fleet, Meters, Modem, Vehicle }
 import ./outbox { Outbox }
 import ./packet { Command }
 import ./plan { Need }
+import ./requests { Requests }
 import ./sound { Fix, Track }
 
 // A robot is lost once this many calls in a row go unanswered.
@@ -38,11 +39,7 @@ pub type Robot {
   pub readonly called_at: MonotonicTime? = none,
   pub readonly is_lost: Bool = false,
   pub readonly has_had_last_call: Bool = false,  // For this deadline.
-  // The line that a call was requested on, until the next call meets that request.
-  pub readonly request_line: Int? = none,
-  // Whether the latest call met a request, and its outcome has yet to be reported.
-  pub readonly owes_outcome: Bool = false,
-  pub readonly request_met_at: MonotonicTime? = none,  // When the latest such call began.
+  pub readonly requests: Requests = Requests.new(),
   // The number of the last command that was queued before the latest call.
   queued_before_call: Size = 0,
   // The number of the last command that was reported as held back.
@@ -107,11 +104,8 @@ pub fn Robot.expire(edit self, now: MonotonicTime) -> List<News> {
   @outbox.expire(now).map(withdrawal => News.expired(withdrawal))
 }
 
-// A request that's still standing keeps its place.
 pub fn Robot.request_call(edit self, line: Int) -> News {
-  if @request_line is not none { return :already_requested }
-  @request_line = line
-  :call_requested
+  if @requests.add(line) { :call_requested } else { :already_requested }
 }
 
 // Returns the packet for a call that begins now.
@@ -121,8 +115,7 @@ pub fn Robot.call(edit self, now: MonotonicTime) -> List<u8> {
 
   @called_at = now
   @queued_before_call = @outbox.last_number
-  @owes_outcome = @request_line.take() is not none
-  if @owes_outcome { @request_met_at = now }
+  @requests.note_call(now)
   @outbox.next_packet()
 }
 
@@ -159,7 +152,7 @@ pub fn Robot.held_back(self) -> Int? {
 
 // Reports that the latest call went unanswered, if it met a request that has had no outcome.
 pub fn Robot.miss_request(edit self) -> List<News> {
-  if replace(edit @owes_outcome, false) { [:request_missed] } else { [] }
+  if @requests.take_outcome() { [:request_missed] } else { [] }
 }
 
 // A robot whose deadline has passed is lost too, so that chasing it can't make the others late.
@@ -191,7 +184,7 @@ pub fn Robot.hear(
   if not is_possible { news.push(:impossible_range(reported)) }
   if @is_lost or @track.fix is none { news.push(:found(range)) }
   for entry in entries { news.push(:confirmed(entry.number, entry.text)) }
-  if replace(edit @owes_outcome, false) { news.push(:request_answered(range)) }
+  if @requests.take_outcome() { news.push(:request_answered(range)) }
   @track = Track { speed: @track.speed, fix: Fix { range, at: began } }
   @deadline = began + @vehicle.surfaces_after
   @is_lost = false

@@ -79,7 +79,7 @@ test "a request is met by the next call, and not by one that's under way" {
   under_way = robot.call(start)[0]
   expect robot.request_call(1) == :call_requested and robot.request_call(2) == :already_requested
   expect robot.hear(under_way, 900, modem, start + 5s) == [:found(900)]
-  expect robot.close_window() == [] and robot.request_line == 1
+  expect robot.close_window() == [] and robot.requests.standing == 1
 
   requested = robot.call(start + 10s)[0]
   expect robot.request_call(3) == :call_requested

@@ -102,11 +102,15 @@ pub type RollCall {
 
   // A request stands until a call meets it, and only that gives it an outcome to report.
   claim every method except [request_call, next_step] {
-    every i in 0..@robots.size { @robots[i].request_line == (old @robots)[i].request_line }
+    every i in 0..@robots.size {
+      @robots[i].requests.standing == (old @robots)[i].requests.standing
+    }
   }
 
   claim every method except [next_step] {
-    every i in 0..@robots.size { (old @robots)[i].owes_outcome or not @robots[i].owes_outcome }
+    every i in 0..@robots.size {
+      (old @robots)[i].requests.owes_outcome or not @robots[i].requests.owes_outcome
+    }
   }
 
   claim every method except [advance, next_step] { @awaited == old @awaited }
@@ -127,8 +131,8 @@ pub fn RollCall.new(fleet: Fleet, now: MonotonicTime) -> RollCall {
       and robot.deadline == now + vehicle.surfaces_after
       and not robot.is_lost
       and not robot.has_had_last_call
-      and robot.request_line is none
-      and not robot.owes_outcome
+      and robot.requests.standing is none
+      and not robot.requests.owes_outcome
       and identical(robot.outbox, Outbox.new(fleet.modem.packet_bytes))
   }
 
@@ -247,7 +251,7 @@ pub fn RollCall.next_step(edit self, now: MonotonicTime) -> Step {
         and (if planner.has_time_for_everyone(old @robots, @modem, now) {
           planner.calls_the_others(@plan, old @robots, i, now)
         })
-        and if robot.deadline < now and robot.request_line is none {
+        and if robot.deadline < now and robot.requests.standing is none {
           planner.calls_those_with_time_left(@plan, situation)
         }
     }
@@ -288,7 +292,7 @@ pub fn RollCall.next_step(edit self, now: MonotonicTime) -> Step {
     if result is :transmit(call)
         and call.address == was.vehicle.address
         and was.is_lost
-        and was.request_line is none
+        and was.requests.standing is none
         and not planner.has_room_for_retry(situation, @reserved_until) {
       not was.has_had_last_call
         and @robots[i].has_had_last_call
@@ -299,7 +303,8 @@ pub fn RollCall.next_step(edit self, now: MonotonicTime) -> Step {
   // The call meets a request that was standing when it was chosen, and no other.
   claim every i, was in old @robots {
     if result is :transmit(call) and call.address == was.vehicle.address {
-      @robots[i].request_line is none and @robots[i].owes_outcome == (was.request_line is not none)
+      @robots[i].requests.standing is none
+        and @robots[i].requests.owes_outcome == (was.requests.standing is not none)
     }
   }
 
@@ -418,15 +423,15 @@ pub fn RollCall.hear(edit self, reply: Reply, now: MonotonicTime) -> List<Event>
       any i, was in old @robots {
         event.robot == was.vehicle.name
           and answers(reply, was)
-          and was.owes_outcome
-          and not @robots[i].owes_outcome
+          and was.requests.owes_outcome
+          and not @robots[i].requests.owes_outcome
           and range == @robots[i].track.fix?.range
       }
     }
   }
 
   claim every was in old @robots {
-    if answers(reply, was) and was.owes_outcome {
+    if answers(reply, was) and was.requests.owes_outcome {
       result.any(event => event.news is :request_answered(_))
     }
   }
@@ -496,8 +501,8 @@ pub fn RollCall.request_call(edit self, name: Str, line: Int) -> Event fails NoS
 
   // A request that's standing keeps its place, and nothing else changes.
   claim every i, was in old @robots {
-    if was.vehicle.name == name and was.request_line is none {
-      @robots[i].request_line == line and identical(@robots[i].outbox, was.outbox)
+    if was.vehicle.name == name and was.requests.standing is none {
+      @robots[i].requests.standing == line and identical(@robots[i].outbox, was.outbox)
     } else {
       identical(@robots[i], was)
     }

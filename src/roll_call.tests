@@ -755,7 +755,7 @@ test "a request that fits in no gap stands, and holds up no other call" {
   _ = plain.sail(20m)
   var requested = copy plain
   requested.request(2)
-  expect requested.sail(10m) == plain.sail(10m) and requested.ship.robots[2].request_line == 1
+  expect requested.sail(10m) == plain.sail(10m) and requested.ship.robots[2].requests.standing == 1
 }
 
 test "a request for an overdue robot doesn't wait for a lost one that fits in no gap" {

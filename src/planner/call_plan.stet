@@ -25,7 +25,7 @@ fn Situation.plan_after(self, called: Size, scope: Scope) -> List<Slot>? {
   claim if result is some(slots) { can_follow(slots, called, scope, self) }
 
   // Until a request has been met, the call is planned as if there were no such thing.
-  claim if @robots.all(robot => robot.request_met_at is none) {
+  claim if @robots.all(robot => robot.requests.met_at is none) {
     Situation.careful_plan never called
   }
 

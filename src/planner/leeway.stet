@@ -50,7 +50,7 @@ fn need_after_miss(robot: Robot) -> Need {
 // Whether a request has been met since the latest call to a robot whose last call is being planned.
 // That one may have had no search for minutes, so other calls have to take the same care.
 fn Situation.has_put_off_a_search(self, scope: Scope) -> Bool {
-  met_at = @not_shut_out().filter_map(i => @robots[i].request_met_at).max() else return false
+  met_at = @not_shut_out().filter_map(i => @robots[i].requests.met_at).max() else return false
   @positions(scope)
     .any(index => @is_owed_last_call(index) and (@robots[index].called_at else met_at) <= met_at)
 }

@@ -14,14 +14,14 @@ fn Situation.out_of_turn_call(self) -> Choice? {
       and if @is_any_urgent() {
         @urgent_line(index) is not none
       } else {
-        @robots[index].request_line is not none and suits_a_request(slots, index, self)
+        @robots[index].requests.standing is not none and suits_a_request(slots, index, self)
       }
   }
 
   if @is_any_urgent() {
     @earliest_that_fits(i => @urgent_line(i), i => @plan_after(i, :last_calls))
   } else {
-    @earliest_that_fits(i => @robots[i].request_line, i => @plan_after_request(i))
+    @earliest_that_fits(i => @robots[i].requests.standing, i => @plan_after_request(i))
   }
 }
 
