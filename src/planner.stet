@@ -1,5 +1,7 @@
 // Chooses what to do with a free channel. A call is made when it's wanted, provided that there's
 // then still a plan for calling everyone in time. That includes a lost robot, until its deadline.
+//
+// Read `choose` first, and then situation.stet, which says whom the plans leave out.
 part planner/situation, planner/shut_out, planner/cutoff, planner/call_plan, planner/leeway
 part planner/usual_call, planner/overload, planner/out_of_turn, planner/last_call
 part planner/latest_plan, planner/rules
@@ -11,7 +13,7 @@ import ./robot { Robot, position_of }
 // `robot` is a position in the list of robots.
 pub type Action = call(robot: Size) | rest(until: MonotonicTime)
 
-// `plan` has the calls that can follow the action. It's none if no plan was found for any action.
+// `plan` has the calls that can follow the action, or is none if no plan was found for it.
 // The ship `is_overloaded` if a robot that isn't lost may have to go without its call.
 pub data Choice {
   action: Action,
@@ -99,8 +101,8 @@ pub fn choose(
   }
 
   situation = Situation.new(robots, modem, now)
-  usual = situation.out_of_turn_call() else situation.usual_choice(latest, searched_at)
-  proposed = situation.last_call(usual) else usual
+  wanted = situation.out_of_turn_call() else situation.usual_choice(latest, searched_at)
+  proposed = situation.last_call(wanted) else wanted
   choice = situation.keep_to_plan(proposed, latest) else proposed
   Choice { ..choice, is_overloaded: choice.is_overloaded or situation.standings.has(:shut_out) }
 }

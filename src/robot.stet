@@ -135,7 +135,8 @@ pub fn Robot.close_window(edit self) -> List<News> {
   news + @report_held_back() + @miss_request()
 }
 
-// Reports the first urgent command that the latest call left out, unless that's been done before.
+// An urgent command is held back if an unanswered call left it out, for whatever reason. This
+// reports the first that the latest call left out, unless that's been done before.
 fn Robot.report_held_back(edit self) -> List<News> {
   entry = @outbox.unsent.first() else return []
   was_left_out = entry.terms is :urgent(_) and entry.number <= @queued_before_call

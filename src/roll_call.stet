@@ -24,9 +24,10 @@ pub type RollCall {
   pub readonly modem: Modem,
   pub readonly robots: List<Robot>,
   pub readonly reserved_until: MonotonicTime,
-  pub readonly is_overloaded: Bool = false,  // Whether the latest call had no plan for everyone.
-  awaited: Size? = none,                     // The robot that the channel is reserved for.
-  plan: List<Slot> = [],                     // What's left of the latest plan.
+  // Whether the latest choice may cost a robot that isn't lost its call. Lost ones don't count.
+  pub readonly is_overloaded: Bool = false,
+  awaited: Size? = none,  // The robot that the channel is reserved for.
+  plan: List<Slot> = [],  // What's left of the latest plan.
   searched_at: MonotonicTime,
 }
   claim every robot in @robots { robot.outbox.limit == @modem.packet_bytes }
@@ -257,7 +258,8 @@ pub fn RollCall.next_step(edit self, now: MonotonicTime) -> Step {
     }
   }
 
-  // If the robot missed its latest call, the ship now has a plan for those that didn't miss theirs.
+  // If the robot missed its latest call, the ship now has a plan for those that answer. That holds
+  // only if there was a plan for them before, or if one of them is due and this call may be late.
   claim every robot in old @robots {
     if result is :transmit(call)
         and call.address == robot.vehicle.address

@@ -4,7 +4,7 @@
 // The commands that were first sent in the same call are a batch. A robot has obeyed all of a batch
 // or none of it, so they can trade serials. That lets the first or the last batch close a gap,
 // since a packet can begin later or end sooner. A gap in a batch between two others can't be
-// closed, so a command is held back if it would allow one.
+// closed, so a command doesn't join a call if it would allow one.
 import ./entry { Entry }
 
 // The serials from `start` up to, but not including, `end`.

@@ -18,9 +18,9 @@ fn Choice.cuts_it_fine(self, index: Size, robots: [Robot], modem: Modem) -> Bool
     )
 }
 
-// Returns a call to a lost robot that the `usual` choice would leave without one, if there's then a
-// plan for the others.
-fn Situation.last_call(self, usual: Choice) -> Choice? {
+// Returns a call to a lost robot that the `wanted` choice would leave without one, if there's then
+// a plan for the others. That choice may be the usual one, or an urgent or a requested call.
+fn Situation.last_call(self, wanted: Choice) -> Choice? {
   claim if result is some(choice) {
     choice.is_last_call
       and choice.action is :call(index)
@@ -32,7 +32,7 @@ fn Situation.last_call(self, usual: Choice) -> Choice? {
 
   claim every i in 0..@robots.size {
     if result is none and is_for_everyone(self) and can_have_last_call(i, @robots, @modem, @now) {
-      usual.has_call_for(i, @robots)
+      wanted.has_call_for(i, @robots)
     }
   }
 
@@ -43,11 +43,11 @@ fn Situation.last_call(self, usual: Choice) -> Choice? {
   for done, index in owed {
     invariant every i in owed[..done] {
       if is_for_everyone(self) and can_have_last_call(i, @robots, @modem, @now) {
-        usual.has_call_for(i, @robots)
+        wanted.has_call_for(i, @robots)
       }
     }
 
-    if usual.has_call_for(index, @robots) and not usual.cuts_it_fine(index, @robots, @modem) {
+    if wanted.has_call_for(index, @robots) and not wanted.cuts_it_fine(index, @robots, @modem) {
       continue
     }
 
