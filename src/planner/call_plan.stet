@@ -8,6 +8,7 @@ fn Situation.needs_after(self, called: Size, scope: Scope) -> List<Need> {
   }
 
   var needs = List<Need>()
+  needs.reserve(@robots.size)
   for index, robot in @robots {
     if index != called {
       if @includes(index, scope) { needs.push(robot.need()) }

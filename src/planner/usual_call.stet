@@ -74,7 +74,9 @@ fn Situation.plan_after_spare_call(self, called: Size) -> List<Slot>? {
   in_contact = @needs_after(called, :not_lost)
   with_retry = try plan.find(in_contact, @modem, end + retry_time(in_contact, @modem, end))
   prove if @robots[called].is_lost { leaves_a_retry(with_retry, self, end) }
-  if in_contact == @needs_after(called, :planned) { return with_retry }
+
+  // That plan will do, unless another lost robot needs a call too.
+  if @lost_in_plans().all(index => index == called) { return with_retry }
   @plan_after(called, :planned)
 }
 
