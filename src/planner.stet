@@ -32,6 +32,9 @@ pub fn choose(
 ) -> Choice {
   spec before = Situation.new(robots, modem, now)
 
+  // A robot that's shut out gets no call.
+  claim if result.action is :call(index) { before.standings[index] is not :shut_out }
+
   // A lost robot is called only if, once that window closes, there's a plan for all the others
   // that aren't shut out.
   claim if result.action is :call(index) and robots[index].is_lost {

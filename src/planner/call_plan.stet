@@ -7,9 +7,28 @@ fn Situation.needs_after(self, called: Size, scope: Scope) -> List<Need> {
     if i != called and @includes(i, scope) { result.has(robot.need()) }
   }
 
+  spec is_all_the_rest = scope is :planned
+    and is_for_everyone(self)
+    and called < @robots.size
+    and @robots[called].is_lost
+  claim if is_all_the_rest {
+    result
+      == needs_while_down(@robots[..called], @now) + needs_while_down(@robots[called + 1..], @now)
+  }
+
   var needs = List<Need>()
   needs.reserve(@robots.size)
   for index, robot in @robots {
+    invariant if is_all_the_rest {
+      needs
+        == if index <= called {
+          needs_while_down(@robots[..index], @now)
+        } else {
+          needs_while_down(@robots[..called], @now)
+            + needs_while_down(@robots[called + 1..index], @now)
+        }
+    }
+
     if index != called {
       if @includes(index, scope) { needs.push(robot.need()) }
     } else if not robot.is_lost {

@@ -14,6 +14,9 @@ fn Situation.passed_over_among(self, lost: [Size]) -> List<Size> {
 
 // Has the lost robots whose deadlines are before the `cutoff` give way.
 fn Situation.cut_off_at(take self, cutoff: MonotonicTime) -> Situation {
+  claim identical(result.robots, @robots) and result.modem == @modem and result.now == @now
+  claim every i, standing in result.standings { @robots[i].is_lost or standing == @standings[i] }
+
   @leaving_out(@lost_in_plans().filter(i => @robots[i].deadline < cutoff), :gives_way)
 }
 

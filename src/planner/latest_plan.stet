@@ -32,6 +32,7 @@ fn Situation.keep_to_plan(self, choice: Choice, latest: [Slot]) -> Choice? {
   claim if result is some(kept) {
     kept.action is :call(index)
       and index < @robots.size
+      and @standings[index] is not :shut_out
       and kept.is_last_call == @robots[index].is_lost
       and (not @robots[index].is_lost or @is_owed_last_call(index))
       and kept.plan is some(slots)

@@ -9,10 +9,12 @@ fn Situation.out_of_turn_call(self) -> Choice? {
     not choice.is_last_call
       and choice.action is :call(index)
       and choice.plan is some(slots)
-      and can_follow(slots, index, :last_calls, self)
+      and spares_the_others(slots, index, self)
+      and keeps_the_last_calls(slots, index, self)
+      and @standings[index] is not :shut_out
       and may_go_out_of_turn(index, self)
       and if @is_any_urgent() {
-        @urgent_line(index) is not none
+        @urgent_line(index) is not none and not @robots[index].is_lost
       } else {
         @robots[index].requests.standing is not none and suits_a_request(slots, index, self)
       }
@@ -35,6 +37,7 @@ fn Situation.earliest_that_fits(
     not choice.is_last_call
       and choice.action is :call(index)
       and index < @robots.size
+      and @standings[index] is not :shut_out
       and line_of(index) is not none
       and may_go_out_of_turn(index, self)
       and choice.plan is not none

@@ -4,6 +4,10 @@ part of planner
 // Returns a call to the first of the `candidates` that leaves a plan for those that answer.
 fn Situation.call_sparing_the_answering(self, candidates: [Size]) -> Choice? {
   claim if result is some(choice) {
+    not choice.is_last_call and choice.plan is some(slots) and plan.is_workable(slots, @modem, @now)
+  }
+
+  claim if result is some(choice) {
     choice.action is :call(index)
       and candidates.has(index)
       and if @robots[index].track.misses > 0 {
@@ -48,6 +52,8 @@ fn is_too_late_to_retry(robot: Robot, modem: Modem, now: MonotonicTime) -> Bool 
 // before those that are being retried. If there's no plan for them either, only a retry that's too
 // late gives way, and only if one of them is due.
 fn Situation.choose_without_time_for_all(self, candidates: [Size], latest: [Slot]) -> Choice {
+  claim not result.is_last_call
+  claim if result.plan is some(slots) { plan.is_workable(slots, @modem, @now) }
   claim result.action is :call(index)
     and candidates.has(index)
     and if must_give_way(@robots[index], @robots, @modem, @now) {

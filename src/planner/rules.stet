@@ -94,10 +94,14 @@ pub spec fn calls_in_time(slots: [Slot], robot: Robot, modem: Modem, from: Monot
   plan.is_workable(slots, modem, from) and slots.any(slot => slot.need == robot.need())
 }
 
-// Whether a plan can be found, starting now, for every robot but the lost ones that are overdue.
+// The needs of every robot but the lost ones that are overdue.
+spec fn needs_while_down(robots: [Robot], now: MonotonicTime) -> [Need] {
+  robots.filter(robot => not (robot.is_lost and robot.deadline < now)).map(robot => robot.need())
+}
+
+// Whether a plan can be found for all of those, starting now.
 pub spec fn has_time_for_everyone(robots: [Robot], modem: Modem, now: MonotonicTime) -> Bool {
-  still_down = robots.filter(robot => not (robot.is_lost and robot.deadline < now))
-  plan.find(still_down.map(robot => robot.need()), modem, now) is not none
+  plan.find(needs_while_down(robots, now), modem, now) is not none
 }
 
 // Whether a plan can be found, starting now, for just those robots.
@@ -143,12 +147,21 @@ pub spec fn can_have_last_call(
   now: MonotonicTime,
 ) -> Bool {
   robot = robots.get(index) else return false
-  others = robots.without(index).filter(other => not (other.is_lost and other.deadline < now))
+  others = needs_while_down(robots[..index], now) + needs_while_down(robots[index + 1..], now)
   robot.is_lost
     and not robot.has_had_last_call
     and robot.track.arrival(modem, now) <= robot.deadline
-    and plan.find(others.map(other => other.need()), modem, now + robot.track.window(modem, now))
-      is not none
+    and plan.find(others, modem, now + robot.track.window(modem, now)) is not none
+}
+
+// The plan has every other robot's last call, if it's owed one and hasn't been passed over.
+spec fn keeps_the_last_calls(slots: [Slot], called: Size, situation: Situation) -> Bool {
+  every i, robot in situation.robots {
+    i == called
+      or not robot.is_owed_last_call(situation.modem, situation.now)
+      or situation.standings[i] is :passed_over
+      or slots.any(slot => slot.need == robot.need())
+  }
 }
 
 // The plan after a requested call has that robot's own last call, unless it's passed over. If the

@@ -77,6 +77,9 @@ fn Situation.includes(self, index: Size, scope: Scope) -> Bool {
 }
 
 fn Situation.positions_where(self, is_wanted: fn(Size) -> Bool) -> List<Size> {
+  claim every index in result { index < @robots.size and is_wanted(index) }
+  claim every index in 0..@robots.size { not is_wanted(index) or result.has(index) }
+
   var indexes = List<Size>()
   for index in 0..@robots.size {
     if is_wanted(index) { indexes.push(index) }
@@ -98,8 +101,14 @@ fn Situation.lost_in_plans(self) -> List<Size> {
 }
 
 fn Situation.needs(self, scope: Scope) -> List<Need> {
+  claim if scope is :planned and is_for_everyone(self) { result == needs_while_down(@robots, @now) }
+
   var needs = List<Need>()
   for index, robot in @robots {
+    invariant if scope is :planned and is_for_everyone(self) {
+      needs == needs_while_down(@robots[..index], @now)
+    }
+
     if @includes(index, scope) { needs.push(robot.need()) }
   }
 

@@ -39,7 +39,10 @@ fn can_wait(robot: Robot, now: MonotonicTime) -> Bool {
 // Lost robots take turns, apart from those that can wait. If plans leave out one whose deadline is
 // still ahead, it goes to the head of the line, since no later call is set aside for it.
 fn Situation.wanted_searches(self, searched_at: MonotonicTime) -> List<Want> {
-  claim every want in result { want.purpose is :search and want.robot < @robots.size }
+  claim every want in result {
+    want.purpose is :search and want.robot < @robots.size and @robots[want.robot].is_lost
+  }
+
   claim if @robots.any(robot => robot.is_lost) { not result.is_empty() }
 
   var wants = List<Want>()
@@ -95,7 +98,13 @@ fn Situation.by_deadline(self) -> List<Size> {
 
 // Returns a call to the first of the `candidates` whose call leaves a plan.
 fn Situation.early_call(self, candidates: [Size], scope: Scope) -> Choice? {
-  claim if result is some(choice) { choice.action is :call(index) and candidates.has(index) }
+  claim if result is some(choice) {
+    not choice.is_last_call
+      and choice.action is :call(index)
+      and candidates.has(index)
+      and choice.plan is some(slots)
+      and can_follow(slots, index, scope, self)
+  }
 
   for index in candidates {
     if @plan_after(index, scope) is some(slots) {
@@ -108,7 +117,11 @@ fn Situation.early_call(self, candidates: [Size], scope: Scope) -> Choice? {
 
 // Chooses as if there were no last calls, when no urgent or requested call can be made.
 fn Situation.usual_choice(self, latest: [Slot], searched_at: MonotonicTime) -> Choice {
-  claim not result.is_last_call and if result.action is :call(index) { index < @robots.size }
+  claim not result.is_last_call
+  claim if result.action is :call(index) {
+    index < @robots.size and @standings[index] is not :shut_out
+  }
+
   claim if result.plan is some(slots) and @robots.any(robot => robot.is_lost) {
     plan.is_workable(slots, @modem, @now)
   }
