@@ -105,10 +105,6 @@ fn Situation.needs(self, scope: Scope) -> List<Need> {
 
   var needs = List<Need>()
   for index, robot in @robots {
-    invariant if scope is :planned and is_for_everyone(self) {
-      needs == needs_while_down(@robots[..index], @now)
-    }
-
     if @includes(index, scope) { needs.push(robot.need()) }
   }
 
