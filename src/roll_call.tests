@@ -52,11 +52,39 @@ fn Voyage.step(edit self, end: MonotonicTime) {
   }
 }
 
+// What the operator keeps typing: an urgent command whenever this robot has none that's unsent, or
+// a request for each of these robots.
+type Flood = nothing | urgent(Int) | requests(List<Int>)
+
 // Lets the time pass, and returns the addresses that were called.
-fn Voyage.sail(edit self, time: Duration) -> Text {
+fn Voyage.sail(edit self, time: Duration, flood: Flood = :nothing) -> Text {
   end = @now + time
-  while @now < end { @step(end) }
+  while @now < end {
+    match flood {
+      :nothing => {}
+      :urgent(index) => if @ship.robots[index].outbox.unsent.is_empty() { @add_urgent(index) }
+      :requests(indexes) => for index in indexes { @request(index) }
+    }
+
+    @step(end)
+  }
+
   replace(edit @calls, "")
+}
+
+fn Voyage.stop_at(edit self, index: Int, range: Int) {
+  @sea.swimmers[index].start_range = range
+  @sea.swimmers[index].is_still = true
+}
+
+// The `others` are heard from, and then r0 stops where it leaves only narrow gaps between its
+// calls. With a timeout of 17 s, those have time for a call out to 3,600 m.
+fn with_narrow_gaps(timeout: Duration, others: [(Duration, Int)]) -> Voyage {
+  var voyage = Voyage.new([(timeout, 100)] + others)
+  for edit swimmer in voyage.sea.swimmers[1..] { swimmer.is_still = true }
+  _ = voyage.sail(5m)
+  voyage.stop_at(0, 1000)
+  voyage
 }
 
 fn Voyage.surfaced(self) -> List<Text> {
@@ -316,23 +344,50 @@ type Tenths = Int where 0 <= it <= 100
 type Stagger = Int where 0 <= it <= 3
 type Strays = List<(Stagger, Range)> where 1 <= it.size <= 4
 
-// Returns who surfaces if the strays are deaf until near their deadlines.
-fn surfaced_among(crew: Crew, spare: Tenths, strays: Strays, were_heard: Bool) -> List<Text> {
-  // A round of calls to the crew has time for one search, and often for no retry.
-  round = 10s * (crew.size + 1)
-  var voyage = Voyage.new(
-    crew.map(range => (round + 5s + 100ms * spare, range))
-      + strays.map(((stagger, range)) => (15m + 20s * stagger, range))
-  )
+// A crew that answers, and strays whose deadlines nearly coincide. A round of calls to the crew has
+// time for one search, with `slack` left over, and often for no retry.
+data BusyFleet {
+  crew_ranges: List<Int>,
+  slack: Duration,
+  stray_timeouts: List<Duration>,
+  stray_ranges: List<Int> = [0, 0, 0, 0],
+  wakes_late: Bool = false,
+}
+
+fn BusyFleet.new(crew: Crew, slack: Slack, strays: Strays, wakes_late: Bool = false) -> BusyFleet {
+  BusyFleet {
+    crew_ranges: crew.map(range => Int(range)),
+    slack: 100ms * slack,
+    stray_timeouts: strays.map(((stagger, _)) => 15m + 20s * stagger),
+    stray_ranges: strays.map(((_, range)) => Int(range)),
+    wakes_late,
+  }
+}
+
+fn BusyFleet.round(self) -> Duration { 10s * (@crew_ranges.size + 1) }
+
+// Returns the time for one round for each stray, and one more.
+fn BusyFleet.final_rounds(self) -> Duration { @round() * (@stray_timeouts.size + 1) }
+
+// The strays are deaf from the start, unless they `were_heard` for the first five minutes.
+fn BusyFleet.set_sail(self, were_heard: Bool = false) -> Voyage {
+  crew = @crew_ranges.map(range => (@round() + 5s + @slack, range))
+  strays = List.filled_by(@stray_timeouts.size, i => (@stray_timeouts[i], @stray_ranges[i]))
+  var voyage = Voyage.new(crew + strays)
+  if @wakes_late { voyage.oversleep = 20ms }
   if were_heard { _ = voyage.sail(5m) }
   for edit swimmer in voyage.sea.swimmers[crew.size..] { swimmer.is_deaf = true }
+  voyage
+}
 
-  // Each hears again when there's just time for one round for each of them, and one more.
+// Returns who surfaces if each stray hears again only for the final rounds before its deadline.
+fn surfaced_among(fleet: BusyFleet, were_heard: Bool) -> List<Text> {
+  var voyage = fleet.set_sail(were_heard)
   end = voyage.now + 17m
   while voyage.now < end {
-    for i, edit swimmer in voyage.sea.swimmers {
+    for edit swimmer in voyage.sea.swimmers[fleet.crew_ranges.size..] {
       time_left = swimmer.heard_at + swimmer.vehicle.surfaces_after - voyage.now
-      if i >= crew.size and time_left < round * (strays.size + 1) { swimmer.is_deaf = false }
+      if time_left < fleet.final_rounds() { swimmer.is_deaf = false }
     }
 
     voyage.step(end)
@@ -347,16 +402,29 @@ test "however busy the fleet, lost robots that hear again near their deadlines s
   strays: Strays,
   were_heard: Bool,
 ) {
-  expect surfaced_among(crew, spare, strays, were_heard) == []
+  expect surfaced_among(BusyFleet(crew, spare, strays), were_heard) == []
 }
 
 test "a last call is kept when the planner can't find the rest of its own plan" {
-  expect surfaced_among([4188, 0], 15, [(2, 0), (0, 854), (1, 0), (0, 0)], were_heard: false) == []
+  fleet = BusyFleet {
+    crew_ranges: [4188, 0],
+    slack: 1.5s,
+    stray_timeouts: [940s, 900s, 920s, 900s],
+    stray_ranges: [0, 854, 0, 0],
+  }
+
+  expect surfaced_among(fleet, were_heard: false) == []
 }
 
 test "a last call isn't put off so far that the next one has no time to spare" {
-  expect surfaced_among([0], 36, [(1, 2255), (2, 3981), (0, 1248), (2, 3199)], were_heard: true)
-    == []
+  fleet = BusyFleet {
+    crew_ranges: [0],
+    slack: 3.6s,
+    stray_timeouts: [920s, 940s, 900s, 940s],
+    stray_ranges: [2255, 3981, 1248, 3199],
+  }
+
+  expect surfaced_among(fleet, were_heard: true) == []
 }
 
 // Makes a robot deaf until `time_left` before its deadline, and returns how many calls it then gets
@@ -387,14 +455,9 @@ test "a last call isn't put off so far that a late wake-up loses it" {
 }
 
 test "a last call doesn't give way to a lost robot that there's no time for anyway" {
-  var voyage = Voyage.new([(17s, 100), (8m, 100), (12m, 1400)])
-  for edit swimmer in voyage.sea.swimmers[1..] { swimmer.is_still = true }
-  _ = voyage.sail(5m)
-
-  // r0 stops where it leaves time for a call out to 3,600 m. After three misses, r2's go farther.
+  // After three misses, r2's calls are too long for the gaps.
+  var voyage = with_narrow_gaps(17s, [(8m, 100), (12m, 1400)])
   voyage.sea.swimmers[2].is_deaf = true
-  voyage.sea.swimmers[0].start_range = 1000
-  voyage.sea.swimmers[0].is_still = true
   expect voyage.calls_in_final(12s, 1) == 1
   expect voyage.ship.robots[2].is_lost and voyage.ship.robots[2].track.misses == 3
   expect voyage.surfaced() == []
@@ -593,17 +656,6 @@ test "an urgent command for a lost robot changes no search" (range: Range, rival
   expect urgent.sail(10m) == plain.sail(10m)
 }
 
-// Lets the time pass while this robot always has an unsent urgent command.
-fn Voyage.sail_urgently(edit self, time: Duration, index: Int) -> Text {
-  end = @now + time
-  while @now < end {
-    if @ship.robots[index].outbox.unsent.is_empty() { @add_urgent(index) }
-    @step(end)
-  }
-
-  replace(edit @calls, "")
-}
-
 test "no flood of urgent commands makes anyone surface" (
   robots: Robots,
   targets: [u8; 4],
@@ -611,7 +663,7 @@ test "no flood of urgent commands makes anyone surface" (
 ) {
   var voyage = fleet_that_fits(robots)
   if wakes_late { voyage.oversleep = 20ms }
-  for target in targets { _ = voyage.sail_urgently(8m, Int(target) % robots.size) }
+  for target in targets { _ = voyage.sail(8m, :urgent(Int(target) % robots.size)) }
   expect voyage.surfaced() == []
 }
 
@@ -624,25 +676,24 @@ test "urgent commands don't bunch up the long timeouts so that a short one is mi
   others = 1 + Int(count) % 6
   relaxed = List.filled(others, (20s * others + 55s + 1s * long, 4000))
   var voyage = Voyage.new([(25s + 1s * (short % 60), 4000), (1h, range)] + relaxed)
-  _ = voyage.sail_urgently(1h, 1)
+  _ = voyage.sail(1h, :urgent(1))
   expect voyage.surfaced() == []
 }
 
 type Slack = Int where 0 <= it <= 1000  // In tenths of a second.
 
+fn Voyage.owed_last_calls(self) -> List<Robot> {
+  @ship.robots.filter(robot => robot.is_lost and not robot.has_had_last_call)
+}
+
 // The strays never hear, and r0 has urgent commands for the last minutes before their deadlines.
-fn check_last_calls(crew: Crew, slack: Slack, staggers: [Stagger], wakes_late: Bool) {
-  timeout = 10s * (crew.size + 1) + 5s + 100ms * slack
-  var voyage = Voyage.new(
-    crew.map(range => (timeout, range)) + staggers.map(stagger => (15m + 20s * stagger, 0))
-  )
-  if wakes_late { voyage.oversleep = 20ms }
-  for edit swimmer in voyage.sea.swimmers[crew.size..] { swimmer.is_deaf = true }
+fn expect_last_calls_despite_urgent(fleet: BusyFleet) {
+  var voyage = fleet.set_sail()
   _ = voyage.sail(10m)
-  owed = voyage.ship.robots.filter(robot => robot.is_lost and not robot.has_had_last_call)
-  calls = voyage.sail_urgently(7m, 0)
+  owed = voyage.owed_last_calls()
+  calls = voyage.sail(7m, :urgent(0))
   expect owed.all(robot => calls.contains("{robot.vehicle.address}"))
-  expect voyage.surfaced().size == staggers.size
+  expect voyage.surfaced().size == fleet.stray_timeouts.size
 }
 
 test "no flood of urgent commands takes a last call" (
@@ -651,29 +702,52 @@ test "no flood of urgent commands takes a last call" (
   strays: Strays,
   wakes_late: Bool,
 ) {
-  check_last_calls(crew, slack, strays.map(stray => stray.0), wakes_late)
+  expect_last_calls_despite_urgent(BusyFleet(crew, slack, strays, wakes_late))
 }
 
+// A search would leave its stray still owed a last call, with no time left for the others' too.
 test "while an urgent command waits for last calls, no search takes the place of one" {
-  check_last_calls([0, 0, 3918], 0, [1, 2], wakes_late: false)
-  check_last_calls([3524], 142, [0, 1, 1], wakes_late: true)
+  no_slack = BusyFleet { crew_ranges: [0, 0, 3918], slack: 0s, stray_timeouts: [920s, 940s] }
+  room_for_a_search = BusyFleet {
+    crew_ranges: [3524],
+    slack: 14.2s,
+    stray_timeouts: [900s, 920s, 920s],
+    wakes_late: true,
+  }
+
+  expect_last_calls_despite_urgent(each(no_slack, room_for_a_search))
 }
 
+// Each fleet loses a last call unless `risks_a_last_call` counts the delay against every deadline,
+// including a robot's later ones.
 test "urgent calls don't leave the last calls so little time that a late wake-up loses one" {
-  check_last_calls([99, 1314], 68, [3, 3, 0], wakes_late: true)
-  check_last_calls([1695, 354, 143], 154, [2, 2, 2], wakes_late: true)
-  check_last_calls([926, 490], 69, [0, 0, 2, 2], wakes_late: true)
+  fleet = each(
+    BusyFleet {
+      crew_ranges: [99, 1314],
+      slack: 6.8s,
+      stray_timeouts: [960s, 960s, 900s],
+      wakes_late: true,
+    },
+    BusyFleet {
+      crew_ranges: [1695, 354, 143],
+      slack: 15.4s,
+      stray_timeouts: [940s, 940s, 940s],
+      wakes_late: true,
+    },
+    BusyFleet {
+      crew_ranges: [926, 490],
+      slack: 6.9s,
+      stray_timeouts: [900s, 900s, 940s, 940s],
+      wakes_late: true,
+    },
+  )
+  expect_last_calls_despite_urgent(fleet)
 }
 
 test "an urgent call doesn't wait for a lost robot that fits in no gap" {
-  var voyage = Voyage.new([(17s, 100), (1h, 100), (12m, 1400)])
-  for edit swimmer in voyage.sea.swimmers[1..] { swimmer.is_still = true }
-  _ = voyage.sail(5m)
-
-  // r0 stops where it leaves time for a call out to 3,600 m. After three misses, r2's go farther.
+  // After three misses, r2's calls are too long for the gaps.
+  var voyage = with_narrow_gaps(17s, [(1h, 100), (12m, 1400)])
   voyage.sea.swimmers[2].is_deaf = true
-  voyage.sea.swimmers[0].start_range = 1000
-  voyage.sea.swimmers[0].is_still = true
   _ = voyage.sail(5m)
   expect voyage.ship.robots[2].is_lost and not voyage.ship.robots[2].has_had_last_call
   voyage.add_urgent(1)
@@ -744,13 +818,8 @@ test "a request doesn't bring a last call forward" {
 }
 
 test "a request that fits in no gap stands, and holds up no other call" {
-  var plain = Voyage.new([(15s, 100), (1h, 100), (12m, 100)])
-  for edit swimmer in plain.sea.swimmers[1..] { swimmer.is_still = true }
-  _ = plain.sail(5m)
-
-  // r0 stops where it leaves no time for a call to the edge of the modem's range.
-  plain.sea.swimmers[0].start_range = 1000
-  plain.sea.swimmers[0].is_still = true
+  // The gaps have no time for a call to the edge of the modem's range.
+  var plain = with_narrow_gaps(15s, [(1h, 100), (12m, 100)])
   plain.sea.swimmers[2].is_deaf = true
   _ = plain.sail(20m)
   var requested = copy plain
@@ -759,13 +828,8 @@ test "a request that fits in no gap stands, and holds up no other call" {
 }
 
 test "a request for an overdue robot doesn't wait for a lost one that fits in no gap" {
-  var voyage = Voyage.new([(17s, 100), (4m, 100), (1h, 1550)])
-  for edit swimmer in voyage.sea.swimmers[1..] { swimmer.is_still = true }
-  _ = voyage.sail(5m)
-
-  // r0 stops where it leaves time for a call out to 3,600 m. r2's go farther, and r1's don't.
-  voyage.sea.swimmers[0].start_range = 1000
-  voyage.sea.swimmers[0].is_still = true
+  // After their misses, r2's calls are too long for the gaps, and r1's aren't.
+  var voyage = with_narrow_gaps(17s, [(4m, 100), (1h, 1550)])
   for edit swimmer in voyage.sea.swimmers[1..] { swimmer.is_deaf = true }
   for _ in 0..3 {
     voyage.request(2)
@@ -780,17 +844,6 @@ test "a request for an overdue robot doesn't wait for a lost one that fits in no
   expect calls.contains("1") and not calls.contains("2")
 }
 
-// Lets the time pass while a call to each of these robots is requested again and again.
-fn Voyage.sail_requesting(edit self, time: Duration, indexes: [Int]) -> Text {
-  end = @now + time
-  while @now < end {
-    for index in indexes { @request(index) }
-    @step(end)
-  }
-
-  replace(edit @calls, "")
-}
-
 test "no flood of requests makes anyone surface, even if it's for robots that are dead" (
   robots: Robots,
   dead: List<Bool>,
@@ -802,7 +855,7 @@ test "no flood of requests makes anyone surface, even if it's for robots that ar
   _ = voyage.sail(5m)
   for i, edit swimmer in voyage.sea.swimmers { swimmer.is_deaf = dead.get(i) == true }
   for (a, b) in targets {
-    _ = voyage.sail_requesting(8m, [Int(a) % robots.size, Int(b) % robots.size])
+    _ = voyage.sail(8m, :requests([Int(a) % robots.size, Int(b) % robots.size]))
   }
 
   expect voyage.sea.swimmers.all(swimmer => swimmer.is_deaf or not swimmer.has_surfaced(voyage.now))
@@ -823,38 +876,26 @@ test "a request is met within a round, if a round has time for one search" (
   expect voyage.sail(round + 1s).contains("{crew.size}")
 }
 
-// The strays never hear. Once they're lost, calls to `target` are requested again and again.
-fn check_last_calls_among_requests(
-  crew: Crew,
-  slack: Slack,
-  staggers: [Stagger],
-  target: Int,
-  wakes_late: Bool,
-) {
-  round = 10s * (crew.size + 1)
-  var voyage = Voyage.new(
-    crew.map(range => (round + 5s + 100ms * slack, range))
-      + staggers.map(stagger => (15m + 20s * stagger, 0))
-  )
-  if wakes_late { voyage.oversleep = 20ms }
-  for edit swimmer in voyage.sea.swimmers[crew.size..] { swimmer.is_deaf = true }
+// The strays never hear. Once they're lost, calls to one robot are requested again and again. Each
+// stray still has to be called in time, in the final rounds before its deadline.
+fn expect_last_calls_despite_requests(fleet: BusyFleet, requested: Int) {
+  var voyage = fleet.set_sail()
   _ = voyage.sail(10m)
-
-  // Each has to be called in time, once there's just a round left for each of them, and one more.
-  var owed = voyage.ship.robots.filter(robot => robot.is_lost and not robot.has_had_last_call)
+  var owed = voyage.owed_last_calls()
   end = voyage.now + 7m
   while voyage.now < end {
     time = voyage.now
-    voyage.request(target % voyage.ship.robots.size)
+    voyage.request(requested)
     voyage.step(end)
     called = replace(edit voyage.calls, "")
     owed.retain(robot => {
-      is_near = 4.5s <= robot.deadline - time <= round * (staggers.size + 1)
+      is_near = 4.5s <= robot.deadline - time <= fleet.final_rounds()
       not (is_near and called == "{robot.vehicle.address}")
     })
   }
 
-  expect owed.map(robot => robot.vehicle.name) == [] and voyage.surfaced().size == staggers.size
+  expect owed.map(robot => robot.vehicle.name) == []
+  expect voyage.surfaced().size == fleet.stray_timeouts.size
 }
 
 test "no flood of requests takes a last call, or makes it early" (
@@ -864,17 +905,40 @@ test "no flood of requests takes a last call, or makes it early" (
   target: u8,
   wakes_late: Bool,
 ) {
-  check_last_calls_among_requests(crew, slack, strays.map(stray => stray.0), target, wakes_late)
+  requested = Int(target) % (crew.size + strays.size)
+  expect_last_calls_despite_requests(BusyFleet(crew, slack, strays, wakes_late), requested)
 }
 
+// r4 loses its last call unless the plan after a search has the searched robot's last call too.
 test "after requests have put off the searches, none takes the place of a last call" {
-  check_last_calls_among_requests([2316], 230, [1, 3, 3, 2], 1, wakes_late: false)
-  check_last_calls_among_requests([0, 524, 0], 32, [0, 1, 1], 4, wakes_late: false)
+  fleet = BusyFleet { crew_ranges: [2316], slack: 23s, stray_timeouts: [920s, 960s, 960s, 940s] }
+  expect_last_calls_despite_requests(fleet, requested: 1)
 }
 
+// r3 loses its last call if only the requested calls are planned with care.
+test "after requests have put off the searches, the calls that follow take the same care" {
+  fleet = BusyFleet { crew_ranges: [0, 524, 0], slack: 3.2s, stray_timeouts: [900s, 920s, 920s] }
+  expect_last_calls_despite_requests(fleet, requested: 4)
+}
+
+// Each fleet loses a last call unless `careful_plan` keeps time to spare.
 test "after requests have put off the searches, plans have time for a late wake-up" {
-  check_last_calls_among_requests([3395], 57, [1, 1, 2], 3, wakes_late: true)
-  check_last_calls_among_requests([206, 3618, 2650], 29, [1, 0], 1, wakes_late: true)
+  one_in_contact = BusyFleet {
+    crew_ranges: [3395],
+    slack: 5.7s,
+    stray_timeouts: [920s, 920s, 940s],
+    wakes_late: true,
+  }
+
+  three_in_contact = BusyFleet {
+    crew_ranges: [206, 3618, 2650],
+    slack: 2.9s,
+    stray_timeouts: [920s, 900s],
+    wakes_late: true,
+  }
+
+  expect_last_calls_despite_requests(one_in_contact, requested: 3)
+  expect_last_calls_despite_requests(three_in_contact, requested: 1)
 }
 
 type Line = plain | urgent | request
@@ -927,8 +991,7 @@ test "silent robots that fit in no gap hold up no call to the others, whatever i
   }
 
   _ = voyage.sail(10m)
-  voyage.sea.swimmers[0].start_range = 3000
-  voyage.sea.swimmers[0].is_still = true
+  voyage.stop_at(0, 3000)
   expect voyage.ship.robots[count..].all(
     robot => robot.track.misses > 0 and (robot.is_lost or not are_lost)
   )
