@@ -5,10 +5,9 @@ import net
 import queue
 import streams
 import server/scenarios { HostProcess, becomes_true, run_command, start_command, wait }
-import ./fleet { Vehicle }
+import ./fleet_files { example, fleet_with }
 import ./sea { Echo, Sea, Swimmer }
 
-const example: [u8] = embed "../fleet.example.json"
 const arguments = "fleet.json --modem 127.0.0.1:7000"
 
 // What the modem does with a call. It begins a `slow` or `silent` one after 4.9 s, and never says
@@ -107,13 +106,13 @@ fn fake_modem() {
 with Ocean = World {}
 
 fn sail(
-  fleet_file: [u8],
+  fleet_file: Str,
   ranges: [Int],
   are_still: Bool,
   scene: fn(HostProcess),
   options: Str = "",
 ) {
-  fleet = json.try_decode<Fleet>(fleet_file.utf8_lossy()) else panic("the fleet file is valid")
+  fleet = json.try_decode<Fleet>(fleet_file) else panic("the fleet file is valid")
   scenarios.run(
     main,
     autostart: false,
@@ -128,19 +127,15 @@ fn sail(
   )
 }
 
-fn at_sea(scene: fn(HostProcess)) { sail(example, [1500, 3600, 300], are_still: false, scene) }
+fn at_sea(scene: fn(HostProcess), options: Str = "") {
+  sail(example(), [1500, 3600, 300], are_still: false, scene, options)
+}
 
-// The example's ship and modem. orca has to be called so often that a search leaves it no retry.
-const busy_fleet = `
-  {
-    "ship_speed": 1.5,
-    "modem": {"packet_bytes": 32, "call_seconds": 1, "reply_seconds": 1.5, "max_range": 4000},
-    "robots": [
-      {"name": "orca", "address": 1, "top_speed": 2.5, "surfaces_after_seconds": 20},
-      {"name": "manta", "address": 2, "top_speed": 1.5, "surfaces_after_seconds": 120}
-    ]
-  }
-  `
+fn without_modem(scene: fn(HostProcess), options: Str = "") {
+  scenarios.run(main, autostart: false, files: [("fleet.json", example())], () => {
+    scene(start_command("{arguments} {options}"))
+  })
+}
 
 fn surfaced() -> List<Text> {
   Ocean.swimmers()
@@ -150,6 +145,18 @@ fn surfaced() -> List<Text> {
 
 fn prints(ship: HostProcess, text: Str) -> Bool {
   becomes_true(2m, () => ship.stdout().contains(text))
+}
+
+// Returns the log's lines that begin with this after their time, without either.
+fn logged(ship: HostProcess, prefix: Str) -> List<Text> {
+  ship.stdout().lines().filter_map(line => copy try (try line.cut(' ').1).strip_prefix(prefix))
+}
+
+// Returns the robot's row of the latest table, with one space between its words.
+fn last_row(ship: HostProcess, name: Str) -> Text? {
+  (try ship.stdout().lines().last_where(line => line.starts_with("{name} "))).words()
+    .list()
+    .join(" ")
 }
 
 test "it keeps the fleet down, prints the table, and stops at a signal" with scenarios {
@@ -178,7 +185,9 @@ test "a robot is lost and found again, and the others stay down" with scenarios 
 
 test "a lost robot in a busy fleet gets a last call, shortly before its deadline" with scenarios {
   comes_back = each(true, false)
-  sail(busy_fleet, [1000, 2000], are_still: true, ship => {
+
+  // orca has to be called so often that a search leaves it no retry.
+  sail(fleet_with([20s, 120s], top_speeds: [2.5, 1.5]), [1000, 2000], are_still: true, ship => {
     Ocean.set_hearing(1, false)
     wait(70s)
     expect ship.stdout().contains("manta: LOST")
@@ -196,34 +205,23 @@ test "a lost robot in a busy fleet gets a last call, shortly before its deadline
   })
 }
 
-// Returns the robot's row of the latest table, with one space between its words.
-fn last_row(ship: HostProcess, name: Str) -> Text? {
-  (try ship.stdout().lines().last_where(line => line.starts_with("{name} "))).words()
-    .list()
-    .join(" ")
-}
-
 test "a robot whose range is given as 0 stays in contact, and no call goes out over its reply"
     with scenarios {
-  fleet = busy_fleet
-    .replace(": 20", ": 60")
-    .replace(": 120", ": 60")
-    .replace(`"manta", "address": 2, "top_speed": 1.5`, `"squid", "address": 3, "top_speed": 0.5`)
-  sail(fleet, [1000, 3000], are_still: true, ship => {
+  sail(fleet_with([60s, 60s], top_speeds: [2.5, 0.5]), [1000, 3000], are_still: true, ship => {
     Ocean.set_measured(1, false)
-    ship.type_text("squid up\n")
+    ship.type_text("manta up\n")
     wait(5m)
-    expect ship.stdout().contains("squid: in contact\n")
-      and ship.stdout().contains("squid: confirmed #1 up\n")
+    expect ship.stdout().contains("manta: in contact\n")
+      and ship.stdout().contains("manta: confirmed #1 up\n")
     expect ["ignored", "no reply", "LOST"].filter(word => ship.stdout().contains(word)) == []
-    expect last_row(ship, "squid") is some(row)
-      and row.starts_with("squid in contact - ")
+    expect last_row(ship, "manta") is some(row)
+      and row.starts_with("manta in contact - ")
       and row.ends_with(" 9.2 s -")
 
     Ocean.set_measured(1, true)
     wait(1m)
-    expect last_row(ship, "squid") is some(row)
-      and row.starts_with("squid in contact 3000 m ")
+    expect last_row(ship, "manta") is some(row)
+      and row.starts_with("manta in contact 3000 m ")
       and row.ends_with(" 7.9 s -")
     expect surfaced() == []
   })
@@ -418,11 +416,6 @@ test "a robot's 1,001st unconfirmed command is refused, until one is confirmed" 
   })
 }
 
-// Returns the log's lines that begin with this after their time, without either.
-fn logged(ship: HostProcess, prefix: Str) -> List<Text> {
-  ship.stdout().lines().filter_map(line => copy try (try line.cut(' ').1).strip_prefix(prefix))
-}
-
 test "an unsent command is withdrawn by its number, and a sent one only with all the rest"
     with scenarios {
   at_sea(ship => {
@@ -454,7 +447,7 @@ test "an unsent command is withdrawn by its number, and a sent one only with all
 }
 
 test "a lost robot doesn't obey the commands that expired while it was away" with scenarios {
-  sail(example, [1500, 3600, 300], are_still: false, ship => {
+  at_sea(ship => {
     wait(1m)
     Ocean.set_hearing(1, false)
     ship.type_text("manta up\n/within 1h manta left\n/within 45.5s manta dive 40\nstatus\n")
@@ -472,7 +465,7 @@ test "a lost robot doesn't obey the commands that expired while it was away" wit
 
 test "plain commands share a packet under --expire-after, and an answer confirms them after all"
     with scenarios {
-  sail(example, [1500, 3600, 300], are_still: false, ship => {
+  at_sea(ship => {
     wait(1m)
     calls = Ocean.swimmers()[2].calls
 
@@ -489,8 +482,7 @@ test "plain commands share a packet under --expire-after, and an answer confirms
 }
 
 test "a command expires on time while the modem is down" with scenarios {
-  scenarios.run(main, autostart: false, files: [("fleet.json", example)], () => {
-    ship = start_command(arguments)
+  without_modem(ship => {
     ship.type_text("orca up\n/within 1h orca left\n/within 90 orca right\n")
     wait(5s)
     ship.type_text("/within 90s orca dive 40\n")
@@ -519,8 +511,7 @@ test "an urgent abort overtakes a survey, while others are withdrawn and expire"
 }
 
 test "an urgent command is marked, never expires, and is refused as any other is" with scenarios {
-  scenarios.run(main, autostart: false, files: [("fleet.json", example)], () => {
-    ship = start_command("{arguments} --expire-after 45.5s")
+  without_modem(ship => {
     form = each("/urgent", "/within 1h")
     ship.type_text("orca up\n".repeat(998) + "/urgent orca stop\n/urgent orca abort\nstatus\n")
     ship.type_text("{form} whale up\n{form} orca {"x".repeat(29)}\n{form} orca up\n")
@@ -537,7 +528,7 @@ test "an urgent command is marked, never expires, and is refused as any other is
     expect ship.wait_for_exit(1s) == 0 and logged(ship, "orca: expired ").size == 998
     expect ship.stdout()
       .ends_with("-\norca: never confirmed #999 stop\norca: never confirmed #1000 abort\n")
-  })
+  }, options: "--expire-after 45.5s")
 }
 
 test "a command expires on time while the modem holds a call" with scenarios {
@@ -551,8 +542,7 @@ test "a command expires on time while the modem holds a call" with scenarios {
 }
 
 test "a request is no command, and stands while the modem is down" with scenarios {
-  scenarios.run(main, autostart: false, files: [("fleet.json", example)], () => {
-    ship = start_command(arguments)
+  without_modem(ship => {
     ship.type_text("/call squid\nstatus\n/cancel squid all\n/call whale\n/call\n/call squid now\n")
     wait(1s)
     expect last_row(ship, "squid") == "squid unheard - - - - 9.2 s -"
@@ -573,7 +563,7 @@ test "a request is no command, and stands while the modem is down" with scenario
 
 test "on an idle channel, a robot that isn't due is called within a second of a request"
     with scenarios {
-  sail(example, [1500, 2000, 3000], are_still: true, ship => {
+  sail(example(), [1500, 2000, 3000], are_still: true, ship => {
     wait(1m)
     expect becomes_true(1m, () => Ocean.swimmers()[0].calls == 3)
     wait(6s)
@@ -592,7 +582,7 @@ test "a request has one outcome, from a call that's made after it" with scenario
     (true, false, "answered the requested call, range unknown"),
     (false, true, "no reply to the requested call"),
   )
-  sail(example, [1500, 2000, 3000], are_still: true, ship => {
+  sail(example(), [1500, 2000, 3000], are_still: true, ship => {
     expect becomes_true(1m, () => Ocean.swimmers()[2].calls == 1)
     Ocean.set_hearing(2, can_hear)
     Ocean.set_measured(2, is_measured)
@@ -609,7 +599,7 @@ test "a requested call's window closes on time, even if the modem has gone for g
   scenarios.run(
     main,
     autostart: false,
-    files: [("fleet.json", example)],
+    files: [("fleet.json", example())],
     beside: () => {
       listener = net.listen("127.0.0.1", 7000) catch e { panic("can't listen: {e}") }
       :ok(connection) = listener.next_client() else return
@@ -663,19 +653,6 @@ test "every request has one outcome, amid commands, a search and a modem that fa
 
     expect Ocean.swimmers()[2].obeyed == List.filled_by(10, i => "goto {i}")
   })
-}
-
-// Returns a fleet file with the example's ship and modem, for up to four robots.
-fn fleet_with(timeouts: [Duration]) -> Text {
-  var fleet = json.try_decode<Fleet>(example.utf8_lossy()) else panic("the example is valid")
-  fleet.robots = List.filled_by(timeouts.size, i => Vehicle {
-    name: ["orca", "manta", "squid", "eel"][i],
-    address: u8(i),
-    top_speed: 1.5,
-    surfaces_after: timeouts[i],
-  })
-
-  json.encode(fleet)
 }
 
 test "one lost call to manta doesn't hold up squid's abort or request" with scenarios {
@@ -761,69 +738,96 @@ test "calls go on when the output is closed" with scenarios {
 
 test "a modem that's down is reported once, and the robots' deadlines are still watched"
     with scenarios {
-  scenarios.run(main, autostart: false, files: [("fleet.json", example)], () => {
-    ship = start_command(arguments)
+  without_modem(ship => {
     expect prints(ship, "orca: LOST") and ship.stdout().count("modem: DOWN") == 1
   })
 }
 
-test "a fleet file with a mistake is refused, with the reason" with scenarios {
-  (right, wrong, reason) = each(
-    (`"manta"`, `"orca"`, "two robots have the same name"),
-    (`"manta"`, `"man ta"`, "must be ASCII letters"),
-    (`"address": 2`, `"address": 1`, "two robots have the same address"),
-    (`"address": 2`, `"address": 256`, ":6: address must be 0 to 255"),
-    (`2.5`, `-2.5`, ":5: top_speed must be"),
-    (`: 60`, `: 0`, "must be more than 0"),
-    (`: 32`, `: 4`, ":3: packet_bytes must be 5 to 65535"),
-    (`"ship_speed": 1.5,`, "", "ship_speed"),
+// The start is refused with this reason, before any line is taken.
+fn expect_refused(fleet_file: Str, command_line: Str, reason: Str) {
+  input = each(
+    "",
+    "orca dive 40\n",
+    "/urgent orca abort\n",
+    "/cancel orca all\n",
+    "/call squid\n",
+    "/call call\n",
   )
-  scenarios.run(
-    main,
-    autostart: false,
-    files: [("fleet.json", example.replace(right, wrong))],
-    () => {
-      refused = run_command(arguments)
-      expect refused.exit_code == 2 and refused.stdout == ""
-      expect refused.stderr.contains(reason)
-    },
-  )
+  scenarios.run(main, autostart: false, files: [("fleet.json", fleet_file)], () => {
+    refused = run_command(command_line, input)
+    expect refused.exit_code == 2 and refused.stdout == ""
+    expect refused.stderr.contains(reason)
+  })
 }
 
-test "a bad start is refused before any command is taken, and names what's wrong" with scenarios {
-  no_range = busy_fleet.replace(`, "max_range": 4000`, "")
-  (fleet, options, name) = each<(Text, Text, Text)>(
-    (no_range, arguments, "max_range"),
-    (busy_fleet.replace("4000", `"unknown"`), arguments, "max_range"),
-    (busy_fleet.replace(": 120", ": 0"), arguments, "surfaces_after_seconds"),
-    (busy_fleet, "fleet.json", "--modem"),
-    (busy_fleet, "{arguments} --expire-after 0s", "--expire-after"),
-    (busy_fleet, "{arguments} --expire-after 90", "--expire-after"),
-    (busy_fleet, "{arguments} --expire-after 8761h", "--expire-after"),
-    (no_range, "{arguments} --expire-after 8760h", "max_range"),
-    (no_range, "{arguments} --expire-after 1h30m --status-every 10s", "max_range"),
-    (busy_fleet.replace("orca", "/cancel"), arguments, "name"),
-    (busy_fleet, "{arguments} --call squid", "--call"),
-    (busy_fleet.replace("orca", "/call"), arguments, "name"),
-    (busy_fleet.replace("orca", "manta"), arguments, "same name"),
-    (busy_fleet.replace("orca", "call").replace(": 2,", ": 1,"), arguments, "same address"),
-    (fleet_with([20s, 600s, 600s]), "{arguments} --status-every 0s", "--status-every"),
-    (fleet_with([70s, 45s, 120s, 25s]).replace(":3,", ":256,"), arguments, "address"),
-    (busy_fleet.replace("2.5", "100.01"), arguments, "top_speed"),
-    (fleet_with([30s, 3600s, 90s]).replace("4000", "10000001"), arguments, "max_range"),
-    (fleet_with([60s]).replace(":32", ":4"), arguments, "packet_bytes"),
+// The rows are in the order of the file.
+test "a fleet file with a mistake is refused, with the reason" with scenarios {
+  (field, value, reason) = each<(Str, Str?, Str)>(
+    ("ship_speed", none, "ship_speed"),
+    ("ship_speed", "1.505", "ship_speed"),
+    ("modem.packet_bytes", "4", ":3: packet_bytes must be 5 to 65535"),
+    ("modem.packet_bytes", "65536", ":3: packet_bytes must be 5 to 65535"),
+    ("modem.call_seconds", "0", "call_seconds"),
+    ("modem.max_range", none, "max_range"),
+    ("modem.max_range", `"unknown"`, "max_range"),
+    ("modem.max_range", "10000001", "max_range"),
+    ("robots", "[]", "robots"),
+    ("orca.name", `"/call"`, "name"),
+    ("orca.name", `"/cancel"`, "name"),
+    ("orca.top_speed", "-2.5", ":5: top_speed must be"),
+    ("orca.top_speed", "100.01", ":5: top_speed must be"),
+    ("orca.surfaces_after_seconds", "0", "must be more than 0"),
+    ("orca.surfaces_after_seconds", "31536001", "surfaces_after_seconds"),
+    ("manta.name", `"man ta"`, "must be ASCII letters"),
+    ("manta.name", `"orca"`, "two robots have the same name"),
+    ("manta.address", "1", "two robots have the same address"),
+    ("manta.address", "256", ":6: address must be 0 to 255"),
+    ("manta.surfaces_after_seconds", "0", "surfaces_after_seconds"),
   )
-  scenarios.run(main, autostart: false, files: [("fleet.json", fleet)], () => {
-    refused = run_command(
-      options,
-      input: each(
-        "orca dive 40\n",
-        "/urgent orca abort\n",
-        "/cancel orca all\n",
-        "/call squid\n",
-        "/call call\n",
-      ),
-    )
-    expect refused.exit_code == 2 and refused.stdout == "" and refused.stderr.contains(name)
+  expect_refused(example([(field, value)]), arguments, reason)
+}
+
+// The rows are in the order of --help.
+test "a command line with a mistake is refused, and names what's wrong" with scenarios {
+  (command_line, reason) = each<(Text, Text)>(
+    ("missing.json --modem 127.0.0.1:7000", "missing.json"),
+    ("fleet.json", "--modem"),
+    ("fleet.json --modem 127.0.0.1", "--modem"),
+    ("{arguments} --status-every 0s", "--status-every"),
+    ("{arguments} --expire-after 0s", "--expire-after"),
+    ("{arguments} --expire-after 90", "--expire-after"),
+    ("{arguments} --expire-after 8761h", "--expire-after"),
+    ("{arguments} --call squid", "--call"),
+  )
+  expect_refused(example(), command_line, reason)
+}
+
+test "a refusal blames the mistake, and not an unusual option or name beside it" with scenarios {
+  no_range = example([("modem.max_range", none)])
+  named_call = example([("orca.name", `"call"`), ("manta.address", "1")])
+  (fleet_file, options, reason) = each<(Text, Str, Str)>(
+    (no_range, "--expire-after 8760h", "max_range"),
+    (no_range, "--expire-after 1h30m --status-every 10s", "max_range"),
+    (named_call, "", "same address"),
+  )
+  expect_refused(fleet_file, "{arguments} {options}", reason)
+}
+
+test "--help describes the lines that can be typed, and the options" with scenarios {
+  scenarios.run(main, autostart: false, () => {
+    help = run_command("--help")
+    expect help.exit_code == 0 and help.stdout == """
+      usage: rollcall [options] FLEET
+      Keeps contact with underwater robots over one acoustic modem. On standard input, type a
+      robot's name and a command to send it one, or `status` for the table. You can also type
+      `/cancel ROBOT NUMBER`, `/cancel ROBOT all`, `/within DURATION ROBOT COMMAND`,
+      `/urgent ROBOT COMMAND` or `/call ROBOT`.
+        FLEET                    a JSON file that describes the modem and the robots
+        --modem HOST:PORT        where the modem listens (required)
+        --status-every DURATION  how often to print the status table (30s by default)
+        --expire-after DURATION  withdraw a plain command that's unconfirmed after this long
+        -h, --help
+
+      """
   })
 }
