@@ -98,6 +98,14 @@ pub fn choose(
       }
   }
 
+  // Nor does one overtake a due robot without time for two calls to each, unless it's a last call
+  // or keeps to the latest plan for the sake of one.
+  claim if result.action is :call(index)
+      and result.action != before.usual_choice(latest, searched_at).action
+      and not result.is_last_call {
+    may_go_out_of_turn(index, before) or has_a_last_call(latest, before)
+  }
+
   // Until there's been a request, every call is planned as if there were no such thing.
   claim if robots.all(robot => robot.requests.standing is none and robot.requests.met_at is none) {
     Situation.careful_plan never called

@@ -37,6 +37,7 @@ fn Situation.keep_to_plan(self, choice: Choice, latest: [Slot]) -> Choice? {
       and (not @robots[index].is_lost or @is_owed_last_call(index))
       and kept.plan is some(slots)
       and can_follow(slots, index, :planned, self)
+      and has_a_last_call(latest, self)
   }
 
   promised = @positions_where(

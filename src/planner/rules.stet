@@ -177,6 +177,14 @@ spec fn suits_a_request(slots: [Slot], called: Size, situation: Situation) -> Bo
     }
 }
 
+// The plan has a call for some robot that's owed a last call.
+spec fn has_a_last_call(slots: [Slot], situation: Situation) -> Bool {
+  any robot in situation.robots {
+    robot.is_owed_last_call(situation.modem, situation.now)
+      and slots.any(slot => slot.need.address == robot.vehicle.address)
+  }
+}
+
 // A call to `called` now overtakes no due robot that has waited longer, or else there's then time
 // for the next two calls to every other robot that isn't lost or shut out.
 spec fn may_go_out_of_turn(called: Size, situation: Situation) -> Bool {
