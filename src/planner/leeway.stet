@@ -47,12 +47,30 @@ fn need_after_miss(robot: Robot) -> Need {
   need
 }
 
+// A shut-out robot's requests don't count, since it mustn't hold up anyone's call.
+fn Situation.latest_request_met_at(self) -> MonotonicTime? {
+  claim if @robots.all(robot => robot.requests.met_at is none) { result is none }
+
+  var latest: MonotonicTime? = none
+  for index, robot in @robots {
+    if robot.requests.met_at is some(met_at) and @standings[index] is not :shut_out {
+      latest = max(latest else met_at, met_at)
+    }
+  }
+
+  latest
+}
+
 // Whether a request has been met since the latest call to a robot whose last call is being planned.
 // That one may have had no search for minutes, so other calls have to take the same care.
 fn Situation.has_put_off_a_search(self, scope: Scope) -> Bool {
-  met_at = @not_shut_out().filter_map(i => @robots[i].requests.met_at).max() else return false
-  @positions(scope)
-    .any(index => @is_owed_last_call(index) and (@robots[index].called_at else met_at) <= met_at)
+  met_at = @latest_request_met_at() else return false
+  for index, robot in @robots {
+    if not robot.is_lost or not @includes(index, scope) { continue }
+    if (robot.called_at else met_at) <= met_at and @is_owed_last_call(index) { return true }
+  }
+
+  false
 }
 
 // Returns a plan with time to spare, for what follows a call that's made now. If the called robot

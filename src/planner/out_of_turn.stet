@@ -44,7 +44,9 @@ fn Situation.earliest_that_fits(
       and choice.plan == plan_after(index)
   }
 
-  waiting = @not_shut_out().filter_map(i => (try line_of(i), i)).sorted_by(each => each.0)
+  waiting = @positions_where(i => @standings[i] is not :shut_out)
+    .filter_map(i => (try line_of(i), i))
+    .sorted_by(each => each.0)
   for (_, index) in waiting {
     if not @must_wait_its_turn(index) and plan_after(index) is some(slots) {
       return Choice { action: :call(index), plan: slots }

@@ -92,10 +92,6 @@ fn Situation.positions(self, scope: Scope) -> List<Size> {
   @positions_where(index => @includes(index, scope))
 }
 
-fn Situation.not_shut_out(self) -> List<Size> {
-  @positions_where(index => @standings[index] is not :shut_out)
-}
-
 fn Situation.lost_in_plans(self) -> List<Size> {
   @positions_where(index => @robots[index].is_lost and @standings[index] is :planned)
 }
